@@ -1,0 +1,49 @@
+// Rectangles seen from above, in whole millimeters. The origin is the pallet's front left corner,
+// x runs to the right along its length, and y runs to the back along its width.
+import ./goods { Carton, Distance, Length, Pallet, max_millimeters }
+
+// The deck, with the most overhang that a list can allow.
+pub type Coordinate = Int where -max_millimeters <= it <= 2 * max_millimeters
+
+// It covers x..x + size_x and y..y + size_y, so two rectangles may touch without overlapping.
+pub data Rect { x: Coordinate, y: Coordinate, size_x: Length, size_y: Length }
+
+// The bases of the cartons at one height.
+pub type Layer = List<Rect>
+
+pub fn Rect.right(self) -> Int { @x + @size_x }
+pub fn Rect.back(self) -> Int { @y + @size_y }
+pub fn Rect.area(self) -> Int { @size_x * @size_y }
+
+pub fn deck(pallet: Pallet) -> Rect {
+  Rect { x: 0, y: 0, size_x: pallet.length, size_y: pallet.width }
+}
+
+// Whether the carton's length runs along y. A square carton is never turned.
+pub fn Rect.is_turned(self, carton: Carton) -> Bool { @size_x != carton.length }
+
+// How many of the millimeters start..end lie in low..high.
+spec fn count_within(start: Int, end: Int, low: Int, high: Int) -> Int {
+  decreases end - start
+  claim result == max(min(end, high) - max(start, low), 0)
+
+  if end <= start { return 0 }
+  count_within(start, end - 1, low, high) + if low <= end - 1 < high { 1 } else { 0 }
+}
+
+fn shared_length(
+  start: Coordinate,
+  size: Length,
+  other: Coordinate,
+  other_size: Length,
+) -> Distance {
+  claim result == count_within(start, start + size, other, other + other_size)
+
+  max(min(start + size, other + other_size) - max(start, other), 0)
+}
+
+pub type Area = Int where 0 <= it <= max_millimeters * max_millimeters
+
+pub fn shared_area(a: Rect, b: Rect) -> Area {
+  shared_length(a.x, a.size_x, b.x, b.size_x) * shared_length(a.y, a.size_y, b.y, b.size_y)
+}

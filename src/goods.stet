@@ -1,0 +1,28 @@
+// What staff list: the cartons, and each customer's pallet and limits.
+
+// No real pallet comes near these bounds. They're here so that areas and loads fit in an Int.
+pub const max_millimeters = 100_000
+pub const max_grams = 100_000_000
+
+pub type Length = Int where 1 <= it <= max_millimeters
+pub type Distance = Int where 0 <= it <= max_millimeters
+pub type Weight = Int where 1 <= it <= max_grams
+pub type Rating = Int where 0 <= it <= max_grams
+
+// A share of zero would let a carton float.
+pub type SupportPercent = Int where 1 <= it <= 100
+
+// A carton always stands upright, since that's how its load is rated. Weights are in grams.
+pub data Carton { length: Length, width: Length, height: Length, weight: Weight, max_load: Rating }
+
+pub data Pallet {
+  length: Length,
+  width: Length,
+  deck_height: Distance,
+  max_height: Length,  // from the floor, so it includes the deck
+  overhang: Distance,  // allowed on each of the four sides
+  min_support: SupportPercent,
+  max_cargo: Weight?,  // the cartons' weight, without the pallet's
+}
+
+pub fn Carton.base_area(self) -> Int { @length * @width }
