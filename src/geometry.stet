@@ -19,6 +19,11 @@ pub fn deck(pallet: Pallet) -> Rect {
   Rect { x: 0, y: 0, size_x: pallet.length, size_y: pallet.width }
 }
 
+// The furthest that it sticks out past any edge of the deck.
+pub fn Rect.overhang(self, pallet: Pallet) -> Int {
+  max(max(max(-@x, @right() - pallet.length), max(-@y, @back() - pallet.width)), 0)
+}
+
 // Whether the carton's length runs along y. A square carton is never turned.
 pub fn Rect.is_turned(self, carton: Carton) -> Bool { @size_x != carton.length }
 

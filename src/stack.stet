@@ -1,0 +1,153 @@
+// The rules of a safe stack, and the only way to make a Stack. The planner may propose anything,
+// but what's drawn or sent to the machine has passed the check here.
+import ./geometry { Layer, Rect, deck, shared_area }
+import ./goods { Carton, Pallet }
+
+// Layers are listed from the deck up. Each stands directly on the one before it.
+pub type Stack {
+  pub readonly carton: Carton,
+  pub readonly pallet: Pallet,
+  pub readonly layers: List<Layer>,
+}
+  claim every layer in @layers { has_only(layer, @carton) }
+  claim every layer in @layers { has_no_overlap(layer) }
+  claim every layer in @layers { is_within_overhang(layer, @pallet) }
+  claim is_within_height(@layers, @carton, @pallet)
+  claim is_within_weight(@layers, @carton, @pallet)
+  claim is_supported(@layers, @pallet)
+
+pub type Violation = wrong_size | overlap | overhang | too_tall | too_heavy | unsupported
+
+spec fn has_only(layer: [Rect], carton: Carton) -> Bool {
+  every base in layer {
+    (base.size_x == carton.length and base.size_y == carton.width)
+      or (base.size_x == carton.width and base.size_y == carton.length)
+  }
+}
+
+pub spec fn are_apart(a: Rect, b: Rect) -> Bool {
+  a.x + a.size_x <= b.x or b.x + b.size_x <= a.x or a.y + a.size_y <= b.y or b.y + b.size_y <= a.y
+}
+
+spec fn has_no_overlap(layer: [Rect]) -> Bool {
+  every i in 0..layer.size {
+    every j in 0..i { are_apart(layer[i], layer[j]) }
+  }
+}
+
+spec fn is_within_overhang(layer: [Rect], pallet: Pallet) -> Bool {
+  every base in layer {
+    base.x >= -pallet.overhang
+      and base.x + base.size_x <= pallet.length + pallet.overhang
+      and base.y >= -pallet.overhang
+      and base.y + base.size_y <= pallet.width + pallet.overhang
+  }
+}
+
+spec fn is_within_height(layers: [Layer], carton: Carton, pallet: Pallet) -> Bool {
+  pallet.deck_height + layers.size * carton.height <= pallet.max_height
+}
+
+spec fn is_within_weight(layers: [Layer], carton: Carton, pallet: Pallet) -> Bool {
+  if pallet.max_cargo is some(limit) {
+    layers.sum(layer => layer.size) * carton.weight <= limit
+  } else {
+    true
+  }
+}
+
+// No area is counted twice, since the cartons in a layer don't overlap.
+spec fn area_on(base: Rect, below: [Rect]) -> Int { below.sum(other => shared_area(base, other)) }
+
+spec fn area_under(layers: [Layer], level: Int, base: Rect, pallet: Pallet) -> Int {
+  if 0 < level <= layers.size {
+    area_on(base, layers[level - 1])
+  } else {
+    shared_area(base, deck(pallet))
+  }
+}
+
+spec fn is_supported(layers: [Layer], pallet: Pallet) -> Bool {
+  every level, layer in layers {
+    every base in layer {
+      100 * area_under(layers, level, base, pallet)
+        >= pallet.min_support * base.size_x * base.size_y
+    }
+  }
+}
+
+pub fn Stack.checked(carton: Carton, pallet: Pallet, take layers: List<Layer>) -> Stack {
+  claim if succeeds {
+    result.carton == carton and result.pallet == pallet and result.layers == old layers
+  }
+
+  if not layers.all(layer => layer.all(base => is_base_of(carton, base))) {
+    fail Violation.wrong_size
+  }
+
+  if layers.any(layer => has_overlap(layer)) { fail Violation.overlap }
+  if layers.any(layer => layer.any(base => sticks_out(base, pallet))) { fail Violation.overhang }
+  if pallet.deck_height + layers.size * carton.height > pallet.max_height {
+    fail Violation.too_tall
+  }
+
+  if pallet.max_cargo is some(limit) and count(layers) * carton.weight > limit {
+    fail Violation.too_heavy
+  }
+
+  if not has_support(layers, pallet) { fail Violation.unsupported }
+
+  Stack { carton, pallet, layers }
+}
+
+fn is_base_of(carton: Carton, base: Rect) -> Bool {
+  size = (base.size_x, base.size_y)
+  size == (carton.length, carton.width) or size == (carton.width, carton.length)
+}
+
+fn has_overlap(layer: [Rect]) -> Bool {
+  claim result == not has_no_overlap(layer)
+
+  for i, base in layer {
+    for j in 0..i {
+      if shared_area(base, layer[j]) > 0 { return true }
+    }
+  }
+
+  false
+}
+
+fn sticks_out(base: Rect, pallet: Pallet) -> Bool { base.overhang(pallet) > pallet.overhang }
+
+fn has_support(layers: [Layer], pallet: Pallet) -> Bool {
+  claim result == is_supported(layers, pallet)
+
+  for level, layer in layers {
+    for base in layer {
+      if 100 * support(layers, level, base, pallet) < pallet.min_support * base.area() {
+        return false
+      }
+    }
+  }
+
+  true
+}
+
+// The area of a base that rests on the deck or on the layer beneath.
+fn support(layers: [Layer], level: Size, base: Rect, pallet: Pallet) -> Int {
+  require level < layers.size
+  claim result == area_under(layers, level, base, pallet)
+
+  if level == 0 { return shared_area(base, deck(pallet)) }
+  layers[level - 1].sum(other => shared_area(base, other))
+}
+
+pub fn count(layers: [Layer]) -> Int { layers.sum(layer => layer.size) }
+
+pub fn Stack.count(self) -> Int { count(@layers) }
+
+// From the floor to the top of the highest carton.
+pub fn Stack.height(self) -> Int { @pallet.deck_height + @layers.size * @carton.height }
+
+// In grams, without the pallet.
+pub fn Stack.weight(self) -> Int { @count() * @carton.weight }
