@@ -52,3 +52,12 @@ pub type Area = Int where 0 <= it <= max_millimeters * max_millimeters
 pub fn shared_area(a: Rect, b: Rect) -> Area {
   shared_length(a.x, a.size_x, b.x, b.size_x) * shared_length(a.y, a.size_y, b.y, b.size_y)
 }
+
+// No area is counted twice, so long as the cartons below don't overlap.
+pub spec fn area_on(base: Rect, below: [Rect]) -> Int { below.sum(other => shared_area(base, other)) }
+
+pub fn Rect.area_resting_on(self, below: [Rect]) -> Int {
+  claim result == area_on(self, below)
+
+  below.sum(other => shared_area(self, other))
+}

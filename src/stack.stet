@@ -1,13 +1,15 @@
 // The rules of a safe stack, and the only way to make a Stack. The planner may propose anything,
 // but what's drawn or sent to the machine has passed the check here.
-import ./geometry { Layer, Rect, deck, shared_area }
+import ./geometry { Layer, Rect, area_on, deck, shared_area }
 import ./goods { Carton, Pallet }
+import ./load
 
 // Layers are listed from the deck up. Each stands directly on the one before it.
 pub type Stack {
   pub readonly carton: Carton,
   pub readonly pallet: Pallet,
   pub readonly layers: List<Layer>,
+  loads: List<List<Int>>,
 }
   claim every layer in @layers { has_only(layer, @carton) }
   claim every layer in @layers { has_no_overlap(layer) }
@@ -15,8 +17,10 @@ pub type Stack {
   claim is_within_height(@layers, @carton, @pallet)
   claim is_within_weight(@layers, @carton, @pallet)
   claim is_supported(@layers, @pallet)
+  claim is_within_rating(@layers, @carton)
+  claim load.are_loads_of(@loads, @layers)
 
-pub type Violation = wrong_size | overlap | overhang | too_tall | too_heavy | unsupported
+pub type Violation = wrong_size | overlap | overhang | too_tall | too_heavy | unsupported | crushed
 
 spec fn has_only(layer: [Rect], carton: Carton) -> Bool {
   every base in layer {
@@ -56,9 +60,6 @@ spec fn is_within_weight(layers: [Layer], carton: Carton, pallet: Pallet) -> Boo
   }
 }
 
-// No area is counted twice, since the cartons in a layer don't overlap.
-spec fn area_on(base: Rect, below: [Rect]) -> Int { below.sum(other => shared_area(base, other)) }
-
 spec fn area_under(layers: [Layer], level: Int, base: Rect, pallet: Pallet) -> Int {
   if 0 < level <= layers.size {
     area_on(base, layers[level - 1])
@@ -76,7 +77,27 @@ spec fn is_supported(layers: [Layer], pallet: Pallet) -> Bool {
   }
 }
 
+spec fn is_within_rating(layers: [Layer], carton: Carton) -> Bool {
+  every level, layer in layers {
+    every base in layer {
+      load.load_on(layers, level, base) * carton.weight
+        <= carton.max_load * carton.length * carton.width
+    }
+  }
+}
+
+spec fn keeps_every_rule(layers: [Layer], carton: Carton, pallet: Pallet) -> Bool {
+  (every layer in layers { has_only(layer, carton) })
+    and (every layer in layers { has_no_overlap(layer) })
+    and (every layer in layers { is_within_overhang(layer, pallet) })
+    and is_within_height(layers, carton, pallet)
+    and is_within_weight(layers, carton, pallet)
+    and is_supported(layers, pallet)
+    and is_within_rating(layers, carton)
+}
+
 pub fn Stack.checked(carton: Carton, pallet: Pallet, take layers: List<Layer>) -> Stack {
+  claim succeeds == keeps_every_rule(old layers, carton, pallet)
   claim if succeeds {
     result.carton == carton and result.pallet == pallet and result.layers == old layers
   }
@@ -97,7 +118,10 @@ pub fn Stack.checked(carton: Carton, pallet: Pallet, take layers: List<Layer>) -
 
   if not has_support(layers, pallet) { fail Violation.unsupported }
 
-  Stack { carton, pallet, layers }
+  loads = load.loads_of(layers)
+  if not can_carry(carton, layers, loads) { fail Violation.crushed }
+
+  Stack { carton, pallet, layers, loads }
 }
 
 fn is_base_of(carton: Carton, base: Rect) -> Bool {
@@ -139,7 +163,21 @@ fn support(layers: [Layer], level: Size, base: Rect, pallet: Pallet) -> Int {
   claim result == area_under(layers, level, base, pallet)
 
   if level == 0 { return shared_area(base, deck(pallet)) }
-  layers[level - 1].sum(other => shared_area(base, other))
+  base.area_resting_on(layers[level - 1])
+}
+
+fn can_carry(carton: Carton, layers: [Layer], loads: [List<Int>]) -> Bool {
+  proved require load.are_loads_of(loads, layers)
+  claim result == is_within_rating(layers, carton)
+
+  limit = load.rated(carton)
+  for level, layer in layers {
+    for at in 0..layer.size {
+      if loads[level][at] > limit { return false }
+    }
+  }
+
+  true
 }
 
 pub fn count(layers: [Layer]) -> Int { layers.sum(layer => layer.size) }
@@ -151,3 +189,20 @@ pub fn Stack.height(self) -> Int { @pallet.deck_height + @layers.size * @carton.
 
 // In grams, without the pallet.
 pub fn Stack.weight(self) -> Int { @count() * @carton.weight }
+
+// What one carton carries, rounded up to a gram.
+pub fn Stack.load_in_grams(self, level: Size, at: Size) -> Int {
+  require level < @layers.size, at < @layers[level].size
+  claim result <= @carton.max_load
+
+  (@loads[level][at] * @carton.weight).ceil_div(@carton.base_area())
+}
+
+// The share of one carton's base that's supported, rounded down.
+pub fn Stack.support_percent(self, level: Size, at: Size) -> Int {
+  require level < @layers.size, at < @layers[level].size
+  claim result >= @pallet.min_support
+
+  base = @layers[level][at]
+  100 * support(@layers, level, base, @pallet) / base.area()
+}

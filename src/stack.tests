@@ -47,3 +47,29 @@ test "support adds up over the cartons directly beneath" {
   expect violation([[box_at(0, 0), box_at(501, 0)], [box_at(200, 0)]]) == :unsupported
   expect violation([[box_at(0, 0)], [], [box_at(0, 0)]]) == :unsupported
 }
+
+test "a carton may carry exactly its rated load" {
+  expect violation(column(4), Carton { ..box, max_load: 30_000 }) is none
+  expect violation(column(4), Carton { ..box, max_load: 29_999 }) == :crushed
+  expect violation(column(1), Carton { ..box, max_load: 0 }) is none
+}
+
+test "weight is shared by area of contact, and none of it rests on a gap" {
+  // The top carton has 200 mm on the left one, 100 mm over the gap and 100 mm on the right one.
+  stack = Stack.checked(box, euro, [[box_at(0, 0), box_at(500, 0)], [box_at(200, 0)]])
+  expect stack.load_in_grams(0, 0) == 6667 and stack.load_in_grams(0, 1) == 3334
+  expect stack.load_in_grams(1, 0) == 0
+  expect stack.support_percent(0, 0) == 100 and stack.support_percent(1, 0) == 75
+}
+
+test "a carton above the bottom layer can be the one that's crushed" {
+  layers: List<Layer> = [
+    [box_at(0, 0), box_at(400, 0)],
+    [box_at(200, 0)],
+    [box_at(200, 0)],
+    [box_at(200, 0)],
+  ]
+
+  expect violation(layers, Carton { ..box, max_load: 20_000 }) is none
+  expect violation(layers, Carton { ..box, max_load: 19_999 }) == :crushed
+}

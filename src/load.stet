@@ -1,0 +1,96 @@
+// How weight travels down a stack. A carton passes its own weight, and all that it carries, to the
+// cartons beneath it, in proportion to the area of contact.
+//
+// A load is counted in parts of a carton's weight, with one part for each square millimeter of the
+// base. In grams, the shares of layers that cover each other exactly would have to be rounded up,
+// and a carton that's rated for exactly three more would be refused the third.
+import ./geometry { Layer, Rect, area_on, shared_area }
+import ./goods { Carton }
+
+// The load on a base in the layer at `level`.
+pub spec fn load_on(layers: [Layer], level: Int, base: Rect) -> Int {
+  decreases layers.size - level
+
+  if not 0 <= level < layers.size - 1 { return 0 }
+  layers[level + 1].sum(top => {
+    share_of(
+      top.size_x * top.size_y + load_on(layers, level + 1, top),
+      shared_area(top, base),
+      area_on(top, layers[level]),
+    )
+  })
+}
+
+// It's rounded up, so that a load is never understated.
+spec fn share_of(force: Int, contact: Int, support: Int) -> Int {
+  if contact <= 0 or support <= 0 { 0 } else { (force * contact).ceil_div(support) }
+}
+
+pub spec fn are_loads_of(loads: [List<Int>], layers: [Layer]) -> Bool {
+  loads.size == layers.size and every level in 0..layers.size { are_loads_at(loads[level], layers, level) }
+}
+
+pub spec fn are_loads_at(loads: [Int], layers: [Layer], level: Int) -> Bool {
+  0 <= level < layers.size and loads.size == layers[level].size
+    and every at in 0..loads.size { loads[at] == load_on(layers, level, layers[level][at]) }
+}
+
+// The most that a carton may carry.
+pub fn rated(carton: Carton) -> Int { carton.max_load * carton.base_area() / carton.weight }
+
+// The part of a carton's `force` that goes through one area of contact.
+pub fn share(force: Int, contact: Int, support: Int) -> Int {
+  require contact > 0, support > 0
+  claim result == share_of(force, contact, support)
+
+  force.mul_div(contact, support, :ceiling) else panic("a share is no more than the whole")
+}
+
+// The load on every carton, layer by layer.
+pub fn loads_of(layers: [Layer]) -> List<List<Int>> {
+  claim are_loads_of(result, layers)
+
+  var loads = List.filled_by(layers.size, _ => List<Int>())
+  for level in reverse 0..layers.size {
+    invariant loads.size == layers.size
+    invariant every done in level..layers.size { are_loads_at(loads[done], layers, done) }
+
+    loads[level] = if level == layers.size - 1 {
+      List.filled(layers[level].size, 0)
+    } else {
+      loads_at(layers, level, loads[level + 1])
+    }
+  }
+
+  loads
+}
+
+fn loads_at(layers: [Layer], level: Size, above: [Int]) -> List<Int> {
+  proved require are_loads_at(above, layers, level + 1)
+  claim are_loads_at(result, layers, level)
+
+  supports = layers[level + 1].map(top => top.area_resting_on(layers[level]))
+  var loads = List<Int>()
+  for at, base in layers[level] {
+    invariant loads.size == at
+    invariant every done in 0..at { loads[done] == load_on(layers, level, layers[level][done]) }
+
+    var total = 0
+    for index, top in layers[level + 1] {
+      invariant total == layers[level + 1][..index].sum(done => {
+        share_of(
+          done.size_x * done.size_y + load_on(layers, level + 1, done),
+          shared_area(done, base),
+          area_on(done, layers[level]),
+        )
+      })
+
+      contact = shared_area(top, base)
+      if contact > 0 { total += share(top.area() + above[index], contact, supports[index]) }
+    }
+
+    loads.push(total)
+  }
+
+  loads
+}
