@@ -94,3 +94,54 @@ fn loads_at(layers: [Layer], level: Size, above: [Int]) -> List<Int> {
 
   loads
 }
+
+// A mistake in the rule for sharing could make weight vanish on its way down. It doesn't: a layer
+// carries at least the weight of all the cartons above it.
+pub proof fn no_weight_is_lost(layers: [Layer], level: Int) {
+  require 0 <= level < layers.size
+  require every upper in 1..layers.size {
+    every top in layers[upper] { area_on(top, layers[upper - 1]) > 0 }
+  }
+  decreases layers.size - level
+  claim layers[level].sum(base => load_on(layers, level, base))
+    >= layers[level + 1..].sum(layer => layer.sum(top => top.size_x * top.size_y))
+
+  if level < layers.size - 1 {
+    no_weight_is_lost(layers, level + 1)
+    layer_passes_all_down(layers, level)
+  }
+}
+
+spec fn force_of(layers: [Layer], level: Int, top: Rect) -> Int {
+  top.size_x * top.size_y + load_on(layers, level, top)
+}
+
+spec fn passed_down(force: Int, top: Rect, below: [Rect], support: Int) -> Int {
+  below.sum(base => share_of(force, shared_area(top, base), support))
+}
+
+proof fn layer_passes_all_down(layers: [Layer], level: Int) {
+  require 0 <= level < layers.size - 1
+  require every top in layers[level + 1] { area_on(top, layers[level]) > 0 }
+  claim layers[level].sum(base => load_on(layers, level, base))
+    >= layers[level + 1].sum(top => force_of(layers, level + 1, top))
+
+  below = layers[level]
+  sum_by_rows_or_columns(
+    below,
+    layers[level + 1],
+    (base, top) => share_of(force_of(layers, level + 1, top), shared_area(top, base), area_on(top, below)),
+    base => load_on(layers, level, base),
+    top => passed_down(force_of(layers, level + 1, top), top, below, area_on(top, below)),
+  )
+  prove every top in layers[level + 1] {
+    passed_down(force_of(layers, level + 1, top), top, below, area_on(top, below)) >= force_of(layers, level + 1, top)
+  } by { shares_cover_force(force_of(layers, level + 1, top), top, below, area_on(top, below)) }
+}
+
+proof fn shares_cover_force(force: Int, top: Rect, below: [Rect], support: Int) {
+  require support > 0
+  claim passed_down(force, top, below, support) * support >= force * area_on(top, below)
+
+  if below.size > 0 { shares_cover_force(force, top, below[..below.size - 1], support) }
+}

@@ -206,3 +206,40 @@ pub fn Stack.support_percent(self, level: Size, at: Size) -> Int {
   base = @layers[level][at]
   100 * support(@layers, level, base, @pallet) / base.area()
 }
+
+// However the load is shared out, the bottom layer never holds up more than its ratings add up to.
+pub proof fn bottom_layer_is_not_crushed(stack: Stack) {
+  require stack.layers.size > 0
+  claim stack.layers[1..].sum(layer => layer.size) * stack.carton.weight
+    <= stack.layers[0].size * stack.carton.max_load
+
+  layers = stack.layers
+  carton = stack.carton
+  load.no_weight_is_lost(layers, 0)
+  area_by_count(layers[1..], carton)
+  total_within_ratings(layers, layers[0], carton)
+}
+
+proof fn area_by_count(layers: [Layer], carton: Carton) {
+  require every layer in layers { has_only(layer, carton) }
+  claim layers.sum(layer => layer.sum(top => top.size_x * top.size_y))
+    == layers.sum(layer => layer.size) * (carton.length * carton.width)
+
+  if layers.last() is some(last) {
+    prove last.sum(top => top.size_x * top.size_y) == last.size * (carton.length * carton.width)
+    area_by_count(layers[..layers.size - 1], carton)
+  }
+}
+
+proof fn total_within_ratings(layers: [Layer], bases: [Rect], carton: Carton) {
+  require every base in bases {
+    load.load_on(layers, 0, base) * carton.weight <= carton.max_load * carton.length * carton.width
+  }
+
+  claim bases.sum(base => load.load_on(layers, 0, base)) * carton.weight
+    <= bases.size * (carton.max_load * carton.length * carton.width)
+
+  if bases.size > 0 {
+    total_within_ratings(layers, bases[..bases.size - 1], carton)
+  }
+}
