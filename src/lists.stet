@@ -1,0 +1,133 @@
+// Reads the staff's two lists, which are CSV files as a spreadsheet saves them.
+import csv
+import unicode
+import ./goods { Carton, Pallet, max_grams, max_millimeters }
+
+// `folder` is the name in a form that any file system accepts. It's unique in its list.
+pub data Named<T> { name: Text, folder: Text, item: T }
+
+pub data Mistake { line: Int, message: Text }
+
+type Kilograms = Decimal(3)
+type LengthCell = Int where 1 <= it <= max_millimeters, "must be from 1 to 100000"
+type DistanceCell = Int where 0 <= it <= max_millimeters, "must be from 0 to 100000"
+type PercentCell = Int where 1 <= it <= 100, "must be from 1 to 100"
+type WeightCell = Kilograms where 1 <= it.units <= max_grams, "must be from 0.001 to 100000"
+type RatingCell = Kilograms where 0 <= it.units <= max_grams, "must be from 0 to 100000"
+
+data CartonRow {
+  length_mm: LengthCell,
+  width_mm: LengthCell,
+  height_mm: LengthCell,
+  weight_kg: WeightCell,
+  max_load_kg: RatingCell,
+}
+
+// Every column has to be there, so that a misspelled heading can't lift a limit.
+data CustomerRow {
+  pallet_length_mm: LengthCell,
+  pallet_width_mm: LengthCell,
+  pallet_height_mm: DistanceCell,
+  max_height_mm: LengthCell,
+  overhang_mm: DistanceCell,
+  min_support_percent: PercentCell,
+  max_cargo_kg: WeightCell?,
+}
+
+CartonRow is csv.Csv
+CustomerRow is csv.Csv
+
+pub fn read_cartons(text: Str) -> List<Named<Carton>> {
+  read_list<CartonRow, Carton>(text, (row, _) => Carton {
+    length: row.length_mm,
+    width: row.width_mm,
+    height: row.height_mm,
+    weight: row.weight_kg.units,
+    max_load: row.max_load_kg.units,
+  })
+}
+
+pub fn read_customers(text: Str) -> List<Named<Pallet>> {
+  read_list<CustomerRow, Pallet>(text, (row, line) => {
+    if row.max_height_mm <= row.pallet_height_mm {
+      fail Mistake {
+        line,
+        message: "max_height_mm includes the pallet, so it must be above pallet_height_mm",
+      }
+    }
+
+    Pallet {
+      length: row.pallet_length_mm,
+      width: row.pallet_width_mm,
+      deck_height: row.pallet_height_mm,
+      max_height: row.max_height_mm,
+      overhang: row.overhang_mm,
+      min_support: row.min_support_percent,
+      max_cargo: if row.max_cargo_kg is some(limit) { limit.units } else { none },
+    }
+  })
+}
+
+fn read_list<Row: csv.Csv + Owned, T: Owned>(
+  text: Str,
+  convert: fn(Row, Int) -> T fails Mistake,
+) -> List<Named<T>> {
+  read_rows<Row, T>(text, convert) catch e {
+    fail match e {
+      Mistake(mistake) => mistake
+      csv.ParseError(bad) => Mistake { line: bad.line, message: "{bad.kind.message()}" }
+      csv.RecordError(bad) => Mistake { line: bad.line, message: "{bad.column}: {bad.message}" }
+    }
+  }
+}
+
+fn read_rows<Row: csv.Csv + Owned, T: Owned>(
+  text: Str,
+  convert: fn(Row, Int) -> T fails Mistake,
+) -> List<Named<T>> {
+  // A spreadsheet separates cells by semicolons where numbers have a decimal comma.
+  separator = csv.guess_separator(text)
+  options = csv.RecordOptions {
+    trim_cells: true,
+    decimal_mark: if separator == ';' { :comma } else { :point },
+  }
+
+  var reader = csv.named_reader(text, separator)
+  reader.rename_columns(name => name.trim().lower_ascii())
+  var items = List<Named<T>>(), first_lines = Map<Text, Int>()
+  while reader.next() {
+    if reader.row.all(cell => cell.is_blank()) { continue }
+    line = reader.line
+    cell = reader.get("name")
+      else fail Mistake { line: 1, message: "there's no column called name" }
+    name = unicode.trim(cell)
+    if name.is_empty() { fail Mistake { line, message: "the name is blank" } }
+
+    // Some file systems ignore case, and two items must never share a folder.
+    folder = folder_for(name)
+    key = unicode.name_key(folder)
+    if first_lines.get(key) is some(first) {
+      fail Mistake { line, message: "the name is too like the one on line {first}" }
+    }
+
+    first_lines[key] = line
+    row = reader.decode<Row>(options)
+    items.push(Named { name, folder, item: convert(row, line) })
+  }
+
+  if items.is_empty() { fail Mistake { line: 1, message: "the list is empty" } }
+  items
+}
+
+fn folder_for(name: Str) -> Text {
+  var folder = ""
+  chars = name.char_list()
+  for at, c in chars {
+    is_at_an_end = at == 0 or at == chars.size - 1
+    is_reserved = c is '/' | '\\' | ':' | '*' | '?' | '"' | '<' | '>' | '|'
+    is_unsafe = is_reserved or Int(c) < 32 or c.is_unsafe_to_print() or (c == '.' and is_at_an_end)
+    folder.push_char(if is_unsafe { '_' } else { c })
+  }
+
+  folder
+}

@@ -1,0 +1,75 @@
+import ./samples { box, euro }
+
+const carton_header = "name,length_mm,width_mm,height_mm,weight_kg,max_load_kg\n"
+
+const customer_header = "name,pallet_length_mm,pallet_width_mm,pallet_height_mm,max_height_mm,"
+  + "overhang_mm,min_support_percent,max_cargo_kg\n"
+
+fn carton_mistake(text: Str) -> Text {
+  _ = read_cartons(text) catch e { return "{e.line}: {e.message}" }
+  "none"
+}
+
+fn customer_mistake(text: Str) -> Text {
+  _ = read_customers(text) catch e { return "{e.line}: {e.message}" }
+  "none"
+}
+
+test "reads cartons and customers" {
+  expect read_cartons(carton_header + "Box,400,300,250,10,100\n")
+    == [Named { name: "Box", folder: "Box", item: box }]
+  customers =
+    read_customers(customer_header + "A,1200,800,150,1150,0,75,\nB,1200,800,150,1150,5,75,0.5\n")
+  expect customers.map(customer => customer.item)
+    == [euro, Pallet { ..euro, overhang: 5, max_cargo: 500 }]
+}
+
+test "reads what a spreadsheet saves" {
+  text = "\u{feff}Width_mm; Name;note;length_mm;height_mm;weight_kg;max_load_kg\r\n"
+    + "300; Box ;fragile;400;250;10,25;100\r\n;;;;;;\r\n"
+  expect read_cartons(text)
+    == [Named { name: "Box", folder: "Box", item: Carton { ..box, weight: 10_250 } }]
+}
+
+fn row_mistake(rows: Str) -> Text { carton_mistake(carton_header + rows) }
+
+test "a bad number is reported with its line and column" {
+  expect row_mistake("A,1,1,1,1,0\nB,0,1,1,1,1") == "3: length_mm: must be from 1 to 100000"
+  expect row_mistake("A,1,100001,1,1,1") == "2: width_mm: must be from 1 to 100000"
+  expect row_mistake("A,1,1,1.5,1,1") == "2: height_mm: must be a whole number"
+  expect row_mistake("A,1,1,1,0,1") == "2: weight_kg: must be from 0.001 to 100000"
+  expect row_mistake("A,1,1,1,1,-1") == "2: max_load_kg: must be from 0 to 100000"
+  expect row_mistake("A,1,1") == "2: a row has a different number of cells than the header"
+  expect customer_mistake(customer_header + "A,1200,800,150,1150,0,0,")
+    == "2: min_support_percent: must be from 1 to 100"
+  expect customer_mistake(customer_header + "A,1200,800,150,150,0,75,")
+    == "2: max_height_mm includes the pallet, so it must be above pallet_height_mm"
+}
+
+test "a point between semicolons isn't guessed at, since it may mark thousands" {
+  expect carton_mistake(carton_header.replace(",", ";") + "A;1;1;1;1.500;1")
+    == "2: weight_kg: has a point, but its decimal mark should be a comma"
+}
+
+test "a misspelled heading doesn't lift a limit" {
+  header = customer_header.replace("max_cargo_kg", "max_kg")
+  expect customer_mistake(header + "A,1200,800,150,1150,0,75,5")
+    == "2: max_cargo_kg: there's no column with this name"
+}
+
+test "a list needs rows, and each needs a name of its own" {
+  expect carton_mistake(each("", carton_header)) == "1: the list is empty"
+  expect carton_mistake("a,b\n1,2") == "1: there's no column called name"
+  expect row_mistake(" ,1,1,1,1,1") == "2: the name is blank"
+  expect row_mistake("a/b,1,1,1,1,1\nA:B,1,1,1,1,1") == "3: the name is too like the one on line 2"
+}
+
+expect folder_for("Müller 1.5 L") == "Müller 1.5 L"
+expect folder_for("..") == "__"
+expect folder_for("../a\\b\n.") == "_._a_b__"
+
+test "damaged input is read or refused" (position: u16, byte: u8) {
+  var input = copy (carton_header + "\"A\",400,300,250,10.5,100\n").bytes
+  input[Int(position) % input.size] = byte
+  _ = carton_mistake(input.utf8_lossy())
+}
