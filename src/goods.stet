@@ -26,3 +26,7 @@ pub data Pallet {
 }
 
 pub fn Carton.base_area(self) -> Int { @length * @width }
+
+pub fn Pallet.is_enough_support(self, supported: Int, base_area: Int) -> Bool {
+  100 * supported >= @min_support * base_area
+}

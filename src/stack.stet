@@ -148,7 +148,7 @@ fn has_support(layers: [Layer], pallet: Pallet) -> Bool {
 
   for level, layer in layers {
     for base in layer {
-      if 100 * support(layers, level, base, pallet) < pallet.min_support * base.area() {
+      if not pallet.is_enough_support(support(layers, level, base, pallet), base.area()) {
         return false
       }
     }
