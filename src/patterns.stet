@@ -4,11 +4,14 @@ import ./goods { Carton, Length, Pallet }
 
 pub table Family | title: Str {
   rows           | "rows"
+  split          | "split blocks"
 }
 
 pub data Pattern { family: Family, bases: Layer }
 
 data Extent { x: Int, y: Int }
+
+fn Extent.turned(self) -> Extent { Extent { x: @y, y: @x } }
 
 // A grid of cartons that all face the same way. Any slack in `span` is spread between them.
 data Block { x: Int, y: Int, columns: Int, rows: Int, base: Extent, span: Extent }
@@ -82,23 +85,128 @@ fn spans(side: Length, carton: Carton, pallet: Pallet) -> List<Int> {
     }
   }
 
+  mixed = mixed_lengths(carton, side + 1, longest)
+  picks = min(mixed.size, mixed_lengths_tried)
+  for pick in 1..=picks { lengths.push_unique(mixed[pick * mixed.size / picks - 1]) }
   lengths
 }
 
-// Returns nothing if the carton doesn't fit on the pallet at all.
-pub fn find(carton: Carton, pallet: Pallet) -> List<Pattern> {
-  lengthwise = Extent { x: carton.length, y: carton.width }
-  crosswise = Extent { x: carton.width, y: carton.length }
-  var layouts = List<Layout>()
-  for x in spans(pallet.length, carton, pallet) {
-    for y in spans(pallet.width, carton, pallet) {
-      for base in [lengthwise, crosswise] {
-        block = fill(Extent { x, y }, base)
-        layout = Layout { family: :rows, size: block.span, blocks: [block] }
-        if block.count() > 0 and layout.stands_on_deck(pallet) { layouts.push_unique(layout) }
-      }
+const mixed_lengths_tried = 4
+
+// The lengths from `low` to `high` that a line of cartons facing both ways can have, in order.
+fn mixed_lengths(carton: Carton, low: Int, high: Int) -> List<Int> {
+  var lengths = Set<Int>()
+  for lengthwise in 1..=high / carton.length {
+    used = lengthwise * carton.length
+    for crosswise in max((low - used).ceil_div(carton.width), 1)..=(high - used) / carton.width {
+      lengths.add(used + crosswise * carton.width)
     }
   }
 
+  lengths.keys().sorted()
+}
+
+// The densest layouts often can't cross their seams, so slightly emptier ones are kept too.
+const counts_kept = 3
+
+// The best layouts of one family, best first.
+type Shortlist {
+  pallet: Pallet,
+  kept_per_count: Int,
+  layouts: List<Layout> = [],
+  least_count: Int = 1,
+}
+
+fn Layout.rank(self, pallet: Pallet) -> (Int, Int, Int) {
+  overhang = max(max(@size.x - pallet.length, @size.y - pallet.width), 0)
+  (-@count(), overhang, @size.x * @size.y)
+}
+
+fn Shortlist.offer(edit self, take layout: Layout) {
+  count = layout.count()
+  if count < @least_count or not layout.stands_on_deck(@pallet) or @layouts.has(layout) { return }
+
+  rank = layout.rank(@pallet)
+  @layouts.insert(@layouts.partition_point(other => other.rank(@pallet) <= rank), layout)
+  var kept = List<Layout>(), counts = 0
+  for group in @layouts.chunks_by(other => other.count()) {
+    kept.extend(group.first_items(@kept_per_count))
+    counts += 1
+    if counts == counts_kept {
+      @least_count = group[0].count()
+      break
+    }
+  }
+
+  @layouts = kept
+}
+
+fn offer_rows(edit list: Shortlist, room: Extent, base: Extent) {
+  block = fill(room, base)
+  list.offer(Layout { family: :rows, size: block.span, blocks: [block] })
+}
+
+// Two blocks side by side, facing different ways. The shallower one is spread out, so that the
+// layer's corners are square and can support its mirror image.
+fn side_by_side(room: Extent, base: Extent, columns: Int) -> Layout? {
+  left = fill(Extent { x: columns * base.x, y: room.y }, base)
+  right = fill(Extent { x: room.x - left.span.x, y: room.y }, base.turned())
+  if left.count() == 0 or right.count() == 0 { return none }
+
+  depth = max(left.span.y, right.span.y)
+  Layout {
+    family: :split,
+    size: Extent { x: left.span.x + right.span.x, y: depth },
+    blocks: [
+      Block { ..left, span: Extent { x: left.span.x, y: depth } },
+      Block { ..right, x: left.span.x, span: Extent { x: right.span.x, y: depth } },
+    ],
+  }
+}
+
+// Swaps x and y.
+fn Layout.turned(self) -> Layout {
+  blocks = @blocks.map(block => Block {
+    x: block.y,
+    y: block.x,
+    columns: block.rows,
+    rows: block.columns,
+    base: block.base.turned(),
+    span: block.span.turned(),
+  })
+
+  Layout { family: @family, size: @size.turned(), blocks }
+}
+
+fn offer_splits(edit list: Shortlist, room: Extent, base: Extent) {
+  for columns in 1..=room.x / base.x {
+    if side_by_side(room, base, columns) is some(layout) { list.offer(layout) }
+  }
+
+  for rows in 1..=room.y / base.x {
+    if side_by_side(room.turned(), base, rows) is some(layout) { list.offer(layout.turned()) }
+  }
+}
+
+// Returns the fullest patterns first, or nothing if the carton doesn't fit on the pallet at all.
+pub fn find(carton: Carton, pallet: Pallet) -> List<Pattern> {
+  // Small cartons have many layouts that are as good as each other, and each is slow to try.
+  cartons_in_layer = pallet.length * pallet.width / carton.base_area()
+  empty = Shortlist { pallet, kept_per_count: (300 / max(cartons_in_layer, 1)).clamp(1, 8) }
+  var rows = Shortlist { ..empty, kept_per_count: 8 }, splits = copy empty
+
+  base = Extent { x: carton.length, y: carton.width }
+  for x in spans(pallet.length, carton, pallet) {
+    for y in spans(pallet.width, carton, pallet) {
+      room = Extent { x, y }
+      offer_rows(edit rows, room, base)
+      if carton.length == carton.width { continue }
+
+      offer_rows(edit rows, room, base.turned())
+      offer_splits(edit splits, room, base)
+    }
+  }
+
+  layouts = rows.layouts + splits.layouts
   layouts.sorted_by(layout => -layout.count()).map(layout => layout.expand(pallet))
 }

@@ -28,6 +28,26 @@ test "a carton that's larger than the pallet needs overhang" {
   expect most(1300, 700, Pallet { ..euro, overhang: 50 }) == 1
 }
 
+fn most_by(family: Family, length: Length, width: Length, pallet: Pallet) -> Int {
+  patterns = find(Carton { ..box, length, width }, pallet)
+  patterns.filter(pattern => pattern.family == family).map(pattern => pattern.bases.size).max()
+    else 0
+}
+
+const industrial = Pallet { ..euro, width: 1000 }
+
+test "split blocks fill a pallet that rows can't, whichever way it lies" {
+  pallet = each(industrial, Pallet { ..euro, length: 1000, width: 1200 })
+  expect most_by(:rows, 400, 300, pallet) == 9
+  expect most_by(:split, 400, 300, pallet) == 10
+}
+
+test "split blocks can use overhang that rows can't" {
+  // One row of 400 and two of 300 are 1000 deep.
+  expect most_by(:split, 400, 300, Pallet { ..euro, width: 990, overhang: 4 }) < 10
+  expect most_by(:split, 400, 300, Pallet { ..euro, width: 990, overhang: 5 }) == 10
+}
+
 type Side = Int where 3 <= it <= 30
 type DeckSide = Int where 1 <= it <= 40
 type Overhang = Int where 0 <= it <= 12
