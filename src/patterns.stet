@@ -5,6 +5,7 @@ import ./goods { Carton, Length, Pallet }
 pub table Family | title: Str {
   rows           | "rows"
   split          | "split blocks"
+  pinwheel       | "pinwheel"
 }
 
 pub data Pattern { family: Family, bases: Layer }
@@ -117,9 +118,9 @@ type Shortlist {
   least_count: Int = 1,
 }
 
-fn Layout.rank(self, pallet: Pallet) -> (Int, Int, Int) {
+fn Layout.rank(self, pallet: Pallet) -> (Int, Int, Int, Int) {
   overhang = max(max(@size.x - pallet.length, @size.y - pallet.width), 0)
-  (-@count(), overhang, @size.x * @size.y)
+  (-@count(), overhang, @blocks.size, @size.x * @size.y)
 }
 
 fn Shortlist.offer(edit self, take layout: Layout) {
@@ -164,6 +165,27 @@ fn side_by_side(room: Extent, base: Extent, columns: Int) -> Layout? {
   }
 }
 
+// One block at the side, and the rest of the room split the other way, with `rows` in front.
+fn in_three(room: Extent, base: Extent, columns: Int, rows: Int) -> Layout? {
+  left = fill(Extent { x: columns * base.x, y: room.y }, base)
+  rest = room.x - left.span.x
+  front = fill(Extent { x: rest, y: rows * base.y }, base)
+  back = fill(Extent { x: rest, y: room.y - front.span.y }, base.turned())
+  if left.count() == 0 or front.count() == 0 or back.count() == 0 { return none }
+
+  width = max(front.span.x, back.span.x)
+  depth = max(left.span.y, front.span.y + back.span.y)
+  Layout {
+    family: :split,
+    size: Extent { x: left.span.x + width, y: depth },
+    blocks: [
+      Block { ..left, span: Extent { x: left.span.x, y: depth } },
+      Block { ..front, x: left.span.x + width - front.span.x },
+      Block { ..back, x: left.span.x + width - back.span.x, y: depth - back.span.y },
+    ],
+  }
+}
+
 // Swaps x and y.
 fn Layout.turned(self) -> Layout {
   blocks = @blocks.map(block => Block {
@@ -178,13 +200,83 @@ fn Layout.turned(self) -> Layout {
   Layout { family: @family, size: @size.turned(), blocks }
 }
 
-fn offer_splits(edit list: Shortlist, room: Extent, base: Extent) {
+// The layouts whose first cut runs from front to back.
+fn splits_across(room: Extent, base: Extent) -> List<Layout> {
+  var layouts = List<Layout>()
   for columns in 1..=room.x / base.x {
-    if side_by_side(room, base, columns) is some(layout) { list.offer(layout) }
+    if side_by_side(room, base, columns) is some(layout) { layouts.push(layout) }
   }
 
-  for rows in 1..=room.y / base.x {
-    if side_by_side(room.turned(), base, rows) is some(layout) { list.offer(layout.turned()) }
+  for facing in [base, base.turned()] {
+    for columns in 1..=room.x / facing.x {
+      for rows in 1..=room.y / facing.y {
+        if in_three(room, facing, columns, rows) is some(layout) { layouts.push(layout) }
+      }
+    }
+  }
+
+  layouts
+}
+
+fn offer_splits(edit list: Shortlist, room: Extent, base: Extent) {
+  for layout in splits_across(room, base) { list.offer(layout) }
+  for layout in splits_across(room.turned(), base) { list.offer(layout.turned()) }
+}
+
+// Four blocks chase each other around the corners, and a fifth may fill the hole:
+//
+//     D D C C C
+//     D D . B B
+//     A A A B B
+//
+// A and C face one way and are chosen. B and D face the other, and take the room that's left.
+fn offer_pinwheels(edit list: Shortlist, room: Extent, base: Extent) {
+  var corners = List<Block>()
+  for columns in 1..=(room.x - base.y) / base.x {
+    for rows in 1..=(room.y - base.x) / base.y {
+      corners.push(fill(Extent { x: columns * base.x, y: rows * base.y }, base))
+    }
+  }
+
+  // Swapping A and C only turns the pattern around, so each pair is tried once.
+  for index, a in corners {
+    for c in corners[index..] {
+      b = fill(Extent { x: room.x - a.span.x, y: room.y - c.span.y }, base.turned())
+      d = fill(Extent { x: room.x - c.span.x, y: room.y - a.span.y }, base.turned())
+      hole = Extent { x: room.x - b.span.x - d.span.x, y: room.y - a.span.y - c.span.y }
+      if hole.x < 0 or hole.y < 0 { continue }
+
+      along = fill(hole, base)
+      across = fill(hole, base.turned())
+      middle = if across.count() > along.count() { across } else { along }
+      if a.count() + b.count() + c.count() + d.count() + middle.count() >= list.least_count {
+        list.offer(pinwheel(a, b, c, d, middle))
+      }
+    }
+  }
+}
+
+// Draws the blocks together, with each of the four in its own corner.
+fn pinwheel(a: Block, b: Block, c: Block, d: Block, middle: Block) -> Layout {
+  size = Extent {
+    x: max(max(a.span.x + b.span.x, d.span.x + c.span.x), d.span.x + middle.span.x + b.span.x),
+    y: max(max(a.span.y + d.span.y, b.span.y + c.span.y), a.span.y + middle.span.y + c.span.y),
+  }
+
+  Layout {
+    family: :pinwheel,
+    size,
+    blocks: [
+      a,
+      Block { ..b, x: size.x - b.span.x },
+      Block { ..c, x: size.x - c.span.x, y: size.y - c.span.y },
+      Block { ..d, y: size.y - d.span.y },
+      Block {
+        ..middle,
+        x: (d.span.x + size.x - b.span.x - middle.span.x) / 2,
+        y: (a.span.y + size.y - c.span.y - middle.span.y) / 2,
+      },
+    ],
   }
 }
 
@@ -193,7 +285,7 @@ pub fn find(carton: Carton, pallet: Pallet) -> List<Pattern> {
   // Small cartons have many layouts that are as good as each other, and each is slow to try.
   cartons_in_layer = pallet.length * pallet.width / carton.base_area()
   empty = Shortlist { pallet, kept_per_count: (300 / max(cartons_in_layer, 1)).clamp(1, 8) }
-  var rows = Shortlist { ..empty, kept_per_count: 8 }, splits = copy empty
+  var rows = Shortlist { ..empty, kept_per_count: 8 }, splits = copy empty, pinwheels = copy empty
 
   base = Extent { x: carton.length, y: carton.width }
   for x in spans(pallet.length, carton, pallet) {
@@ -204,9 +296,11 @@ pub fn find(carton: Carton, pallet: Pallet) -> List<Pattern> {
 
       offer_rows(edit rows, room, base.turned())
       offer_splits(edit splits, room, base)
+      offer_pinwheels(edit pinwheels, room, base)
+      offer_pinwheels(edit pinwheels, room, base.turned())
     }
   }
 
-  layouts = rows.layouts + splits.layouts
+  layouts = rows.layouts + splits.layouts + pinwheels.layouts
   layouts.sorted_by(layout => -layout.count()).map(layout => layout.expand(pallet))
 }

@@ -48,6 +48,57 @@ test "split blocks can use overhang that rows can't" {
   expect most_by(:split, 400, 300, Pallet { ..euro, width: 990, overhang: 5 }) == 10
 }
 
+test "a pinwheel fills a square that no straight cut can" {
+  pallet = Pallet { ..euro, length: 1000, width: 1000 }
+  expect most_by(:split, 600, 400, pallet) == 3
+  expect most_by(:pinwheel, 600, 400, pallet) == 4
+}
+
+// Each leaves less than one carton's area empty, so nothing could do better.
+test "finds the best possible layer in some tight cases" {
+  expect most(400, 300, Pallet { ..euro, length: 1400, width: 1100 }) == 12
+  expect most(300, 200, Pallet { ..euro, length: 1100, width: 1100 }) == 20
+  expect most(300, 200, Pallet { ..euro, length: 1600, width: 1100 }) == 29
+}
+
+// A 23rd carton would fit, but only with patterns nested inside the blocks.
+expect most(250, 150, Pallet { ..euro, length: 1100, width: 800 }) == 22
+
+// Tries every way to cut the deck into five rectangles around a middle one, with rows in each.
+fn most_in_five_blocks(length: Int, width: Int, deck_x: Int, deck_y: Int) -> Int {
+  var best = 0
+  for x1 in 0..=deck_x {
+    for x2 in x1..=deck_x {
+      for y1 in 0..=deck_y {
+        for y2 in y1..=deck_y {
+          parts = [
+            (x2, y1),
+            (deck_x - x2, y2),
+            (deck_x - x1, deck_y - y2),
+            (x1, deck_y - y1),
+            (x2 - x1, y2 - y1),
+          ]
+          best = max(
+            best,
+            parts.sum(((x, y)) => max((x / length) * (y / width), (x / width) * (y / length))),
+          )
+        }
+      }
+    }
+  }
+
+  best
+}
+
+test "on small decks, no five blocks hold more" {
+  (length, width) = each((3, 2), (4, 3), (5, 2), (5, 3), (7, 4))
+  deck_x = each(4..=16)
+  for deck_y in 4..=14 {
+    found = most(length, width, Pallet { ..euro, length: deck_x, width: deck_y })
+    expect found >= most_in_five_blocks(length, width, deck_x, deck_y)
+  }
+}
+
 type Side = Int where 3 <= it <= 30
 type DeckSide = Int where 1 <= it <= 40
 type Overhang = Int where 0 <= it <= 12
