@@ -61,3 +61,20 @@ pub fn Rect.area_resting_on(self, below: [Rect]) -> Int {
 
   below.sum(other => shared_area(self, other))
 }
+
+// The smallest rectangle that holds the whole layer.
+pub data Bounds { left: Int, right: Int, front: Int, back: Int }
+
+pub fn bounds(layer: [Rect]) -> Bounds {
+  require layer.size > 0
+
+  var all = Bounds { left: layer[0].x, right: layer[0].x, front: layer[0].y, back: layer[0].y }
+  for base in layer {
+    all.left = min(all.left, base.x)
+    all.right = max(all.right, base.right())
+    all.front = min(all.front, base.y)
+    all.back = max(all.back, base.back())
+  }
+
+  all
+}

@@ -38,6 +38,12 @@ pub fn Pairing.count(self, layers: Size) -> Int {
   (layers + 1) / 2 * @layer_size(0) + layers / 2 * @layer_size(1)
 }
 
+// How many layers this many cartons would complete.
+pub fn Pairing.layers_filled_by(self, cartons: Size) -> Size {
+  both = @count(2)
+  2 * (cartons / both) + if cartons % both >= @layer_size(0) { 1 } else { 0 }
+}
+
 pub fn Pairing.all_places(self, level: Size) -> List<Size> {
   List.filled_by(@layer_size(level), at => at)
 }

@@ -1,5 +1,5 @@
 // Finds ways to lay out one layer. Each is centered on the pallet, and could stand on its deck.
-import ./geometry { Layer, Rect, deck, shared_area }
+import ./geometry { Layer, Rect, bounds, deck, shared_area }
 import ./goods { Carton, Length, Pallet }
 
 pub table Family | title: Str {
@@ -9,6 +9,25 @@ pub table Family | title: Str {
 }
 
 pub data Pattern { family: Family, bases: Layer }
+
+// The pattern as it is, mirrored each way, and turned half around, without repeats. It's mirrored
+// within its own edges, since they may be half a millimeter off the pallet's center.
+pub fn Pattern.images(self) -> List<Pattern> {
+  edges = bounds(@bases)
+  var images = List<Pattern>()
+  for (flips_x, flips_y) in [(false, false), (true, false), (false, true), (true, true)] {
+    var bases = @bases.map(base => Rect {
+      ..base,
+      x: if flips_x { edges.left + edges.right - base.right() } else { base.x },
+      y: if flips_y { edges.front + edges.back - base.back() } else { base.y },
+    })
+
+    bases.sort_by(base => (base.y, base.x))
+    images.push_unique(Pattern { family: @family, bases })
+  }
+
+  images
+}
 
 data Extent { x: Int, y: Int }
 
