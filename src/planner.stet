@@ -1,7 +1,6 @@
 // Chooses the stack for one carton on one customer's pallet.
-import ./geometry { Layer }
+import ./candidate { Bond, Candidate, Room, stack_up }
 import ./goods { Carton, Pallet }
-import ./pairing { Pairing }
 import ./patterns { Family, Pattern }
 import ./stack { Stack }
 
@@ -11,12 +10,6 @@ pub const default_interlock_cost = 20
 
 pub data Wishes {
   interlock_cost: Percent = default_interlock_cost,  // of the fullest stack's cartons
-}
-
-pub table Bond | title: Str {
-  interlocked  | "interlocked"
-  loose        | "not interlocked"
-  single_layer | "single layer"
 }
 
 pub data Plan {
@@ -34,122 +27,18 @@ pub table Misfit | reason: Str {
   too_large      | "too large for the pallet"
 }
 
-// What the customer's limits leave room for.
-data Room { carton: Carton, pallet: Pallet, layers: Size, cartons: Int? }
-
-fn Room.new(carton: Carton, pallet: Pallet) -> Room {
-  Room {
-    carton,
-    pallet,
-    layers: max(pallet.max_height - pallet.deck_height, 0) / carton.height,
-    cartons: pallet.max_cargo.map(limit => limit / carton.weight),
-  }
-}
-
-// The fields are in order of importance, and larger is better.
-data Merit {
-  count: Int,
-  lowness: Int,
-  snugness: Int,
-  unity: Int,
-  crossing_percent: Int,
-  least_support: Int,
-}
-
-Merit is Ordered
-
-// Complete layers up to `top_level`, and the places that are used on that one.
-data Candidate {
-  patterns: [Pattern; 2],
-  pairing: Pairing,
-  top_level: Size,
-  top: List<Size>,
-  merit: Merit,
-}
-
-fn Candidate.new(
-  room: Room,
-  take patterns: [Pattern; 2],
-  take pairing: Pairing,
-  top_level: Size,
-  take top: List<Size>,
-) -> Candidate {
-  count = pairing.count(top_level) + top.size
-  var crossing = 0, least_support = room.carton.base_area()
-
-  // Levels 1 and 2 stand for all the complete layers that repeat them.
-  for level in 1..min(top_level, 3) {
-    places = pairing.all_places(level)
-    crossing += (top_level - level + 1) / 2 * pairing.count_crossing(level, places)
-    if pairing.least_support(level, places) is some(least) {
-      least_support = min(least_support, least)
-    }
-  }
-
-  if top_level > 0 {
-    crossing += pairing.count_crossing(top_level, top)
-    if pairing.least_support(top_level, top) is some(least) {
-      least_support = min(least_support, least)
-    }
-  }
-
-  var overhang = 0
-  for pattern in patterns {
-    for base in pattern.bases { overhang = max(overhang, base.overhang(room.pallet)) }
-  }
-
-  merit = Merit {
-    count,
-    lowness: -top_level,
-    snugness: -overhang,
-    unity: if top_level == 0 { 0 } else { -pairing.count_towers() },
-    crossing_percent: if top_level == 0 {
-      0
-    } else {
-      100 * crossing / (count - pairing.layer_size(0))
-    },
-    least_support,
-  }
-
-  Candidate { patterns, pairing, top_level, top, merit }
-}
-
-fn Candidate.bond(self) -> Bond {
-  if @top_level == 0 {
-    :single_layer
-  } else if @merit.crossing_percent >= 50 {
-    :interlocked
-  } else {
-    :loose
-  }
-}
-
-fn stack_up(room: Room, take patterns: [Pattern; 2]) -> Candidate? {
-  pairing = Pairing(room.carton, patterns[0].bases, patterns[1].bases)
-  most = if room.cartons is some(limit) {
-    min(room.layers, pairing.layers_filled_by(limit))
-  } else {
-    room.layers
-  }
-
-  if most == 0 { return none }
-
-  top_level = pairing.complete_layers(most, room.pallet) - 1
-  Candidate(room, patterns, pairing, top_level, pairing.all_places(top_level))
-}
-
 // The best so far of all the stacks, and of the interlocked ones.
 type Leaders { fullest: Candidate? = none, interlocked: Candidate? = none }
 
-fn Leaders.consider(edit self, candidate: Candidate) {
-  keep_better(edit @fullest, candidate)
-  if candidate.bond() == :interlocked { keep_better(edit @interlocked, candidate) }
+fn Leaders.consider(edit self, entry: Candidate) {
+  keep_better(edit @fullest, entry)
+  if entry.bond() == :interlocked { keep_better(edit @interlocked, entry) }
 }
 
 // A tie goes to the earlier one, which has the simpler patterns.
-fn keep_better(edit best: Candidate?, candidate: Candidate) {
-  if best is some(held) and held.merit >= candidate.merit { return }
-  best = candidate
+fn keep_better(edit best: Candidate?, entry: Candidate) {
+  if best is some(held) and held.merit >= entry.merit { return }
+  best = entry
 }
 
 // Whether these two patterns could hold as many as the best interlocked stack so far.
@@ -173,7 +62,7 @@ fn search(room: Room, found: [Pattern]) -> Leaders {
   for (i, j) in pairs {
     if not leaders.has_room_for(room, found[i], found[j]) { continue }
     for second in images[j] {
-      if stack_up(room, [found[i], second]) is some(candidate) { leaders.consider(candidate) }
+      if stack_up(room, [found[i], second]) is some(entry) { leaders.consider(entry) }
     }
   }
 
@@ -182,12 +71,6 @@ fn search(room: Room, found: [Pattern]) -> Leaders {
 
 fn is_worth_it(interlocked: Int, fullest: Int, cost: Percent) -> Bool {
   100 * interlocked >= (100 - cost) * fullest
-}
-
-fn Candidate.layers(self) -> List<Layer> {
-  var layers = List.filled_by(@top_level, level => @patterns[level % 2].bases)
-  layers.push(@top.map(at => @patterns[@top_level % 2].bases[at]))
-  layers
 }
 
 pub fn plan(carton: Carton, pallet: Pallet, wishes: Wishes = Wishes {}) -> Plan {
