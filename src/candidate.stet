@@ -1,5 +1,5 @@
 // One way to stack a pallet from two patterns, and how good it is.
-import ./geometry { Layer }
+import ./geometry { Layer, Rect, bounds }
 import ./goods { Carton, Pallet }
 import ./pairing { Pairing }
 import ./patterns { Pattern }
@@ -10,16 +10,30 @@ pub table Bond | title: Str {
   single_layer | "single layer"
 }
 
-// What the customer's limits leave room for.
-pub data Room { carton: Carton, pallet: Pallet, layers: Size, cartons: Int? }
+// What stops one more carton from going on.
+pub table Limit | title: Str {
+  height | "height"
+  weight | "weight"
+  strength | "carton strength"
+  support | "support"
+  request | "--max-cartons"
+}
 
-pub fn Room.new(carton: Carton, pallet: Pallet) -> Room {
+// What the customer's limits leave room for.
+pub data Room { carton: Carton, pallet: Pallet, layers: Size, by_weight: Size?, requested: Size? }
+
+pub fn Room.new(carton: Carton, pallet: Pallet, requested: Size?) -> Room {
   Room {
     carton,
     pallet,
     layers: max(pallet.max_height - pallet.deck_height, 0) / carton.height,
-    cartons: pallet.max_cargo.map(limit => limit / carton.weight),
+    by_weight: pallet.max_cargo.map(limit => limit / carton.weight),
+    requested,
   }
+}
+
+fn Room.cartons(self) -> Size? {
+  if @by_weight is some(a) and @requested is some(b) { min(a, b) } else { @by_weight else @requested }
 }
 
 // The fields are in order of importance, and larger is better.
@@ -30,6 +44,7 @@ pub data Merit {
   unity: Int,
   crossing_percent: Int,
   least_support: Int,
+  compactness: Int,
 }
 
 pub Merit is Ordered
@@ -85,6 +100,9 @@ fn Candidate.new(
       100 * crossing / (count - pairing.layer_size(0))
     },
     least_support,
+    compactness: if top.size == pairing.layer_size(top_level) { 0 } else {
+      -bounds(top.map(at => patterns[top_level % 2].bases[at])).area()
+    },
   }
 
   Candidate { patterns, pairing, top_level, top, merit }
@@ -100,23 +118,87 @@ pub fn Candidate.bond(self) -> Bond {
   }
 }
 
-pub fn stack_up(room: Room, take patterns: [Pattern; 2]) -> Candidate? {
+// Stacks complete layers, and then a partial one if it can all go in the middle. The room has to
+// allow at least one carton.
+pub fn stack_up(room: Room, take patterns: [Pattern; 2]) -> Candidate {
   pairing = Pairing(room.carton, patterns[0].bases, patterns[1].bases)
-  most = if room.cartons is some(limit) {
-    min(room.layers, pairing.layers_filled_by(limit))
-  } else {
-    room.layers
+  most = if room.cartons() is some(limit) { min(room.layers, pairing.layers_filled_by(limit)) } else { room.layers }
+  complete = if most == 0 { 0 } else { pairing.complete_layers(most, room.pallet) }
+
+  wanted = cartons_wanted(room, pairing, complete)
+  if wanted > 0 {
+    top = copy places_from_middle(room, patterns, pairing, complete).first_items(wanted)
+    if top.size > 0 and pairing.can_carry(complete, top) {
+      return Candidate(room, patterns, pairing, complete, top)
+    }
   }
 
-  if most == 0 { return none }
-
-  top_level = pairing.complete_layers(most, room.pallet) - 1
-  Candidate(room, patterns, pairing, top_level, pairing.all_places(top_level))
+  Candidate(room, patterns, pairing, complete - 1, pairing.all_places(complete - 1))
 }
 
-pub fn Candidate.layers(self) -> List<Layer> {
+// How many cartons the limits allow on top of `level` complete layers.
+fn cartons_wanted(room: Room, pairing: Pairing, level: Size) -> Size {
+  if level == room.layers { return 0 }
+  size = pairing.layer_size(level)
+  if room.cartons() is some(limit) { min(limit - pairing.count(level), size) } else { size }
+}
+
+// The supported places at a level, nearest the middle first. Opposite places come one after the
+// other, which keeps the load balanced.
+fn places_from_middle(room: Room, patterns: [Pattern; 2], pairing: Pairing, level: Size) -> List<Size> {
+  pairing.supported_places(level, room.pallet).sorted_by(at => {
+    base = patterns[level % 2].bases[at]
+    x = base.x + base.right() - room.pallet.length
+    y = base.y + base.back() - room.pallet.width
+    (x * x + y * y, x.abs(), x * y)
+  })
+}
+
+// The first level that isn't complete.
+fn Candidate.open_level(self) -> Size {
+  if @top.size == @pairing.layer_size(@top_level) { @top_level + 1 } else { @top_level }
+}
+
+// Adds a partial layer one carton at a time, passing over the places where one would crush a carton
+// below.
+pub fn Candidate.topped_up(self, room: Room) -> Candidate {
+  level = @top_level + 1
+  if @open_level() != level { return self }
+
+  wanted = cartons_wanted(room, @pairing, level)
+  var top = List<Size>()
+  for at in places_from_middle(room, @patterns, @pairing, level) {
+    if top.size == wanted { break }
+    top.push(at)
+    if not @pairing.can_carry(level, top) { _ = top.pop() }
+  }
+
+  if top.is_empty() { self } else { Candidate(room, @patterns, @pairing, level, top) }
+}
+
+pub fn Candidate.limit(self, room: Room) -> Limit {
+  level = @open_level()
+  placed = if level == @top_level { @top.size } else { 0 }
+  if room.requested == @merit.count { return :request }
+  if level == room.layers { return :height }
+  if room.by_weight == @merit.count { return :weight }
+  if @pairing.supported_places(level, room.pallet).size > placed { :strength } else { :support }
+}
+
+pub fn Candidate.layers(self, pallet: Pallet) -> List<Layer> {
   var layers = List.filled_by(@top_level, level => @patterns[level % 2].bases)
-  layers.push(@top.map(at => @patterns[@top_level % 2].bases[at]))
+  top = @top.map(at => @patterns[@top_level % 2].bases[at])
+  layers.push(if @top_level == 0 { centered(top, pallet) } else { top })
   layers
 }
 
+// A few cartons alone on the deck needn't keep their places in a pattern. If they overhang, they
+// stay where their support was checked.
+fn centered(layer: [Rect], pallet: Pallet) -> Layer {
+  edges = bounds(layer)
+  spare_x = pallet.length - (edges.right - edges.left)
+  spare_y = pallet.width - (edges.back - edges.front)
+  if spare_x < 0 or spare_y < 0 { return copy layer }
+
+  layer.map(base => Rect { ..base, x: base.x - edges.left + spare_x / 2, y: base.y - edges.front + spare_y / 2 })
+}

@@ -78,3 +78,5 @@ pub fn bounds(layer: [Rect]) -> Bounds {
 
   all
 }
+
+pub fn Bounds.area(self) -> Int { (@right - @left) * (@back - @front) }

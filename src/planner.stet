@@ -1,21 +1,24 @@
 // Chooses the stack for one carton on one customer's pallet.
-import ./candidate { Bond, Candidate, Room, stack_up }
+import ./candidate { Bond, Candidate, Limit, Room, stack_up }
 import ./goods { Carton, Pallet }
 import ./patterns { Family, Pattern }
 import ./stack { Stack }
 
 pub type Percent = Int where 0 <= it <= 100
+pub type Count = Size where it >= 1
 
 pub const default_interlock_cost = 20
 
 pub data Wishes {
   interlock_cost: Percent = default_interlock_cost,  // of the fullest stack's cartons
+  max_cartons: Count? = none,
 }
 
 pub data Plan {
   stack: Stack,
   families: [Family; 2],  // of the layers at even and at odd levels
   bond: Bond,
+  limit: Limit,
   crossing_percent: Int,  // of the cartons above the first layer
   fullest_count: Int,     // the most that any stack was found to hold, interlocked or not
 }
@@ -47,6 +50,9 @@ fn Leaders.has_room_for(self, room: Room, first: Pattern, second: Pattern) -> Bo
   (room.layers + 1) / 2 * first.bases.size + room.layers / 2 * second.bases.size >= best.merit.count
 }
 
+// With more cartons than this in a layer, it would take too long to top up every candidate.
+const most_for_full_search = 60
+
 fn search(room: Room, found: [Pattern]) -> Leaders {
   images = found.map(pattern => pattern.images())
   var leaders = Leaders {}
@@ -59,10 +65,18 @@ fn search(room: Room, found: [Pattern]) -> Leaders {
     }
   }
 
+  tops_up_each = found[0].bases.size <= most_for_full_search
   for (i, j) in pairs {
     if not leaders.has_room_for(room, found[i], found[j]) { continue }
     for second in images[j] {
-      if stack_up(room, [found[i], second]) is some(entry) { leaders.consider(entry) }
+      entry = stack_up(room, [found[i], second])
+      leaders.consider(if tops_up_each { entry.topped_up(room) } else { entry })
+    }
+  }
+
+  if not tops_up_each {
+    for finalist in [leaders.fullest, leaders.interlocked] {
+      if finalist is some(entry) { leaders.consider(entry.topped_up(room)) }
     }
   }
 
@@ -79,14 +93,14 @@ pub fn plan(carton: Carton, pallet: Pallet, wishes: Wishes = Wishes {}) -> Plan 
     result.stack.carton == carton and result.stack.pallet == pallet
   }
 
-  room = Room(carton, pallet)
+  room = Room(carton, pallet, wishes.max_cartons)
   if room.layers == 0 { fail Misfit.too_tall }
-  if room.cartons == 0 { fail Misfit.too_heavy }
+  if room.by_weight == 0 { fail Misfit.too_heavy }
   found = patterns.find(carton, pallet)
   if found.is_empty() { fail Misfit.too_large }
 
   leaders = search(room, found)
-  fullest = leaders.fullest else fail Misfit.too_heavy
+  fullest = leaders.fullest else panic("every pattern makes a stack")
   chosen = if fullest.bond() == :loose
       and leaders.interlocked is some(other)
       and is_worth_it(other.merit.count, fullest.merit.count, wishes.interlock_cost) {
@@ -95,7 +109,7 @@ pub fn plan(carton: Carton, pallet: Pallet, wishes: Wishes = Wishes {}) -> Plan 
     fullest
   }
 
-  stack = Stack.checked(carton, pallet, chosen.layers()) catch violation {
+  stack = Stack.checked(carton, pallet, chosen.layers(pallet)) catch violation {
     panic("the planner broke a rule: {violation.name}")
   }
 
@@ -103,6 +117,7 @@ pub fn plan(carton: Carton, pallet: Pallet, wishes: Wishes = Wishes {}) -> Plan 
     stack,
     families: [chosen.patterns[0].family, chosen.patterns[1].family],
     bond: chosen.bond(),
+    limit: chosen.limit(room),
     crossing_percent: chosen.merit.crossing_percent,
     fullest_count: fullest.merit.count,
   }

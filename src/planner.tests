@@ -1,3 +1,4 @@
+import ./geometry { Rect, bounds }
 import ./samples { box, euro }
 
 const industrial = Pallet { ..euro, width: 1000 }
@@ -45,4 +46,106 @@ test "says why a carton can't go on a pallet at all" {
   expect plan(Carton { ..box, height: 1001 }, euro) fails :too_tall
   expect plan(Carton { ..box, length: 1201 }, euro) fails :too_large
   expect plan(box, Pallet { ..euro, max_cargo: 9999 }) fails :too_heavy
+}
+
+test "a weight limit leaves a partial layer, in the middle" {
+  chosen = plan(Carton { ..box, width: 400 }, Pallet { ..euro, max_cargo: 149_999 })
+  expect sizes(chosen) == [6, 6, 2] and chosen.limit == :weight
+  expect chosen.stack.layers[2].all(base => base.x == 400)
+}
+
+test "a partial layer is balanced where places are equally near the middle" {
+  chosen = plan(
+    Carton { ..box, length: 400, width: 400 },
+    Pallet { ..euro, length: 800 },
+    Wishes { max_cartons: 6 },
+  )
+  expect sizes(chosen) == [4, 2] and chosen.limit == :request
+  expect bounds(chosen.stack.layers[1]).area() == 800 * 800
+}
+
+test "a lone carton goes in the middle of the deck" {
+  chosen = plan(Carton { ..box, width: 400 }, euro, Wishes { max_cartons: 1 })
+  expect chosen.stack.layers == [[Rect { x: 400, y: 200, size_x: 400, size_y: 400 }]]
+}
+
+test "cartons too weak for another layer may still take part of one" {
+  // Each carton of the second layer has to spread its weight over several.
+  chosen = plan(Carton { ..box, max_load: 6000 }, industrial)
+  expect sizes(chosen) == [10, 2]
+  expect chosen.limit == :strength
+}
+
+test "so may small ones, whose search takes a shortcut" {
+  small = Carton { length: 130, width: 90, height: 100, weight: 1000, max_load: 2500 }
+  chosen = plan(small, industrial)
+  expect chosen.stack.layers.size == 4 and chosen.limit == :strength
+}
+
+expect plan(box, industrial).limit == :height
+
+test "holds exactly the number that's asked for, if there's room" {
+  count = each(1..=40)
+  expect plan(box, industrial, Wishes { max_cartons: count }).stack.count() == count
+}
+
+type Side = Int where 4 <= it <= 22
+type DeckSide = Int where 10 <= it <= 36
+type Small = Int where 0 <= it <= 6
+type Grams = Int where 1 <= it <= 400
+
+data Job {
+  length: Side,
+  width: Side,
+  deck_length: DeckSide,
+  deck_width: DeckSide,
+  layers: Small,
+  overhang: Small,
+  min_support: goods.SupportPercent,
+  max_load: Grams,
+  max_cargo: Grams?,
+  interlock_cost: Percent,
+}
+
+// The most that plain columns hold with no overhang, worked out without the planner.
+fn Job.columns_hold(self) -> Int {
+  layer = max(
+    (@deck_length / @length) * (@deck_width / @width),
+    (@deck_length / @width) * (@deck_width / @length),
+  )
+  count = layer * min(@layers, 1 + (@max_load / 8) / 10)
+  if @max_cargo is some(limit) { min(count, limit / 10) } else { count }
+}
+
+// `plan` panics if its stack breaks a rule, so this tests those too.
+test "any job is planned, and does as well as plain columns but for the cost of interlocking" (
+  job: Job,
+) {
+  carton = Carton {
+    length: job.length,
+    width: job.width,
+    height: 5,
+    weight: 10,
+    max_load: job.max_load / 8,
+  }
+
+  pallet = Pallet {
+    length: job.deck_length,
+    width: job.deck_width,
+    deck_height: 3,
+    max_height: 4 + 5 * job.layers,
+    overhang: job.overhang,
+    min_support: job.min_support,
+    max_cargo: if job.max_cargo is some(limit) { limit } else { none },
+  }
+
+  chosen = plan(carton, pallet, Wishes { interlock_cost: job.interlock_cost }) catch _ {
+    expect job.columns_hold() == 0
+    return
+  }
+
+  expect chosen.fullest_count >= job.columns_hold()
+  expect 100 * chosen.stack.count() >= (100 - job.interlock_cost) * chosen.fullest_count
+  expect chosen.bond == :interlocked or chosen.stack.count() == chosen.fullest_count
+  expect chosen.stack.layers.all(layer => layer.size > 0)
 }
