@@ -3,6 +3,7 @@ import ./geometry { Layer, Rect, bounds }
 import ./goods { Carton, Pallet }
 import ./pairing { Pairing }
 import ./patterns { Pattern }
+import ./placements { far_corner_first }
 
 pub table Bond | title: Str {
   interlocked  | "interlocked"
@@ -185,9 +186,11 @@ pub fn Candidate.limit(self, room: Room) -> Limit {
   if @pairing.supported_places(level, room.pallet).size > placed { :strength } else { :support }
 }
 
+// Each layer's cartons are in the order of placing.
 pub fn Candidate.layers(self, pallet: Pallet) -> List<Layer> {
-  var layers = List.filled_by(@top_level, level => @patterns[level % 2].bases)
-  top = @top.map(at => @patterns[@top_level % 2].bases[at])
+  complete = @patterns.map(pattern => far_corner_first(pattern.bases))
+  var layers = List.filled_by(@top_level, level => complete[level % 2])
+  top = far_corner_first(@top.map(at => @patterns[@top_level % 2].bases[at]))
   layers.push(if @top_level == 0 { centered(top, pallet) } else { top })
   layers
 }
