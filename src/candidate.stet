@@ -13,17 +13,17 @@ pub table Bond | title: Str {
 
 // What stops one more carton from going on.
 pub table Limit | title: Str {
-  height | "height"
-  weight | "weight"
-  strength | "carton strength"
-  support | "support"
-  request | "--max-cartons"
+  height        | "height"
+  weight        | "weight"
+  strength      | "carton strength"
+  support       | "support"
+  request       | "--max-cartons"
 }
 
 // What the customer's limits leave room for.
-pub data Room { carton: Carton, pallet: Pallet, layers: Size, by_weight: Size?, requested: Size? }
+pub data Room { carton: Carton, pallet: Pallet, layers: Size, by_weight: Int?, requested: Int? }
 
-pub fn Room.new(carton: Carton, pallet: Pallet, requested: Size?) -> Room {
+pub fn Room.new(carton: Carton, pallet: Pallet, requested: Int?) -> Room {
   Room {
     carton,
     pallet,
@@ -33,8 +33,12 @@ pub fn Room.new(carton: Carton, pallet: Pallet, requested: Size?) -> Room {
   }
 }
 
-fn Room.cartons(self) -> Size? {
-  if @by_weight is some(a) and @requested is some(b) { min(a, b) } else { @by_weight else @requested }
+fn Room.cartons(self) -> Int? {
+  if @by_weight is some(a) and @requested is some(b) {
+    min(a, b)
+  } else {
+    @by_weight else @requested
+  }
 }
 
 // The fields are in order of importance, and larger is better.
@@ -101,7 +105,9 @@ fn Candidate.new(
       100 * crossing / (count - pairing.layer_size(0))
     },
     least_support,
-    compactness: if top.size == pairing.layer_size(top_level) { 0 } else {
+    compactness: if top.size == pairing.layer_size(top_level) {
+      0
+    } else {
       -bounds(top.map(at => patterns[top_level % 2].bases[at])).area()
     },
   }
@@ -123,7 +129,12 @@ pub fn Candidate.bond(self) -> Bond {
 // allow at least one carton.
 pub fn stack_up(room: Room, take patterns: [Pattern; 2]) -> Candidate {
   pairing = Pairing(room.carton, patterns[0].bases, patterns[1].bases)
-  most = if room.cartons() is some(limit) { min(room.layers, pairing.layers_filled_by(limit)) } else { room.layers }
+  most = if room.cartons() is some(limit) {
+    min(room.layers, pairing.layers_filled_by(limit))
+  } else {
+    room.layers
+  }
+
   complete = if most == 0 { 0 } else { pairing.complete_layers(most, room.pallet) }
 
   wanted = cartons_wanted(room, pairing, complete)
@@ -146,7 +157,12 @@ fn cartons_wanted(room: Room, pairing: Pairing, level: Size) -> Size {
 
 // The supported places at a level, nearest the middle first. Opposite places come one after the
 // other, which keeps the load balanced.
-fn places_from_middle(room: Room, patterns: [Pattern; 2], pairing: Pairing, level: Size) -> List<Size> {
+fn places_from_middle(
+  room: Room,
+  patterns: [Pattern; 2],
+  pairing: Pairing,
+  level: Size,
+) -> List<Size> {
   pairing.supported_places(level, room.pallet).sorted_by(at => {
     base = patterns[level % 2].bases[at]
     x = base.x + base.right() - room.pallet.length
@@ -155,17 +171,14 @@ fn places_from_middle(room: Room, patterns: [Pattern; 2], pairing: Pairing, leve
   })
 }
 
-// The first level that isn't complete.
-fn Candidate.open_level(self) -> Size {
-  if @top.size == @pairing.layer_size(@top_level) { @top_level + 1 } else { @top_level }
-}
+pub fn Candidate.has_partial_top(self) -> Bool { @top.size < @pairing.layer_size(@top_level) }
 
 // Adds a partial layer one carton at a time, passing over the places where one would crush a carton
 // below.
 pub fn Candidate.topped_up(self, room: Room) -> Candidate {
-  level = @top_level + 1
-  if @open_level() != level { return self }
+  if @has_partial_top() { return self }
 
+  level = @top_level + 1
   wanted = cartons_wanted(room, @pairing, level)
   var top = List<Size>()
   for at in places_from_middle(room, @patterns, @pairing, level) {
@@ -178,8 +191,7 @@ pub fn Candidate.topped_up(self, room: Room) -> Candidate {
 }
 
 pub fn Candidate.limit(self, room: Room) -> Limit {
-  level = @open_level()
-  placed = if level == @top_level { @top.size } else { 0 }
+  (level, placed) = if @has_partial_top() { (@top_level, @top.size) } else { (@top_level + 1, 0) }
   if room.requested == @merit.count { return :request }
   if level == room.layers { return :height }
   if room.by_weight == @merit.count { return :weight }
@@ -203,5 +215,9 @@ fn centered(layer: [Rect], pallet: Pallet) -> Layer {
   spare_y = pallet.width - (edges.back - edges.front)
   if spare_x < 0 or spare_y < 0 { return copy layer }
 
-  layer.map(base => Rect { ..base, x: base.x - edges.left + spare_x / 2, y: base.y - edges.front + spare_y / 2 })
+  layer.map(base => Rect {
+    ..base,
+    x: base.x - edges.left + spare_x / 2,
+    y: base.y - edges.front + spare_y / 2,
+  })
 }

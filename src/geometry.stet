@@ -54,7 +54,9 @@ pub fn shared_area(a: Rect, b: Rect) -> Area {
 }
 
 // No area is counted twice, so long as the cartons below don't overlap.
-pub spec fn area_on(base: Rect, below: [Rect]) -> Int { below.sum(other => shared_area(base, other)) }
+pub spec fn area_on(base: Rect, below: [Rect]) -> Int {
+  below.sum(other => shared_area(base, other))
+}
 
 pub fn Rect.area_resting_on(self, below: [Rect]) -> Int {
   claim result == area_on(self, below)

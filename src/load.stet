@@ -27,11 +27,13 @@ spec fn share_of(force: Int, contact: Int, support: Int) -> Int {
 }
 
 pub spec fn are_loads_of(loads: [List<Int>], layers: [Layer]) -> Bool {
-  loads.size == layers.size and every level in 0..layers.size { are_loads_at(loads[level], layers, level) }
+  loads.size == layers.size
+    and every level in 0..layers.size { are_loads_at(loads[level], layers, level) }
 }
 
 pub spec fn are_loads_at(loads: [Int], layers: [Layer], level: Int) -> Bool {
-  0 <= level < layers.size and loads.size == layers[level].size
+  0 <= level < layers.size
+    and loads.size == layers[level].size
     and every at in 0..loads.size { loads[at] == load_on(layers, level, layers[level][at]) }
 }
 
@@ -86,7 +88,9 @@ fn loads_at(layers: [Layer], level: Size, above: [Int]) -> List<Int> {
       })
 
       contact = shared_area(top, base)
-      if contact > 0 { total += share(top.area() + above[index], contact, supports[index]) }
+      if contact > 0 {
+        total += share(top.area() + above[index], contact, supports[index])
+      }
     }
 
     loads.push(total)
@@ -102,6 +106,7 @@ pub proof fn no_weight_is_lost(layers: [Layer], level: Int) {
   require every upper in 1..layers.size {
     every top in layers[upper] { area_on(top, layers[upper - 1]) > 0 }
   }
+
   decreases layers.size - level
   claim layers[level].sum(base => load_on(layers, level, base))
     >= layers[level + 1..].sum(layer => layer.sum(top => top.size_x * top.size_y))
@@ -130,18 +135,27 @@ proof fn layer_passes_all_down(layers: [Layer], level: Int) {
   sum_by_rows_or_columns(
     below,
     layers[level + 1],
-    (base, top) => share_of(force_of(layers, level + 1, top), shared_area(top, base), area_on(top, below)),
+    (base, top) => share_of(
+      force_of(layers, level + 1, top),
+      shared_area(top, base),
+      area_on(top, below),
+    ),
     base => load_on(layers, level, base),
     top => passed_down(force_of(layers, level + 1, top), top, below, area_on(top, below)),
   )
   prove every top in layers[level + 1] {
-    passed_down(force_of(layers, level + 1, top), top, below, area_on(top, below)) >= force_of(layers, level + 1, top)
-  } by { shares_cover_force(force_of(layers, level + 1, top), top, below, area_on(top, below)) }
+    passed_down(force_of(layers, level + 1, top), top, below, area_on(top, below))
+      >= force_of(layers, level + 1, top)
+  } by {
+    shares_cover_force(force_of(layers, level + 1, top), top, below, area_on(top, below))
+  }
 }
 
 proof fn shares_cover_force(force: Int, top: Rect, below: [Rect], support: Int) {
   require support > 0
   claim passed_down(force, top, below, support) * support >= force * area_on(top, below)
 
-  if below.size > 0 { shares_cover_force(force, top, below[..below.size - 1], support) }
+  if below.size > 0 {
+    shares_cover_force(force, top, below[..below.size - 1], support)
+  }
 }

@@ -39,7 +39,7 @@ pub fn Pairing.count(self, layers: Size) -> Int {
 }
 
 // How many layers this many cartons would complete.
-pub fn Pairing.layers_filled_by(self, cartons: Size) -> Size {
+pub fn Pairing.layers_filled_by(self, cartons: Int) -> Int {
   both = @count(2)
   2 * (cartons / both) + if cartons % both >= @layer_size(0) { 1 } else { 0 }
 }

@@ -5,7 +5,7 @@ import ./patterns { Family, Pattern }
 import ./stack { Stack }
 
 pub type Percent = Int where 0 <= it <= 100
-pub type Count = Size where it >= 1
+pub type Count = Int where it >= 1
 
 pub const default_interlock_cost = 20
 
@@ -17,6 +17,7 @@ pub data Wishes {
 pub data Plan {
   stack: Stack,
   families: [Family; 2],  // of the layers at even and at odd levels
+  has_partial_top: Bool,
   bond: Bond,
   limit: Limit,
   crossing_percent: Int,  // of the cartons above the first layer
@@ -83,6 +84,16 @@ fn search(room: Room, found: [Pattern]) -> Leaders {
   leaders
 }
 
+// The names of the patterns that are used, as in "rows / split blocks".
+pub fn Plan.pattern_names(self) -> Text {
+  [first, second] = @families
+  if first == second or @stack.layers.size == 1 {
+    first.title
+  } else {
+    "{first.title} / {second.title}"
+  }
+}
+
 fn is_worth_it(interlocked: Int, fullest: Int, cost: Percent) -> Bool {
   100 * interlocked >= (100 - cost) * fullest
 }
@@ -116,6 +127,7 @@ pub fn plan(carton: Carton, pallet: Pallet, wishes: Wishes = Wishes {}) -> Plan 
   Plan {
     stack,
     families: [chosen.patterns[0].family, chosen.patterns[1].family],
+    has_partial_top: chosen.has_partial_top(),
     bond: chosen.bond(),
     limit: chosen.limit(room),
     crossing_percent: chosen.merit.crossing_percent,

@@ -82,7 +82,7 @@ test "so may small ones, whose search takes a shortcut" {
   expect chosen.stack.layers.size == 4 and chosen.limit == :strength
 }
 
-expect plan(box, industrial).limit == :height
+expect plan(box, industrial, Wishes { max_cartons: Int.max_value() }).limit == :height
 
 test "holds exactly the number that's asked for, if there's room" {
   count = each(1..=40)
