@@ -17,7 +17,7 @@ pub table Limit | title: Str {
   weight        | "weight"
   strength      | "carton strength"
   support       | "support"
-  request       | "--max-cartons"
+  request       | "requested count"
 }
 
 // What the customer's limits leave room for.

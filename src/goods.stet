@@ -8,6 +8,7 @@ pub type Length = Int where 1 <= it <= max_millimeters
 pub type Distance = Int where 0 <= it <= max_millimeters
 pub type Weight = Int where 1 <= it <= max_grams
 pub type Rating = Int where 0 <= it <= max_grams
+pub type Kilograms = Decimal(3)
 
 // A share of zero would let a carton float.
 pub type SupportPercent = Int where 1 <= it <= 100
@@ -30,3 +31,6 @@ pub fn Carton.base_area(self) -> Int { @length * @width }
 pub fn Pallet.is_enough_support(self, supported: Int, base_area: Int) -> Bool {
   100 * supported >= @min_support * base_area
 }
+
+// As in 12.5, for 12,500 grams.
+pub fn kilograms(grams: Int) -> Text { Kilograms.units(grams).text().without_trailing_zeros() }

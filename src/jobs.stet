@@ -8,6 +8,9 @@ pub type Outcome = planned(Plan) | misfit(Misfit)
 
 pub data Job { customer: Named<Pallet>, carton: Named<Carton>, outcome: Outcome }
 
+// Where its sheets go, inside the output folder.
+pub fn Job.folder(self) -> Text { "sheets/{@customer.folder}/{@carton.folder}" }
+
 pub fn plan_all(customers: [Named<Pallet>], cartons: [Named<Carton>], wishes: Wishes) -> List<Job> {
   var pairs = List<(Named<Pallet>, Named<Carton>)>()
   for customer in customers {

@@ -1,14 +1,13 @@
 // Reads the staff's two lists, which are CSV files as a spreadsheet saves them.
 import csv
 import unicode
-import ./goods { Carton, Pallet, max_grams, max_millimeters }
+import ./goods { Carton, Kilograms, Pallet, max_grams, max_millimeters }
 
 // `folder` is the name in a form that any file system accepts. It's unique in its list.
 pub data Named<T> { name: Text, folder: Text, item: T }
 
 pub data Mistake { line: Int, message: Text }
 
-type Kilograms = Decimal(3)
 type LengthCell = Int where 1 <= it <= max_millimeters, "must be from 1 to 100000"
 type DistanceCell = Int where 0 <= it <= max_millimeters, "must be from 0 to 100000"
 type PercentCell = Int where 1 <= it <= 100, "must be from 1 to 100"

@@ -1,9 +1,11 @@
-// pallet-sheets CARTONS CUSTOMERS
+// pallet-sheets CARTONS CUSTOMERS OUT
 import cli
+import error
 import io
 import system
 import ./jobs
 import ./lists
+import ./output
 import ./planner { Count, Percent, Wishes }
 import ./tables
 
@@ -12,6 +14,7 @@ data Options {
   cartons: cli.File,    // a CSV file of cartons
   customers: cli.File,  // a CSV file of customers' pallets and limits
   // the share of cartons to give up for crossed seams
+  out: cli.File,        // the folder to write, which replaces that of an earlier run
   interlock_cost: Percent = planner.default_interlock_cost,
   max_cartons: Count?,  // put no more than this on a pallet, as for the end of an order
 }
@@ -19,6 +22,7 @@ data Options {
 Options is cli.Cli {
   cartons as "CARTONS",
   customers as "CUSTOMERS",
+  out as "OUT",
   interlock_cost as "--interlock-cost PERCENT",
   max_cartons as "--max-cartons N"
 }
@@ -38,6 +42,14 @@ fn run(options: Options) {
   customers = read_list(options.customers, text => lists.read_customers(text))
   wishes = Wishes { interlock_cost: options.interlock_cost, max_cartons: options.max_cartons }
   all = jobs.plan_all(customers, cartons, wishes)
+  output.save(options.out.path(), all) catch e {
+    fail Failure.write_failed(match e {
+      output.NotOurs(found) => "{options.out.text()} holds {found.name}, which this program didn't write. Move it, or choose another folder"
+      io.Error(reason) => "{reason}"
+      error.Error(reason) => "can't write {options.out.text()}: {reason}"
+    })
+  }
+
   io.with_stdout(print => print(tables.overview(all))) catch e {
     fail Failure.write_failed("the table is incomplete: {e.text()}")
   }

@@ -1,5 +1,7 @@
 // These tests run the real main on a simulated machine.
-import server/scenarios { CommandResult, run_command, write_file }
+import server/scenarios {
+  CommandResult, check_all_or_nothing, check_concurrent, read_file, run_command, write_file,
+}
 
 const carton_header = "name,length_mm,width_mm,height_mm,weight_kg,max_load_kg\n"
 const carton_list = carton_header + "Box,600,400,500,10,100\nMast,200,200,3000,5,0\n"
@@ -25,24 +27,99 @@ test "prints the cartons per pallet" with scenarios {
       Ann       Mast          0  -          -                        -            too tall
 
       """
-    expect run_command("cartons.csv customers.csv") == CommandResult { stdout: table }
-    expect run_command("cartons.csv customers.csv --max-cartons {Int.max_value()}").stdout == table
-    expect run_command("cartons.csv customers.csv --max-cartons 4").stdout
-      .contains("4  1 x 4   pinwheel  single layer  --max-cartons")
+    expect run_command("cartons.csv customers.csv out") == CommandResult { stdout: table }
+    expect run_command("cartons.csv customers.csv out --max-cartons {Int.max_value()}").stdout
+      == table
+    expect run_command("cartons.csv customers.csv out --max-cartons 4").stdout
+      .contains("4  1 x 4   pinwheel  single layer  requested count")
   })
 }
 
 test "each kind of failure has its exit code" with scenarios {
   with_tool(() => {
     write_file("bad.csv", carton_header + "Box,0,400,500,10,100\n")
-    expect run_command("bad.csv customers.csv") == CommandResult {
+    expect run_command("bad.csv customers.csv out") == CommandResult {
       exit_code: 1,
       stderr: "pallet-sheets: bad.csv: line 2: length_mm: must be from 1 to 100000\n",
     }
 
-    expect run_command("cartons.csv x")
+    expect run_command("cartons.csv x out")
       == CommandResult { exit_code: 2, stderr: "pallet-sheets: \"x\": no such file or folder\n" }
-    expect run_command("cartons.csv customers.csv --max-cartons 0").exit_code == 2
-    expect run_command("cartons.csv customers.csv --interlock-cost 101").exit_code == 2
+    expect run_command("cartons.csv customers.csv no/out") == CommandResult {
+      exit_code: 3,
+      stderr: "pallet-sheets: can't write no/out: no such file or folder\n",
+    }
+
+    expect run_command("cartons.csv customers.csv out --max-cartons 0").exit_code == 2
+    expect run_command("cartons.csv customers.csv out --interlock-cost 101").exit_code == 2
   })
+}
+
+test "writes the table and each placement list" with scenarios {
+  with_tool(() => {
+    expect run_command("cartons.csv customers.csv out").exit_code == 0
+    expect read_file("out/cartons-per-pallet.csv")
+      == "\u{feff}"
+        + "customer,carton,cartons_per_pallet,limited_by,layers,cartons_per_layer,pattern,seams,"
+        + "crossing_percent,most_found,height_mm,cargo_kg,folder\r\n"
+        + `"Ann","Box","6","weight","2","1 x 4 + 2","pinwheel / split blocks","interlocked",`
+        + `"100","6","1150","60","sheets/Ann/Box"`
+        + "\r\n"
+        + "Ann,Mast,0,too tall,,,,,,,,,\r\n"
+    expect read_file("out/sheets/Ann/Box/placements.csv") == """
+      step,layer,x_mm,y_mm,z_mm,size_x_mm,size_y_mm,size_z_mm,rotation_deg,support_percent,load_kg
+      1,1,0,400,0,400,600,500,90,100,6.667
+      2,1,400,600,0,600,400,500,0,100,6.667
+      3,1,0,0,0,600,400,500,0,100,0
+      4,1,600,0,0,400,600,500,90,100,6.667
+      5,2,0,600,500,600,400,500,0,100,0
+      6,2,600,200,500,400,600,500,90,100,0
+
+      """
+    expect read_file("out/sheets/Ann/Mast/placements.csv") is none
+  })
+}
+
+test "a new run leaves no list for a carton that no longer fits" with scenarios {
+  with_tool(() => {
+    expect run_command("cartons.csv customers.csv out").exit_code == 0
+    write_file("cartons.csv", carton_header + "Box,600,400,5000,10,100\n")
+    expect run_command("cartons.csv customers.csv out").exit_code == 0
+    expect read_file("out/sheets/Ann/Box/placements.csv") is none
+  })
+}
+
+test "a file that someone else put in the folder is never removed" with scenarios {
+  name = each("notes.txt", "sheets/Ann/Box/notes.txt")
+  was_run_before = each(false, true)
+  with_tool(() => {
+    if was_run_before {
+      expect run_command("cartons.csv customers.csv out").exit_code == 0
+    }
+
+    write_file("out/{name}", "mine")
+    expect run_command("cartons.csv customers.csv out") == CommandResult {
+      exit_code: 3,
+      stderr: "pallet-sheets: out holds {name}, which this program didn't write. Move it, or choose another folder\n",
+    }
+
+    expect read_file("out/{name}") == "mine"
+  })
+}
+
+test "whatever fails, the folder holds the old sheets or the new ones" with scenarios {
+  with_tool(() => {
+    expect run_command("cartons.csv customers.csv out").exit_code == 0
+    check_all_or_nothing("cartons.csv customers.csv out --max-cartons 1")
+  })
+}
+
+test "two runs at once act as if one ran after the other" with scenarios {
+  with_tool(
+    () => check_concurrent(
+      "cartons.csv customers.csv out --max-cartons 1",
+      "cartons.csv customers.csv out --max-cartons 5",
+      busy: ["busy"],
+    )
+  )
 }

@@ -1,7 +1,11 @@
 // The results as tables of text.
+import csv
 import unicode
+import ./goods { kilograms }
 import ./jobs { Job }
+import ./placements
 import ./planner { Plan }
+import ./stack { Stack }
 
 // The table of cartons per pallet, for the terminal.
 pub fn overview(all: [Job]) -> Text {
@@ -41,4 +45,58 @@ fn layer_counts(plan: Plan) -> Text {
   if complete > 1 and layers[1].size != layers[0].size { text.add("/{layers[1].size}") }
   if plan.has_partial_top { text.add(" + {layers[complete].size}") }
   text
+}
+
+const summary_columns: List<Text> = [
+  "customer", "carton", "cartons_per_pallet", "limited_by", "layers", "cartons_per_layer",
+  "pattern", "seams", "crossing_percent", "most_found", "height_mm", "cargo_kg", "folder",
+]
+
+// The table of cartons per pallet, for a spreadsheet.
+pub fn summary(all: [Job]) -> Text {
+  var out = csv.Writer.for_people(',', [:words, :words])
+  out.write_row(summary_columns)
+  for job in all {
+    var row: List<Text> = [job.customer.name, job.carton.name]
+    row.append(match job.outcome {
+      :planned(plan) => summary_cells(plan) + [job.folder()]
+      :misfit(misfit) => ["0", misfit.reason]
+    })
+
+    row.grow_to(summary_columns.size, "")
+    out.write_row(row)
+  }
+
+  "\u{feff}{out.take_text()}"  // Without this mark, Excel garbles accented names.
+}
+
+fn summary_cells(plan: Plan) -> List<Text> {
+  [
+    "{plan.stack.count()}",
+    plan.limit.title,
+    "{plan.stack.layers.size}",
+    layer_counts(plan),
+    plan.pattern_names(),
+    plan.bond.title,
+    "{plan.crossing_percent}",
+    "{plan.fullest_count}",
+    "{plan.stack.height()}",
+    kilograms(plan.stack.weight()),
+  ]
+}
+
+// The list for the stacking machine. Every cell is a number, so none needs quotes.
+pub fn placement_list(built: Stack) -> Text {
+  var out =
+    "step,layer,x_mm,y_mm,z_mm,size_x_mm,size_y_mm,size_z_mm,rotation_deg,support_percent,load_kg\n"
+  for index, step in placements.in_order(built) {
+    base = step.base
+    rotation = if base.is_turned(built.carton) { 90 } else { 0 }
+    support = built.support_percent(step.level, step.at)
+    load = kilograms(built.load_in_grams(step.level, step.at))
+    out.add("{index + 1},{step.level + 1},{base.x},{base.y},{step.z},")
+    out.add("{base.size_x},{base.size_y},{built.carton.height},{rotation},{support},{load}\n")
+  }
+
+  out
 }

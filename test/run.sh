@@ -11,5 +11,5 @@ name,pallet_length_mm,pallet_width_mm,pallet_height_mm,max_height_mm,overhang_mm
 Ann,1200,1000,150,1150,0,75,
 END
 
-"$PROGRAM" cartons.csv customers.csv > table
+"$PROGRAM" cartons.csv customers.csv out > table
 grep -q 'Ann  *Box  *40  4 x 10  split blocks  interlocked  height' table

@@ -1,0 +1,59 @@
+// Writes the output folder. It's replaced whole, so that a machine or a packer never finds a sheet
+// from an earlier run beside the new ones.
+import file_trees
+import io
+import system
+import ./jobs { Job }
+import ./planner { Plan }
+import ./tables
+
+// Lists the files that a run wrote, which are the only ones that the next run may remove.
+const manifest_name = ".written-files"
+
+pub data NotOurs { name: Text }
+
+pub fn save(folder: Path, all: [Job]) {
+  claim before file_trees.save_tree_with(_, _, _) { check_is_ours returned _ }
+
+  check_is_ours(folder)
+  options = system.TreeOptions {
+    max_total_bytes: Size.largest(),
+    max_entries: Size.largest(),
+    mode: 0o666,
+    replace_target: true,
+  }
+
+  file_trees.save_tree_with(folder, options, tree => {
+    var manifest = ""
+    add(edit tree, edit manifest, "cartons-per-pallet.csv", tables.summary(all))
+    for job in all {
+      :planned(plan) = job.outcome else continue
+      for (name, text) in files_for(plan) {
+        add(edit tree, edit manifest, "{job.folder()}/{name}", text)
+      }
+    }
+
+    tree.add_file(manifest_name, fill: write => write(manifest))
+  })
+}
+
+fn files_for(plan: Plan) -> List<(Text, Text)> {
+  [("placements.csv", tables.placement_list(plan.stack))]
+}
+
+fn add(edit tree: file_trees.TreeWriter, edit manifest: Text, name: Str, text: Str) {
+  tree.add_file(name, fill: write => write(text))
+  manifest.add("{name}\n")
+}
+
+fn check_is_ours(folder: Path) {
+  if not io.exists(folder) { return }
+
+  entries = io.walk(folder, enter: _ => true)
+  manifest = io.read_text("{folder}/{manifest_name}") catch io.Error { reason: :missing, .. } { "" }
+  written = Set.of(manifest.lines())
+  for entry in entries {
+    if entry.stat.kind == :folder or entry.name == manifest_name { continue }
+    if not written.has(entry.name) { fail NotOurs { name: entry.name } }
+  }
+}
