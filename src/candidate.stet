@@ -44,12 +44,14 @@ fn Room.cartons(self) -> Int? {
 // The fields are in order of importance, and larger is better.
 pub data Merit {
   count: Int,
-  lowness: Int,
-  snugness: Int,
-  unity: Int,
+  lowness: Int,   // fewer layers
+  snugness: Int,  // less overhang
+  breadth: Int,   // more cartons in the first layer
+  unity: Int,     // fewer separate towers
   crossing_percent: Int,
   least_support: Int,
-  compactness: Int,
+  balance: Int,      // a partial layer's weight is nearer the middle
+  compactness: Int,  // a partial layer is less spread out
 }
 
 pub Merit is Ordered
@@ -94,10 +96,13 @@ fn Candidate.new(
     for base in pattern.bases { overhang = max(overhang, base.overhang(room.pallet)) }
   }
 
+  is_partial = top.size < pairing.layer_size(top_level)
+  top_bases = top.map(at => patterns[top_level % 2].bases[at])
   merit = Merit {
     count,
     lowness: -top_level,
     snugness: -overhang,
+    breadth: pairing.layer_size(0),
     unity: if top_level == 0 { 0 } else { -pairing.count_towers() },
     crossing_percent: if top_level == 0 {
       0
@@ -105,14 +110,21 @@ fn Candidate.new(
       100 * crossing / (count - pairing.layer_size(0))
     },
     least_support,
-    compactness: if top.size == pairing.layer_size(top_level) {
-      0
-    } else {
-      -bounds(top.map(at => patterns[top_level % 2].bases[at])).area()
-    },
+    balance: if is_partial and top_level > 0 { -imbalance(top_bases, room.pallet) } else { 0 },
+    compactness: if is_partial { -bounds(top_bases).area() } else { 0 },
   }
 
   Candidate { patterns, pairing, top_level, top, merit }
+}
+
+// How far a base's center is from the pallet's, in half millimeters.
+fn from_middle(base: Rect, pallet: Pallet) -> (Int, Int) {
+  (base.x + base.right() - pallet.length, base.y + base.back() - pallet.width)
+}
+
+fn imbalance(layer: [Rect], pallet: Pallet) -> Int {
+  layer.sum(base => from_middle(base, pallet).0).abs()
+    + layer.sum(base => from_middle(base, pallet).1).abs()
 }
 
 pub fn Candidate.bond(self) -> Bond {
@@ -164,9 +176,7 @@ fn places_from_middle(
   level: Size,
 ) -> List<Size> {
   pairing.supported_places(level, room.pallet).sorted_by(at => {
-    base = patterns[level % 2].bases[at]
-    x = base.x + base.right() - room.pallet.length
-    y = base.y + base.back() - room.pallet.width
+    (x, y) = from_middle(patterns[level % 2].bases[at], room.pallet)
     (x * x + y * y, x.abs(), x * y)
   })
 }

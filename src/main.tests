@@ -22,9 +22,9 @@ fn with_tool(scene: fn()) {
 test "prints the cartons per pallet" with scenarios {
   with_tool(() => {
     table = """
-      Customer  Carton  Cartons  Layers     Pattern                  Seams        Limited by
-      Ann       Box           6  1 x 4 + 2  pinwheel / split blocks  interlocked  weight
-      Ann       Mast          0  -          -                        -            too tall
+      Customer  Carton  Cartons  Layers     Pattern   Seams        Limited by
+      Ann       Box           6  1 x 4 + 2  pinwheel  interlocked  weight
+      Ann       Mast          0  -          -         -            too tall
 
       """
     expect run_command("cartons.csv customers.csv out") == CommandResult { stdout: table }
@@ -62,18 +62,18 @@ test "writes the table and each placement list" with scenarios {
       == "\u{feff}"
         + "customer,carton,cartons_per_pallet,limited_by,layers,cartons_per_layer,pattern,seams,"
         + "crossing_percent,most_found,height_mm,cargo_kg,folder\r\n"
-        + `"Ann","Box","6","weight","2","1 x 4 + 2","pinwheel / split blocks","interlocked",`
+        + `"Ann","Box","6","weight","2","1 x 4 + 2","pinwheel","interlocked",`
         + `"100","6","1150","60","sheets/Ann/Box"`
         + "\r\n"
         + "Ann,Mast,0,too tall,,,,,,,,,\r\n"
     expect read_file("out/sheets/Ann/Box/placements.csv") == """
       step,layer,x_mm,y_mm,z_mm,size_x_mm,size_y_mm,size_z_mm,rotation_deg,support_percent,load_kg
       1,1,0,400,0,400,600,500,90,100,6.667
-      2,1,400,600,0,600,400,500,0,100,6.667
-      3,1,0,0,0,600,400,500,0,100,0
+      2,1,400,600,0,600,400,500,0,100,3.334
+      3,1,0,0,0,600,400,500,0,100,3.334
       4,1,600,0,0,400,600,500,90,100,6.667
       5,2,0,600,500,600,400,500,0,100,0
-      6,2,600,200,500,400,600,500,90,100,0
+      6,2,400,0,500,600,400,500,0,100,0
 
       """
     expect read_file("out/sheets/Ann/Mast/placements.csv") is none

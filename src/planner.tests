@@ -64,6 +64,15 @@ test "a partial layer is balanced where places are equally near the middle" {
   expect bounds(chosen.stack.layers[1]).area() == 800 * 800
 }
 
+test "a short order still gets a full first layer, and a balanced top" {
+  carton = Carton { ..box, length: 600, width: 400 }
+  pallet = Pallet { ..industrial, length: 1000 }
+  expect sizes(plan(carton, pallet, Wishes { max_cartons: 5 })) == [4, 1]
+  top = plan(carton, pallet, Wishes { max_cartons: 6 }).stack.layers[1]
+  expect top.sum(base => base.x + base.right()) == 2000
+    and top.sum(base => base.y + base.back()) == 2000
+}
+
 test "a lone carton goes in the middle of the deck" {
   chosen = plan(Carton { ..box, width: 400 }, euro, Wishes { max_cartons: 1 })
   expect chosen.stack.layers == [[Rect { x: 400, y: 200, size_x: 400, size_y: 400 }]]
