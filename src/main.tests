@@ -80,6 +80,18 @@ test "writes the table and each placement list" with scenarios {
   })
 }
 
+test "writes a diagram for each layer, and none is left from a taller stack" with scenarios {
+  with_tool(() => {
+    expect run_command("cartons.csv customers.csv out").exit_code == 0
+    expect read_file("out/sheets/Ann/Box/layer-02.svg") is some(picture)
+      and picture.contains("Layer 2 of 2")
+    expect run_command("cartons.csv customers.csv out --max-cartons 4").exit_code == 0
+    expect read_file("out/sheets/Ann/Box/layer-01.svg") is some(only)
+      and only.contains("Box for Ann")
+    expect read_file("out/sheets/Ann/Box/layer-02.svg") is none
+  })
+}
+
 test "a new run leaves no list for a carton that no longer fits" with scenarios {
   with_tool(() => {
     expect run_command("cartons.csv customers.csv out").exit_code == 0

@@ -3,6 +3,7 @@
 import file_trees
 import io
 import system
+import ./diagram
 import ./jobs { Job }
 import ./planner { Plan }
 import ./tables
@@ -28,7 +29,7 @@ pub fn save(folder: Path, all: [Job]) {
     add(edit tree, edit manifest, "cartons-per-pallet.csv", tables.summary(all))
     for job in all {
       :planned(plan) = job.outcome else continue
-      for (name, text) in files_for(plan) {
+      for (name, text) in files_for(job, plan) {
         add(edit tree, edit manifest, "{job.folder()}/{name}", text)
       }
     }
@@ -37,8 +38,15 @@ pub fn save(folder: Path, all: [Job]) {
   })
 }
 
-fn files_for(plan: Plan) -> List<(Text, Text)> {
-  [("placements.csv", tables.placement_list(plan.stack))]
+fn files_for(job: Job, plan: Plan) -> List<(Text, Text)> {
+  var files: List<(Text, Text)> = [("placements.csv", tables.placement_list(plan.stack))]
+  layers = plan.stack.layers.size
+  for level in 0..layers {
+    number = (level + 1).zero_pad(max("{layers}".size, 2))
+    files.push(("layer-{number}.svg", diagram.of_layer(plan.stack, level, job.title()).xml()))
+  }
+
+  files
 }
 
 fn add(edit tree: file_trees.TreeWriter, edit manifest: Text, name: Str, text: Str) {
