@@ -9,12 +9,20 @@ const plan_height = 440.0
 const plan_top = 84.0
 
 pub const ink = "#27231e"
-pub const deck_color = "#d9c7a3"
-const lengthwise_color = "#f7d08a"
-const turned_color = "#a9cfe8"
+pub const deck_color = Color { red: 201, green: 176, blue: 136 }
+const lengthwise_color = Color { red: 250, green: 214, blue: 140 }
+const turned_color = Color { red: 169, green: 207, blue: 232 }
 const beneath_color = "#dedcd7"
 
-pub fn carton_color(built: Stack, base: Rect) -> Str {
+pub data Color { red: Int, green: Int, blue: Int }
+
+pub fn Color.lit(self, percent: Int) -> Text {
+  "#" + [@red, @green, @blue].map(part => (part * percent / 100).hex(2)).join("")
+}
+
+fn Color.text(self) -> Text { @lit(100) }
+
+pub fn carton_color(built: Stack, base: Rect) -> Color {
   if base.is_turned(built.carton) { turned_color } else { lengthwise_color }
 }
 
@@ -94,9 +102,9 @@ fn bearings(built: Stack, view: View) -> Html {
 fn legend(built: Stack, top: F64) -> Html {
   """
     <g transform='translate(24 {number(top)})' font-size='13' fill='{ink}'>
-    <rect width='22' height='14' fill='{lengthwise_color}' stroke='{ink}'/>
+    <rect width='22' height='14' fill='{lengthwise_color.text()}' stroke='{ink}'/>
     <text x='28' y='12'>{built.carton.length} mm side in front</text>
-    <rect x='196' y='-4' width='14' height='22' fill='{turned_color}' stroke='{ink}'/>
+    <rect x='196' y='-4' width='14' height='22' fill='{turned_color.text()}' stroke='{ink}'/>
     <text x='216' y='12'>turned 90°</text>
     <rect x='320' width='22' height='14' fill='{beneath_color}' stroke='#77726a' stroke-dasharray='4 3'/>
     <text x='348' y='12'>the layer beneath</text>
@@ -120,7 +128,7 @@ pub fn of_layer(built: Stack, level: Size, caption: Str) -> Html {
     built.layers[level - 1].map(base => view.frame(base))
   }
 
-  cartons = layer.map(base => view.frame(base).rect(carton_color(built, base)))
+  cartons = layer.map(base => view.frame(base).rect(carton_color(built, base).text()))
   labels = List.filled_by(layer.size, at => view.frame(layer[at]).label(first_step + at))
   height = number(view.bottom + 76.0)
   """
@@ -128,7 +136,7 @@ pub fn of_layer(built: Stack, level: Size, caption: Str) -> Html {
     <rect width='{page_width}' height='{height}' fill='#ffffff'/>
     <text x='24' y='34' font-size='22' font-weight='bold' fill='{ink}'>{heading(built, level, first_step)}</text>
     <text x='24' y='58' font-size='15' fill='{ink}'>{caption}</text>
-    <g class='deck' stroke='#8a6f45' stroke-width='3'>{view.frame(deck(built.pallet)).rect(deck_color)}</g>
+    <g class='deck' stroke='#8a6f45' stroke-width='3'>{view.frame(deck(built.pallet)).rect(deck_color.text())}</g>
     <g class='beneath'>{beneath.map(frame => frame.rect(beneath_color))}</g>
     <g class='cartons' stroke='{ink}' stroke-width='1.5'>{cartons}</g>
     <g class='seams' stroke='#77726a' stroke-width='0.7' stroke-dasharray='4 4'>{beneath.map(frame => frame.rect("none"))}</g>

@@ -6,6 +6,7 @@ import system
 import ./diagram
 import ./jobs { Job }
 import ./planner { Plan }
+import ./sheet
 import ./tables
 
 // Lists the files that a run wrote, which are the only ones that the next run may remove.
@@ -39,7 +40,10 @@ pub fn save(folder: Path, all: [Job]) {
 }
 
 fn files_for(job: Job, plan: Plan) -> List<(Text, Text)> {
-  var files: List<(Text, Text)> = [("placements.csv", tables.placement_list(plan.stack))]
+  var files: List<(Text, Text)> = [
+    ("placements.csv", tables.placement_list(plan.stack)),
+    ("sheet.html", sheet.page(job.title(), plan).into_text()),
+  ]
   layers = plan.stack.layers.size
   for level in 0..layers {
     number = (level + 1).zero_pad(max("{layers}".size, 2))
