@@ -13,8 +13,8 @@ import ./tables
 data Options {
   cartons: cli.File,    // a CSV file of cartons
   customers: cli.File,  // a CSV file of customers' pallets and limits
-  // the share of cartons to give up for crossed seams
   out: cli.File,        // the folder to write, which replaces that of an earlier run
+  // the share of cartons to give up for crossed seams
   interlock_cost: Percent = planner.default_interlock_cost,
   max_cartons: Count?,  // put no more than this on a pallet, as for the end of an order
 }
@@ -44,7 +44,8 @@ fn run(options: Options) {
   all = jobs.plan_all(customers, cartons, wishes)
   output.save(options.out.path(), all) catch e {
     fail Failure.write_failed(match e {
-      output.NotOurs(found) => "{options.out.text()} holds {found.name}, which this program didn't write. Move it, or choose another folder"
+      output.NotOurs(found) => "{options.out.text()} holds {found.name}, "
+        + "which this program didn't write. Move it, or choose another folder"
       io.Error(reason) => "{reason}"
       error.Error(reason) => "can't write {options.out.text()}: {reason}"
     })

@@ -127,11 +127,16 @@ test "whatever fails, the folder holds the old sheets or the new ones" with scen
 }
 
 test "two runs at once act as if one ran after the other" with scenarios {
-  with_tool(
-    () => check_concurrent(
-      "cartons.csv customers.csv out --max-cartons 1",
+  was_run_before = each(false, true)
+  with_tool(() => {
+    if was_run_before {
+      expect run_command("cartons.csv customers.csv out").exit_code == 0
+    }
+
+    check_concurrent(
       "cartons.csv customers.csv out --max-cartons 5",
+      "cartons.csv customers.csv out --max-cartons 1",
       busy: ["busy"],
     )
-  )
+  })
 }

@@ -15,9 +15,6 @@ const manifest_name = ".written-files"
 pub data NotOurs { name: Text }
 
 pub fn save(folder: Path, all: [Job]) {
-  claim before file_trees.save_tree_with(_, _, _) { check_is_ours returned _ }
-
-  check_is_ours(folder)
   options = system.TreeOptions {
     max_total_bytes: Size.largest(),
     max_entries: Size.largest(),
@@ -36,6 +33,9 @@ pub fn save(folder: Path, all: [Job]) {
     }
 
     tree.add_file(manifest_name, fill: write => write(manifest))
+
+    // This comes last, just before the swap, when no other run can be replacing the folder.
+    check_is_ours(folder)
   })
 }
 
