@@ -16,6 +16,11 @@ pub fn Rect.back(self) -> Int { @y + @size_y }
 pub fn Rect.area(self) -> Int { @size_x * @size_y }
 
 pub fn deck(pallet: Pallet) -> Rect {
+  claim result.x == 0
+    and result.y == 0
+    and result.right() == pallet.length
+    and result.back() == pallet.width
+
   Rect { x: 0, y: 0, size_x: pallet.length, size_y: pallet.width }
 }
 
@@ -50,6 +55,11 @@ fn shared_length(
 pub type Area = Int where 0 <= it <= max_millimeters * max_millimeters
 
 pub fn shared_area(a: Rect, b: Rect) -> Area {
+  // The rules of support and load both rest on this: it counts the square millimeters in both.
+  claim result
+    == count_within(a.x, a.x + a.size_x, b.x, b.x + b.size_x)
+      * count_within(a.y, a.y + a.size_y, b.y, b.y + b.size_y)
+
   shared_length(a.x, a.size_x, b.x, b.size_x) * shared_length(a.y, a.size_y, b.y, b.size_y)
 }
 
