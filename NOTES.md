@@ -14,3 +14,19 @@
 5. Nothing is placed before the cartons beneath it.
 6. The picture sheet, the placement list and the table all describe the same stack.
 7. A run never leaves old sheets among new ones, and never removes a file that it didn't write.
+
+## Other rules
+- A pallet holds one kind of carton, always upright. The deck counts as solid, with no gaps between its boards.
+- Support is judged by area alone. At 50% or less, a carton may pass and still tip.
+- A carton crosses a seam if at least a tenth of its base rests on cartons other than the one that holds most of it. A stack is interlocked if at least half of the cartons above its first layer do (`crossing_percent`).
+- `most_found` in the table is what the fullest stack held, so it shows what interlocking cost.
+- If the fullest stack is a single layer, it's used.
+- Between stacks that hold the same number, the order of preference is fewer layers, less overhang, a fuller first layer, fewer separate towers, more crossed seams and more support.
+- Patterns are centered on the pallet. A partial layer takes the places nearest the middle, passing over any that lack support or would crush a carton.
+- Each layer is placed from the back left to the front right, so that no carton goes in behind another.
+- In placements.csv, `support_percent` is rounded down and `load_kg` is rounded up.
+- Lengths go up to 100,000 mm and weights up to 100,000 kg, which keeps the arithmetic in range. The number of cartons has no limit.
+- Every column has to be there, even `max_cargo_kg`, so that a misspelled heading can't lift a limit. The first mistake in a list stops the run, and nothing is written.
+- A list may be separated by commas, tabs or semicolons. With semicolons, decimals take a comma.
+- In a folder's name, a character that file systems refuse becomes `_`. Two names in a list may not differ only in those characters or in case.
+- The output folder's parent has to exist, and the folder can't be `.` or a link. Its `.written-files` lists what the next run may replace, even if someone has edited those files. If two runs write the same folder at once, one of them may stop as busy.
