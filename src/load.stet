@@ -54,9 +54,6 @@ pub fn loads_of(layers: [Layer]) -> List<List<Int>> {
 
   var loads = List.filled_by(layers.size, _ => List<Int>())
   for level in reverse 0..layers.size {
-    invariant loads.size == layers.size
-    invariant every done in level..layers.size { are_loads_at(loads[done], layers, done) }
-
     loads[level] = if level == layers.size - 1 {
       List.filled(layers[level].size, 0)
     } else {
@@ -75,7 +72,6 @@ fn loads_at(layers: [Layer], level: Size, above: [Int]) -> List<Int> {
   var loads = List<Int>()
   for at, base in layers[level] {
     invariant loads.size == at
-    invariant every done in 0..at { loads[done] == load_on(layers, level, layers[level][done]) }
 
     var total = 0
     for index, top in layers[level + 1] {

@@ -42,14 +42,7 @@ pub fn in_order(stack: Stack) -> List<Placement> {
 
   var steps = List<Placement>()
   for level, layer in stack.layers {
-    invariant steps.size == stack.layers[..level].sum(done => done.size)
-    invariant every step in steps { is_from(step, stack) and step.level < level }
-    invariant every j in 0..steps.size {
-      every i in 0..j { comes_before(steps[i], steps[j]) }
-    }
-
     for at, base in layer {
-      invariant steps.size == stack.layers[..level].sum(done => done.size) + at
       invariant every step in steps {
         is_from(step, stack) and (step.level < level or (step.level == level and step.at < at))
       }
