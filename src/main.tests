@@ -5,10 +5,11 @@ import server/scenarios {
 
 const carton_header = "name,length_mm,width_mm,height_mm,weight_kg,max_load_kg\n"
 const carton_list = carton_header + "Box,600,400,500,10,100\nMast,200,200,3000,5,0\n"
-const customer_list = """
-  name,pallet_length_mm,pallet_width_mm,pallet_height_mm,max_height_mm,overhang_mm,min_support_percent,max_cargo_kg
-  Ann,1000,1000,150,1200,0,90,60
-  """
+
+const customer_header = "name,pallet_length_mm,pallet_width_mm,pallet_height_mm,max_height_mm,"
+  + "overhang_mm,min_support_percent,max_cargo_kg\n"
+
+const customer_list = customer_header + "Ann,1000,1000,150,1200,0,90,60"
 
 fn with_tool(scene: fn()) {
   scenarios.run(
@@ -33,6 +34,109 @@ test "prints the cartons per pallet" with scenarios {
     expect run_command("cartons.csv customers.csv out --max-cartons 4").stdout
       .contains("4  1 x 4   pinwheel  single layer  requested count")
   })
+}
+
+const cereal = "Cereal,590,390,310,4.2,14\n"
+const lamp = "Floor lamp,1250,260,240,6,40\n"
+const soup = "Tinned soup,400,300,220,12.5,140\n"
+const towels = "Towels,565,380,390,15,225\n"
+const nordmarkt = "Nordmarkt,1200,800,144,1600,0,80,\n"
+const euro = "Euro,1200,800,144,1800,0,80,\n"
+
+fn expect_table(cartons: Str, customer: Str, options: Str, table: Str) {
+  with_tool(() => {
+    write_file("cartons.csv", carton_header + cartons)
+    write_file("customers.csv", customer_header + customer)
+    expect run_command("cartons.csv customers.csv out {options}") == CommandResult { stdout: table }
+  })
+}
+
+test "the end of an order isn't cut short to cross its seams" with scenarios {
+  expect_table(
+    cereal,
+    nordmarkt,
+    "--max-cartons 12",
+    """
+      Customer   Carton  Cartons  Layers  Pattern  Seams            Limited by
+      Nordmarkt  Cereal       12  3 x 4   rows     not interlocked  requested count
+
+      """,
+  )
+
+  expect_table(
+    cereal,
+    nordmarkt,
+    "--max-cartons 13",
+    """
+      Customer   Carton  Cartons  Layers     Pattern  Seams            Limited by
+      Nordmarkt  Cereal       13  3 x 4 + 1  rows     not interlocked  requested count
+
+      """,
+  )
+
+  expect_table(
+    towels,
+    euro,
+    "--max-cartons 15",
+    """
+      Customer  Carton  Cartons  Layers     Pattern  Seams            Limited by
+      Euro      Towels       15  3 x 4 + 3  rows     not interlocked  requested count
+
+      """,
+  )
+}
+
+test "the end of an order is interlocked if that leaves no carton behind" with scenarios {
+  expect_table(
+    cereal,
+    nordmarkt,
+    "--max-cartons 11",
+    """
+      Customer   Carton  Cartons  Layers     Pattern       Seams        Limited by
+      Nordmarkt  Cereal       11  3 x 3 + 2  split blocks  interlocked  requested count
+
+      """,
+  )
+}
+
+test "an order may fill the pallet exactly" with scenarios {
+  expect_table(
+    cereal + lamp,
+    nordmarkt,
+    "--max-cartons 16",
+    """
+      Customer   Carton      Cartons  Layers  Pattern  Seams            Limited by
+      Nordmarkt  Cereal           16  4 x 4   rows     not interlocked  requested count
+      Nordmarkt  Floor lamp        0  -       -        -                too large for the pallet
+
+      """,
+  )
+}
+
+test "an order that's more than the pallet takes may still give up cartons for crossed seams"
+    with scenarios {
+  expect_table(
+    towels,
+    euro,
+    "--max-cartons 15 --interlock-cost 25",
+    """
+      Customer  Carton  Cartons  Layers  Pattern       Seams        Limited by
+      Euro      Towels       12  4 x 3   split blocks  interlocked  height
+
+      """,
+  )
+
+  expect_table(
+    soup + cereal,
+    nordmarkt,
+    "--max-cartons 46",
+    """
+      Customer   Carton       Cartons  Layers   Pattern              Seams            Limited by
+      Nordmarkt  Tinned soup       45  6 x 8/7  rows / split blocks  interlocked      height
+      Nordmarkt  Cereal            16  4 x 4    rows                 not interlocked  height
+
+      """,
+  )
 }
 
 test "each kind of failure has its exit code" with scenarios {
