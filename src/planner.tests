@@ -116,6 +116,22 @@ data Job {
   interlock_cost: Percent,
 }
 
+fn Job.carton(self) -> Carton {
+  Carton { length: @length, width: @width, height: 5, weight: 10, max_load: @max_load / 8 }
+}
+
+fn Job.pallet(self) -> Pallet {
+  Pallet {
+    length: @deck_length,
+    width: @deck_width,
+    deck_height: 3,
+    max_height: 4 + 5 * @layers,
+    overhang: @overhang,
+    min_support: @min_support,
+    max_cargo: if @max_cargo is some(limit) { limit } else { none },
+  }
+}
+
 // The most that plain columns hold with no overhang, worked out without the planner.
 fn Job.columns_hold(self) -> Int {
   layer = max(
@@ -130,25 +146,7 @@ fn Job.columns_hold(self) -> Int {
 test "any job is planned, and does as well as plain columns but for the cost of interlocking" (
   job: Job,
 ) {
-  carton = Carton {
-    length: job.length,
-    width: job.width,
-    height: 5,
-    weight: 10,
-    max_load: job.max_load / 8,
-  }
-
-  pallet = Pallet {
-    length: job.deck_length,
-    width: job.deck_width,
-    deck_height: 3,
-    max_height: 4 + 5 * job.layers,
-    overhang: job.overhang,
-    min_support: job.min_support,
-    max_cargo: if job.max_cargo is some(limit) { limit } else { none },
-  }
-
-  chosen = plan(carton, pallet, Wishes { interlock_cost: job.interlock_cost }) catch _ {
+  chosen = plan(job.carton(), job.pallet(), Wishes { interlock_cost: job.interlock_cost }) catch _ {
     expect job.columns_hold() == 0
     return
   }
@@ -157,4 +155,67 @@ test "any job is planned, and does as well as plain columns but for the cost of 
   expect 100 * chosen.stack.count() >= (100 - job.interlock_cost) * chosen.fullest_count
   expect chosen.bond == :interlocked or chosen.stack.count() == chosen.fullest_count
   expect chosen.stack.layers.all(layer => layer.size > 0)
+}
+
+// An order never gets more cartons than it asks for, and gets them all if the pallet `takes` them.
+fn expect_order_is_met(
+  carton: Carton,
+  pallet: Pallet,
+  interlock_cost: Percent,
+  takes: Int,
+  order: Count,
+) {
+  chosen = plan(carton, pallet, Wishes { interlock_cost, max_cartons: order })
+  expect chosen.stack.count() <= order
+  if order <= takes {
+    expect chosen.stack.count() == order and chosen.limit == :request
+  }
+}
+
+test "an order is met on any pallet" (job: Job, percent: Percent) {
+  (carton, pallet) = (job.carton(), job.pallet())
+  full = plan(carton, pallet, Wishes { interlock_cost: job.interlock_cost }) catch _ { return }
+  takes = full.stack.count()
+  for order in [max(takes * percent / 100, 1), takes, takes + 1] {
+    expect_order_is_met(carton, pallet, job.interlock_cost, takes, order)
+  }
+}
+
+test "an order of any size is met, whatever limits the pallet and whatever interlocking may cost" {
+  (length, width) = each((590, 390), (400, 300), (500, 260), (380, 380))
+  carton = Carton { ..box, length, width, max_load: each(6000, 25_000, 100_000) }
+  pallet = each(
+    Pallet { ..euro, min_support: 80 },
+    Pallet { ..euro, min_support: 100 },
+    Pallet { ..industrial, overhang: 30, max_cargo: 175_000 },
+  )
+  interlock_cost = each(0, 20, 100)
+  full = plan(carton, pallet, Wishes { interlock_cost })
+  for order in 1..=full.fullest_count + 1 {
+    expect_order_is_met(carton, pallet, interlock_cost, full.stack.count(), order)
+  }
+}
+
+test "an order of small cartons is met, though their search takes a shortcut" {
+  small = Carton { length: 130, width: 90, height: 100, weight: 1000, max_load: 2500 }
+  takes = plan(small, industrial).stack.count()
+  for order in [1, takes / 2, takes - 2, takes - 1, takes, takes + 1] {
+    expect_order_is_met(small, industrial, default_interlock_cost, takes, order)
+  }
+}
+
+test "an order is met when its cartons overhang" {
+  carton = Carton { length: 15, width: 4, height: 5, weight: 10, max_load: 20 }
+  pallet = Pallet {
+    ..euro,
+    length: 10,
+    width: 11,
+    deck_height: 3,
+    max_height: 19,
+    overhang: 2,
+    min_support: 1,
+  }
+
+  takes = plan(carton, pallet, Wishes { interlock_cost: 13 }).stack.count()
+  for order in 1..=takes { expect_order_is_met(carton, pallet, 13, takes, order) }
 }

@@ -112,27 +112,48 @@ def check_row(row, carton, customer):
     diagrams = [open(path, encoding="utf-8").read() for path in sorted(glob.glob(folder + "/*.svg"))]
     sheet = open(folder + "/sheet.html", encoding="utf-8").read()
     assert len(diagrams) == layers
+    assert f"<p class='total'>{len(boxes)} carton" in sheet
+    assert f"<th>Limited by</th><td>{row['limited_by']}</td>" in sheet
+    assert ("t interlock, so" in sheet) == (row["seams"] == "not interlocked")
     assert re.findall("<figure>(.*?)</figure>", sheet, re.S) == diagrams
     for layer, text in enumerate(diagrams, 1):
         check_diagram(text, [box for box in boxes if box.layer == layer], customer)
 
 
+def audit(*options):
+    """Runs the program, checks all that it wrote, and returns the rows of its table."""
+    command = [os.environ["PROGRAM"], "cartons.csv", "customers.csv", "out", *options]
+    printed = subprocess.run(command, check=True, stdout=subprocess.PIPE, text=True).stdout
+    with open("out/cartons-per-pallet.csv", encoding="utf-8-sig") as file:
+        rows = list(csv.DictReader(file))
+
+    pairs = [(carton, customer) for customer in customers for carton in cartons]
+    assert [(row["carton"], row["customer"]) for row in rows] == [(a.name, b.name) for a, b in pairs]
+    columns = "customer carton cartons_per_pallet cartons_per_layer pattern seams limited_by".split()
+    assert [re.split("  +", line) for line in printed.splitlines()[1:]] == [
+        [row[column] or "-" for column in columns] for row in rows
+    ]
+    for row, (carton, customer) in zip(rows, pairs):
+        print(carton, customer, *options)
+        if carton.name == "long" and customer.name != "gma":
+            assert row["cartons_per_pallet"] == "0" and row["limited_by"] == "too large for the pallet"
+        else:
+            check_row(row, carton, customer)
+    return rows
+
+
 write_list("cartons.csv", cartons)
 write_list("customers.csv", customers)
-command = [os.environ["PROGRAM"], "cartons.csv", "customers.csv", "out"]
-subprocess.run(command, check=True, stdout=subprocess.DEVNULL)
-with open("out/cartons-per-pallet.csv", encoding="utf-8-sig") as file:
-    rows = list(csv.DictReader(file))
-
-pairs = [(carton, customer) for customer in customers for carton in cartons]
-assert [(row["carton"], row["customer"]) for row in rows] == [(a.name, b.name) for a, b in pairs]
-for row, (carton, customer) in zip(rows, pairs):
-    print(carton, customer)
-    if carton.name == "long" and customer.name != "gma":
-        assert row["cartons_per_pallet"] == "0" and row["limited_by"] == "too large for the pallet"
-    else:
-        check_row(row, carton, customer)
+rows = audit()
 
 # The catalog has to reach every kind of result, or the checks above would show little.
 assert {"rows", "split blocks", "pinwheel"} <= {row["pattern"] for row in rows}
 assert {"height", "weight", "carton strength"} <= {row["limited_by"] for row in rows}
+
+# The end of an order keeps the same rules. It gets all its cartons if the pallet takes that many.
+for order in (5, 12, 16, 25, 42):
+    for full, short in zip(rows, audit("--max-cartons", str(order))):
+        count = int(short["cartons_per_pallet"])
+        assert count <= order, (order, short)
+        if order <= int(full["cartons_per_pallet"]):
+            assert count == order and short["limited_by"] == "requested count", (order, short)
