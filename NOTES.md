@@ -14,6 +14,9 @@
 5. Nothing is placed before the cartons beneath it.
 6. The picture sheet, the placement list and the table all describe the same stack.
 7. A run never leaves old sheets among new ones, and never removes a file that it didn't write.
+8. If a pallet takes M cartons, asking for any number up to M gets exactly that number.
+9. A pallet never gets more cartons than were asked for.
+10. A short pallet keeps every rule of overlap, overhang, height, weight, support, rated load and order of placing.
 
 ## Other rules
 - A pallet holds one kind of carton, always upright. The deck counts as solid, with no gaps between its boards.
@@ -21,7 +24,8 @@
 - A carton crosses a seam if at least a tenth of its base rests on cartons other than the one that holds most of it. A stack is interlocked if at least half of the cartons above its first layer do (`crossing_percent`).
 - `most_found` in the table is what the fullest stack held, so it shows what interlocking cost.
 - If the fullest stack is a single layer, it's used.
-- Between stacks that hold the same number, the order of preference is fewer layers, less overhang, a fuller first layer, fewer separate towers, more crossed seams and more support.
+- With `--max-cartons N`, the fullest stack is the fullest of at most N cartons. For an N above what the pallet takes, the cost of interlocking is measured against that one.
+- Between stacks that hold the same number, a single layer comes first, and then an interlocked stack. After that, the order of preference is fewer layers, less overhang, a fuller first layer, fewer separate towers, more crossed seams and more support.
 - Patterns are centered on the pallet. A partial layer takes the places nearest the middle, passing over any that lack support or would crush a carton.
 - Each layer is placed from the back left to the front right, so that no carton goes in behind another.
 - In placements.csv, `support_percent` is rounded down and `load_kg` is rounded up.

@@ -98,6 +98,27 @@ fn is_worth_it(interlocked: Int, fullest: Int, cost: Percent) -> Bool {
   100 * interlocked >= (100 - cost) * fullest
 }
 
+fn Leaders.fullest_stack(self) -> read Candidate {
+  @fullest else panic("every pattern makes a stack")
+}
+
+// The fullest stack, unless it's loose and an interlocked one costs few enough cartons.
+fn Leaders.choice(self, cost: Percent) -> read Candidate {
+  fullest = @fullest_stack()
+  if fullest.bond() == :loose
+      and @interlocked is some(other)
+      and is_worth_it(other.merit.count, fullest.merit.count, cost) {
+    other
+  } else {
+    fullest
+  }
+}
+
+// How many cartons the pallet takes when no number is asked for.
+fn full_count(room: Room, found: [Pattern], cost: Percent) -> Int {
+  search(Room { ..room, requested: none }, found).choice(cost).merit.count
+}
+
 pub fn plan(carton: Carton, pallet: Pallet, wishes: Wishes = Wishes {}) -> Plan {
   // The rules are checked against the carton and the limits that were asked for.
   claim if succeeds {
@@ -111,13 +132,18 @@ pub fn plan(carton: Carton, pallet: Pallet, wishes: Wishes = Wishes {}) -> Plan 
   if found.is_empty() { fail Misfit.too_large }
 
   leaders = search(room, found)
-  fullest = leaders.fullest else panic("every pattern makes a stack")
-  chosen = if fullest.bond() == :loose
-      and leaders.interlocked is some(other)
-      and is_worth_it(other.merit.count, fullest.merit.count, wishes.interlock_cost) {
-    other
-  } else {
+  fullest = leaders.fullest_stack()
+  usual = leaders.choice(wishes.interlock_cost)
+
+  // An order that the pallet takes gives up no cartons for crossed seams. The last test is a second
+  // search, so it's only made when it decides the matter.
+  chosen = if wishes.max_cartons is some(order)
+      and usual.merit.count < order
+      and fullest.merit.count == order
+      and order <= full_count(room, found, wishes.interlock_cost) {
     fullest
+  } else {
+    usual
   }
 
   stack = Stack.checked(carton, pallet, chosen.layers(pallet)) catch violation {
