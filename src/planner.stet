@@ -125,6 +125,11 @@ pub fn plan(carton: Carton, pallet: Pallet, wishes: Wishes = Wishes {}) -> Plan 
     result.stack.carton == carton and result.stack.pallet == pallet
   }
 
+  // A pallet never gets more cartons than were asked for.
+  claim if succeeds and wishes.max_cartons is some(order) {
+    result.stack.layers.sum(layer => layer.size) <= order
+  }
+
   room = Room(carton, pallet, wishes.max_cartons)
   if room.layers == 0 { fail Misfit.too_tall }
   if room.by_weight == 0 { fail Misfit.too_heavy }
@@ -146,12 +151,16 @@ pub fn plan(carton: Carton, pallet: Pallet, wishes: Wishes = Wishes {}) -> Plan 
     usual
   }
 
-  stack = Stack.checked(carton, pallet, chosen.layers(pallet)) catch violation {
+  built = Stack.checked(carton, pallet, chosen.layers(pallet)) catch violation {
     panic("the planner broke a rule: {violation.name}")
   }
 
+  if wishes.max_cartons is some(order) and built.count() > order {
+    panic("the planner stacked more cartons than were asked for")
+  }
+
   Plan {
-    stack,
+    stack: built,
     families: [chosen.patterns[0].family, chosen.patterns[1].family],
     has_partial_top: chosen.has_partial_top(),
     bond: chosen.bond(),
