@@ -204,6 +204,15 @@ test "an order of small cartons is met, though their search takes a shortcut" {
   }
 }
 
+test "an order of small cartons is met where only part of it could interlock" {
+  small = Carton { ..box, length: 145, width: 90, weight: 1000 }
+  pallet = Pallet { ..euro, min_support: 100 }
+  takes = plan(small, pallet).stack.count()
+  expect takes == 288
+  expect_order_is_met(small, pallet, default_interlock_cost, takes, 180)
+  expect plan(small, pallet, Wishes { max_cartons: 180 }).bond == :loose
+}
+
 test "an order is met when its cartons overhang" {
   carton = Carton { length: 15, width: 4, height: 5, weight: 10, max_load: 20 }
   pallet = Pallet {
