@@ -1,10 +1,7 @@
 # Notes
 
 ## Open questions about the spec
-- **How many cartons is interlocking worth?** The densest layer can't always cross its seams. An interlocked stack is chosen if it holds at least 80% of what the fullest stack does, and `--interlock-cost` changes that. Otherwise the fullest stack is used, and its sheet says that it isn't interlocked.
-- **How does weight travel down a stack?** A carton passes its own weight, and all that it carries, to the cartons that it touches beneath it, in proportion to the area of contact. Shares are rounded up. The rated load is used as given, so it has to allow already for damp, storage time, overhang and crossed seams.
-- **What makes a top layer partial?** The spec doesn't say. Here it's the cartons' rated load, the required support, a customer's weight limit, or `--max-cartons`.
-- **Does the height limit include the pallet?** Here it does. The weight limit covers only the cartons.
+None.
 
 ## Rules that must always hold
 1. No two cartons overlap.
@@ -19,6 +16,10 @@
 10. A short pallet keeps every rule of overlap, overhang, height, weight, support, rated load and order of placing.
 
 ## Other rules
+- Interlocking may cost 20% of a full pallet by default. An interlocked stack is chosen if it holds at least 80% of what the fullest stack does, and `--interlock-cost` changes that. Otherwise the fullest stack is used, and its sheet says that it isn't interlocked.
+- A carton passes its own weight, and all that it carries, to the cartons that it touches beneath it, in proportion to the area of contact. Shares are rounded up. The rated load is used as given, so it has to allow already for damp, storage time, overhang and crossed seams.
+- A top layer is partial because of the cartons' rated load, the required support, a customer's weight limit, or `--max-cartons`.
+- The height limit includes the pallet, and the weight limit doesn't.
 - A pallet holds one kind of carton, always upright. The deck counts as solid, with no gaps between its boards.
 - Support is judged by area alone. At 50% or less, a carton may pass and still tip.
 - A carton crosses a seam if at least a tenth of its base rests on cartons other than the one that holds most of it. A stack is interlocked if at least half of the cartons above its first layer do (`crossing_percent`).
