@@ -27,6 +27,7 @@ cartons = [
     for n in range(60)
 ]
 cartons += [Carton("long", 1250, 90, 200, "3", "50"), Carton("square", 400, 400, 300, "10", "30")]
+cartons += [Carton("tall", 400, 300, 1457, "5", "20"), Carton("heavy", 400, 300, 300, "90.001", "500")]
 customers = [
     Customer("euro", 1200, 800, 144, 1600, 0, 80, ""),
     Customer("gma", 1219, 1016, 140, 1830, 25, 70, "600"),
@@ -216,7 +217,64 @@ def check_sheet(sheet, title, row, boxes, carton, customer):
         assert ("top layer is partial" in sheet) == ("+" in row["cartons_per_layer"])
 
 
-def check_row(row, carton, customer):
+def crushes(layers, carton):
+    """Whether a carton is overloaded. Shares are rounded up to a square millimeter's weight."""
+    area = carton.length_mm * carton.width_mm
+    limit = area * Fraction(carton.max_load_kg) / Fraction(carton.weight_kg)
+    above, loads = [], []
+    for layer in reversed(layers):
+        carried = [0] * len(layer)
+        for top, load in zip(above, loads):
+            contacts = [shared(top, box) for box in layer]
+            support = sum(contacts)
+            carried = [total - (area + load) * -contact // support for total, contact in zip(carried, contacts)]
+        if max(carried) > limit:
+            return True
+        above, loads = layer, carried
+    return False
+
+
+def check_limit(row, boxes, layers, carton, customer, order):
+    """The limit that's named has to stop one more carton from going on."""
+    limit, weight = row["limited_by"], Fraction(carton.weight_kg)
+    is_partial = "+" in row["cartons_per_layer"]
+    complete, top = (layers[:-1], layers[-1]) if is_partial else (layers, [])
+    has_headroom = customer.pallet_height_mm + (len(complete) + 1) * carton.height_mm <= customer.max_height_mm
+    is_at_weight = customer.max_cargo_kg != "" and (len(boxes) + 1) * weight > Fraction(customer.max_cargo_kg)
+    assert (limit == "requested count") == (len(boxes) == order)
+    if limit == "height":
+        assert not has_headroom
+    elif limit == "weight":
+        assert is_at_weight
+    elif limit != "requested count":
+        assert limit in ("carton strength", "support") and has_headroom and not is_at_weight
+        if limit == "carton strength":
+            assert max(box.load for box in boxes) + weight > Fraction(carton.max_load_kg)
+
+        # The files show the top layer's other places only if its pattern is used lower down.
+        if len(complete) >= 2:
+            needed = customer.min_support_percent * carton.length_mm * carton.width_mm
+            free = [box for box in complete[-2] if outline([box])[0] not in outline(top)]
+            supported = [box for box in free if 100 * sum(shared(box, other) for other in complete[-1]) >= needed]
+            assert free and (limit == "carton strength") == bool(supported)
+            assert all(crushes(complete + [top + [box]], carton) for box in supported)
+
+
+def misfit(carton, customer):
+    """Why not even one carton can go on, if it can't. It's best supported in the middle."""
+    if customer.pallet_height_mm + carton.height_mm > customer.max_height_mm:
+        return "too tall"
+    if customer.max_cargo_kg and Fraction(carton.weight_kg) > Fraction(customer.max_cargo_kg):
+        return "too heavy"
+    length, width = customer.pallet_length_mm, customer.pallet_width_mm
+    for x, y in [(carton.length_mm, carton.width_mm), (carton.width_mm, carton.length_mm)]:
+        is_within = max(x - length, y - width) <= 2 * customer.overhang_mm
+        if is_within and 100 * min(x, length) * min(y, width) >= customer.min_support_percent * x * y:
+            return None
+    return "too large for the pallet"
+
+
+def check_row(row, carton, customer, order):
     folder = "out/" + row["folder"]
     with open(folder + "/placements.csv") as file:
         lines = list(csv.reader(file))[1:]
@@ -225,6 +283,7 @@ def check_row(row, carton, customer):
     assert sum(layers, []) == boxes
     check_placements(boxes, carton, customer)
     check_table(row, boxes, layers, carton, customer)
+    check_limit(row, boxes, layers, carton, customer, order)
 
     title = f"{carton.name} for {customer.name}"
     diagrams = [open(path, encoding="utf-8").read() for path in sorted(glob.glob(folder + "/*.svg"))]
@@ -239,8 +298,10 @@ def check_row(row, carton, customer):
     check_picture(picture, boxes, legend_colors(diagrams[0]), customer)
 
 
-def audit(*options):
+def audit(cost=None, order=None):
     """Runs the program, checks all that it wrote, and returns the rows of its table."""
+    given = {"--interlock-cost": cost, "--max-cartons": order}
+    options = [word for name, value in given.items() if value is not None for word in (name, str(value))]
     command = [os.environ["PROGRAM"], "cartons.csv", "customers.csv", "out", *options]
     printed = subprocess.run(command, check=True, stdout=subprocess.PIPE, text=True).stdout
     with open("out/cartons-per-pallet.csv", encoding="utf-8-sig") as file:
@@ -248,31 +309,48 @@ def audit(*options):
 
     pairs = [(carton, customer) for customer in customers for carton in cartons]
     assert [(row["carton"], row["customer"]) for row in rows] == [(a.name, b.name) for a, b in pairs]
+    assert sorted(glob.glob("out/sheets/*/*")) == sorted("out/" + row["folder"] for row in rows if row["folder"])
     columns = "customer carton cartons_per_pallet cartons_per_layer pattern seams limited_by".split()
     assert [re.split("  +", line) for line in printed.splitlines()[1:]] == [
         [row[column] or "-" for column in columns] for row in rows
     ]
     for row, (carton, customer) in zip(rows, pairs):
         print(carton, customer, *options)
-        if carton.name == "long" and customer.name != "gma":
-            assert row["cartons_per_pallet"] == "0" and row["limited_by"] == "too large for the pallet"
-        else:
-            check_row(row, carton, customer)
+        if reason := misfit(carton, customer):
+            assert [cell for cell in row.values() if cell] == [customer.name, carton.name, "0", reason]
+            continue
+
+        check_row(row, carton, customer, order)
+
+        # Cartons are given up only for crossed seams, and no more of them than is allowed.
+        count, most = int(row["cartons_per_pallet"]), int(row["most_found"])
+        assert count == most or (count < most and row["seams"] == "interlocked")
+        assert 100 * count >= (100 - (20 if cost is None else cost)) * most
     return rows
 
 
 write_list("cartons.csv", cartons)
 write_list("customers.csv", customers)
-rows = audit()
+full = {cost: audit(cost) for cost in (None, 0, 7, 50, 100)}
 
 # The catalog has to reach every kind of result, or the checks above would show little.
-assert {"rows", "split blocks", "pinwheel"} <= {row["pattern"] for row in rows}
-assert {"height", "weight", "carton strength"} <= {row["limited_by"] for row in rows}
+assert {"rows", "split blocks", "pinwheel"} <= {row["pattern"] for row in full[None]}
+assert {"height", "weight", "carton strength"} <= {row["limited_by"] for row in full[None]}
+assert {row["limited_by"] for rows in full.values() for row in rows} == {
+    "height", "weight", "carton strength", "support", "too tall", "too heavy", "too large for the pallet",
+}
+
+# The interlocked stack that's taken at any cost is taken whenever it costs little enough.
+for cost, rows in full.items():
+    for row, fullest, tied in zip(rows, full[0], full[100]):
+        spared = 100 - (20 if cost is None else cost)
+        is_worth_it = 100 * int(tied["cartons_per_pallet"]) >= spared * int(fullest["cartons_per_pallet"])
+        assert row == (tied if is_worth_it else fullest), (cost, row)
 
 # The end of an order keeps the same rules. It gets all its cartons if the pallet takes that many.
-for order in (5, 12, 16, 25, 42):
-    for full, short in zip(rows, audit("--max-cartons", str(order))):
+for cost, order in [(None, 5), (None, 12), (None, 16), (None, 25), (None, 42), (0, 18), (100, 30)]:
+    for whole, short in zip(full[cost], audit(cost, order)):
         count = int(short["cartons_per_pallet"])
-        assert count <= order, (order, short)
-        if order <= int(full["cartons_per_pallet"]):
-            assert count == order and short["limited_by"] == "requested count", (order, short)
+        assert count <= order, (cost, order, short)
+        if order <= int(whole["cartons_per_pallet"]):
+            assert count == order and short["limited_by"] == "requested count", (cost, order, short)
