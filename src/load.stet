@@ -10,6 +10,7 @@ import ./goods { Carton }
 // The load on a base in the layer at `level`.
 pub spec fn load_on(layers: [Layer], level: Int, base: Rect) -> Int {
   decreases layers.size - level
+  claim result >= 0
 
   if not 0 <= level < layers.size - 1 { return 0 }
   layers[level + 1].sum(top => {

@@ -193,7 +193,12 @@ pub fn Stack.weight(self) -> Int { @count() * @carton.weight }
 // What one carton carries, rounded up to a gram.
 pub fn Stack.load_in_grams(self, level: Size, at: Size) -> Int {
   require level < @layers.size, at < @layers[level].size
-  claim result <= @carton.max_load
+  claim 0 <= result <= @carton.max_load
+
+  // The load is never understated, and is overstated by less than a gram.
+  claim (result - 1) * @carton.length * @carton.width
+    < load.load_on(@layers, level, @layers[level][at]) * @carton.weight
+    <= result * @carton.length * @carton.width
 
   (@loads[level][at] * @carton.weight).ceil_div(@carton.base_area())
 }
@@ -202,6 +207,11 @@ pub fn Stack.load_in_grams(self, level: Size, at: Size) -> Int {
 pub fn Stack.support_percent(self, level: Size, at: Size) -> Int {
   require level < @layers.size, at < @layers[level].size
   claim result >= @pallet.min_support
+
+  // The support is never overstated, and is understated by less than one percent.
+  claim result * @carton.length * @carton.width
+    <= 100 * area_under(@layers, level, @layers[level][at], @pallet)
+    < (result + 1) * @carton.length * @carton.width
 
   base = @layers[level][at]
   100 * support(@layers, level, base, @pallet) / base.area()
@@ -218,6 +228,37 @@ pub proof fn bottom_layer_is_not_crushed(stack: Stack) {
   load.no_weight_is_lost(layers, 0)
   area_by_count(layers[1..], carton)
   total_within_ratings(layers, layers[0], carton)
+}
+
+// The machine is never told that a layer carries less than the weight of the cartons above it.
+pub proof fn listed_loads_cover_the_weight(stack: Stack, level: Size, listed: [Int]) {
+  require level < stack.layers.size, listed.size == stack.layers[level].size
+  require every at, grams in listed { grams == stack.load_in_grams(level, at) }
+  claim listed.sum() >= stack.layers[level + 1..].sum(layer => layer.size) * stack.carton.weight
+
+  load.no_weight_is_lost(stack.layers, level)
+  area_by_count(stack.layers[level + 1..], stack.carton)
+  total_within_listed(stack.layers, level, stack.layers[level], listed, stack.carton)
+}
+
+proof fn total_within_listed(
+  layers: [Layer],
+  level: Int,
+  bases: [Rect],
+  listed: [Int],
+  carton: Carton,
+) {
+  require listed.size == bases.size
+  require every at, base in bases {
+    load.load_on(layers, level, base) * carton.weight <= listed[at] * carton.length * carton.width
+  }
+
+  claim bases.sum(base => load.load_on(layers, level, base)) * carton.weight
+    <= listed.sum() * (carton.length * carton.width)
+
+  if bases.size > 0 {
+    total_within_listed(layers, level, bases[..bases.size - 1], listed[..bases.size - 1], carton)
+  }
 }
 
 proof fn area_by_count(layers: [Layer], carton: Carton) {
