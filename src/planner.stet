@@ -1,5 +1,5 @@
 // Chooses the stack for one carton on one customer's pallet.
-import ./candidate { Bond, Candidate, Limit, Room, stack_up }
+import ./candidate { Bond, Candidate, Limit, Merit, Room, stack_up }
 import ./goods { Carton, Pallet }
 import ./patterns { Family, Pattern }
 import ./stack { Stack }
@@ -54,7 +54,32 @@ fn Leaders.has_room_for(self, room: Room, first: Pattern, second: Pattern) -> Bo
 // With more cartons than this in a layer, it would take too long to top up every candidate.
 const most_for_full_search = 60
 
+// Every leader has been topped up, so that the limit which it names is what really stopped it.
 fn search(room: Room, found: [Pattern]) -> Leaders {
+  if found[0].bases.size <= most_for_full_search {
+    return try_pairs(room, found, tops_up_each: true)
+  }
+
+  heats = try_pairs(room, found, tops_up_each: false)
+  var leaders = Leaders {}, finalist = heats.interlocked
+  leaders.consider(heats.fullest_stack().topped_up(room))
+  while finalist is some(entry) {
+    leaders.consider(entry.topped_up(room))
+    if leaders.interlocked is not none { break }
+
+    // Too few of the cartons on top cross a seam, so the next best takes its place.
+    finalist = try_pairs(room, found, tops_up_each: false, worse_than: entry.merit).interlocked
+  }
+
+  leaders
+}
+
+fn try_pairs(
+  room: Room,
+  found: [Pattern],
+  tops_up_each: Bool,
+  worse_than: Merit? = none,
+) -> Leaders {
   images = found.map(pattern => pattern.images())
   var leaders = Leaders {}
 
@@ -66,18 +91,12 @@ fn search(room: Room, found: [Pattern]) -> Leaders {
     }
   }
 
-  tops_up_each = found[0].bases.size <= most_for_full_search
   for (i, j) in pairs {
     if not leaders.has_room_for(room, found[i], found[j]) { continue }
     for second in images[j] {
       entry = stack_up(room, [found[i], second])
+      if worse_than is some(merit) and entry.merit >= merit { continue }
       leaders.consider(if tops_up_each { entry.topped_up(room) } else { entry })
-    }
-  }
-
-  if not tops_up_each {
-    for finalist in [leaders.fullest, leaders.interlocked] {
-      if finalist is some(entry) { leaders.consider(entry.topped_up(room)) }
     }
   }
 

@@ -157,6 +157,51 @@ test "any job is planned, and does as well as plain columns but for the cost of 
   expect chosen.stack.layers.all(layer => layer.size > 0)
 }
 
+// Tries one more carton in each place of the top layer's pattern, or of the next if it's complete.
+// Returns why `Stack.checked` refuses each.
+fn refusals_of_one_more(chosen: Candidate, room: Room) -> List<stack.Violation> {
+  bases = chosen.patterns.map(pattern => pattern.bases)
+  level = chosen.top_level + if chosen.has_partial_top() { 0 } else { 1 }
+  placed = if chosen.has_partial_top() { chosen.top.map(at => bases[level % 2][at]) } else { [] }
+  beneath = List.filled_by(level, lower => bases[lower % 2])
+  bases[level % 2].filter(base => not placed.has(base)).map(base => {
+    _ = Stack.checked(room.carton, room.pallet, beneath + [placed + [base]]) catch e { return e }
+    panic("there's room for another carton")
+  })
+}
+
+fn expect_limit_is_reached(carton: Carton, pallet: Pallet, interlock_cost: Percent) {
+  answer = plan(carton, pallet, Wishes { interlock_cost }) catch _ { return }
+  room = Room(carton, pallet, none)
+  chosen = search(room, patterns.find(carton, pallet)).choice(interlock_cost)
+  expect chosen.layers(pallet) == answer.stack.layers
+
+  refusals = refusals_of_one_more(chosen, room)
+  expect match answer.limit {
+    :height => refusals.all(refusal => refusal == :too_tall)
+    :weight => refusals.all(refusal => refusal == :too_heavy)
+    :support => refusals.all(refusal => refusal == :unsupported)
+    :strength => refusals.has(:crushed)
+    :request => false
+  }
+}
+
+test "the limit that's named is what refuses one more carton" (job: Job) {
+  expect_limit_is_reached(job.carton(), job.pallet(), job.interlock_cost)
+}
+
+test "small cartons aren't said to be too weak for a top layer that would only uncross the seams" {
+  // The best interlocked stack of complete layers is 3 x 80, of which just half cross a seam.
+  small = Carton { length: 162, width: 82, height: 160, weight: 1000, max_load: 3057 }
+  pallet = Pallet { ..euro, length: 1280, width: 852, overhang: 30, min_support: 80 }
+  expect_limit_is_reached(small, pallet, 60)
+
+  chosen = plan(small, pallet, Wishes { interlock_cost: 60 })
+  expect chosen.bond == :interlocked and chosen.limit == :strength
+  takes = chosen.stack.count()
+  for order in [240, 241, takes - 1, takes] { expect_order_is_met(small, pallet, 60, takes, order) }
+}
+
 // An order never gets more cartons than it asks for, and gets them all if the pallet `takes` them.
 fn expect_order_is_met(
   carton: Carton,
