@@ -79,8 +79,25 @@ pub data Bounds { left: Int, right: Int, front: Int, back: Int }
 
 pub fn bounds(layer: [Rect]) -> Bounds {
   require layer.size > 0
+  claim every base in layer {
+    result.left <= base.x
+      and base.x + base.size_x <= result.right
+      and result.front <= base.y
+      and base.y + base.size_y <= result.back
+  }
 
-  var all = Bounds { left: layer[0].x, right: layer[0].x, front: layer[0].y, back: layer[0].y }
+  claim any base in layer { base.x == result.left }
+  claim any base in layer { base.x + base.size_x == result.right }
+  claim any base in layer { base.y == result.front }
+  claim any base in layer { base.y + base.size_y == result.back }
+
+  var all = Bounds {
+    left: layer[0].x,
+    right: layer[0].right(),
+    front: layer[0].y,
+    back: layer[0].back(),
+  }
+
   for base in layer {
     all.left = min(all.left, base.x)
     all.right = max(all.right, base.right())

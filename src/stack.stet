@@ -22,7 +22,7 @@ pub type Stack {
 
 pub type Violation = wrong_size | overlap | overhang | too_tall | too_heavy | unsupported | crushed
 
-spec fn has_only(layer: [Rect], carton: Carton) -> Bool {
+pub spec fn has_only(layer: [Rect], carton: Carton) -> Bool {
   every base in layer {
     (base.size_x == carton.length and base.size_y == carton.width)
       or (base.size_x == carton.width and base.size_y == carton.length)
@@ -33,13 +33,13 @@ pub spec fn are_apart(a: Rect, b: Rect) -> Bool {
   a.x + a.size_x <= b.x or b.x + b.size_x <= a.x or a.y + a.size_y <= b.y or b.y + b.size_y <= a.y
 }
 
-spec fn has_no_overlap(layer: [Rect]) -> Bool {
+pub spec fn has_no_overlap(layer: [Rect]) -> Bool {
   every i in 0..layer.size {
     every j in 0..i { are_apart(layer[i], layer[j]) }
   }
 }
 
-spec fn is_within_overhang(layer: [Rect], pallet: Pallet) -> Bool {
+pub spec fn is_within_overhang(layer: [Rect], pallet: Pallet) -> Bool {
   every base in layer {
     base.x >= -pallet.overhang
       and base.x + base.size_x <= pallet.length + pallet.overhang
@@ -94,6 +94,15 @@ spec fn keeps_every_rule(layers: [Layer], carton: Carton, pallet: Pallet) -> Boo
     and is_within_weight(layers, carton, pallet)
     and is_supported(layers, pallet)
     and is_within_rating(layers, carton)
+}
+
+// The rules that one layer has to keep, wherever it is in a stack.
+pub spec fn is_layer_of(layer: [Rect], carton: Carton, pallet: Pallet) -> Bool {
+  has_only(layer, carton) and has_no_overlap(layer) and is_within_overhang(layer, pallet)
+}
+
+pub spec fn rests_on_deck(base: Rect, pallet: Pallet) -> Bool {
+  100 * shared_area(base, deck(pallet)) >= pallet.min_support * base.size_x * base.size_y
 }
 
 pub fn Stack.checked(carton: Carton, pallet: Pallet, take layers: List<Layer>) -> Stack {
@@ -283,4 +292,12 @@ proof fn total_within_ratings(layers: [Layer], bases: [Rect], carton: Carton) {
   if bases.size > 0 {
     total_within_ratings(layers, bases[..bases.size - 1], carton)
   }
+}
+
+pub proof fn layer_in_any_order(layer: [Rect], other: [Rect], carton: Carton, pallet: Pallet) {
+  require is_permutation(layer, other), is_layer_of(other, carton, pallet)
+  claim is_layer_of(layer, carton, pallet)
+
+  permutation_all_pairs(layer, other, (a, b) => are_apart(a, b))
+  permutation_has_same_items(layer, other)
 }
