@@ -4,7 +4,7 @@ part proofs/patterns
 import ./geometry { Layer, Rect, bounds, deck, shared_area }
 import ./goods { Carton, Length, Pallet }
 import ./stack {
-  are_apart, has_no_overlap, has_only, is_layer_of, is_within_overhang, rests_on_deck,
+  has_a_place, has_no_overlap, has_only, is_layer_of, is_within_overhang, rests_on_deck,
 }
 
 pub table Family | title: Str {
@@ -189,20 +189,46 @@ fn Layout.stands_on_deck(self, pallet: Pallet) -> Bool {
 // it may leave a corner carton with too little of the deck under it.
 fn spans(side: Length, carton: Carton, pallet: Pallet) -> List<Int> {
   claim every length in result { side <= length <= side + 2 * pallet.overhang }
+  claim every size in [carton.length, carton.width] {
+    if can_span(size, side, pallet) { result.has(max(side, size)) }
+  }
 
   reach = max(carton.length, carton.width) * (100 - pallet.min_support) / 100
   longest = side + 2 * min(pallet.overhang, reach)
+  sizes = [carton.length, carton.width]
+  prove every size in sizes {
+    if can_span(size, side, pallet) { size <= longest }
+  } by {
+    prove size * (100 - pallet.min_support)
+      <= max(carton.length, carton.width) * (100 - pallet.min_support)
+  }
+
   var lengths: List<Int> = [side]
-  for size in [carton.length, carton.width] {
+  for at, size in sizes {
+    invariant lengths.has(side)
+    invariant every done in sizes[..at] {
+      if side < done <= longest { lengths.has(done) }
+    }
+
     // Past two more, a carton would be off the deck altogether.
-    for count in side / size + 1..=min(longest / size, side / size + 2) {
+    spec before = lengths
+    for count in side / size + 1..min(longest / size, side / size + 2) + 1 {
+      invariant every length in before { lengths.has(length) }
+      invariant if side < size and count > 1 { lengths.has(size) }
+
       lengths.push_unique(count * size)
     }
   }
 
   mixed = mixed_lengths(carton, side + 1, longest)
   picks = min(mixed.size, mixed_lengths_tried)
-  for pick in 1..=picks { lengths.push_unique(mixed[pick * mixed.size / picks - 1]) }
+  spec plain = lengths
+  for pick in 1..=picks {
+    invariant every length in plain { lengths.has(length) }
+
+    lengths.push_unique(mixed[pick * mixed.size / picks - 1])
+  }
+
   lengths
 }
 
@@ -238,7 +264,8 @@ type Shortlist {
   layouts: List<Layout> = [],
   least_count: Int = 1,
 }
-  claim @least_count >= 1
+  claim @kept_per_count >= 1 and @least_count >= 1
+  claim @layouts.size > 0 or @least_count == 1
   claim every layout in @layouts { layout.stands(@carton, @pallet) }
 
 fn Layout.rank(self, pallet: Pallet) -> (Int, Int, Int, Int) {
@@ -249,6 +276,7 @@ fn Layout.rank(self, pallet: Pallet) -> (Int, Int, Int, Int) {
 fn Shortlist.offer(edit self, take layout: Layout) {
   proved require layout.is_of(@carton), layout.is_arranged(), layout.size.is_allowed_on(@pallet)
   claim @carton == old @carton and @pallet == old @pallet
+  claim if old @layouts.size > 0 or (old layout).stands(@carton, @pallet) { @layouts.size > 0 }
 
   count = layout.count()
   if count < @least_count or not layout.stands_on_deck(@pallet) or @layouts.has(layout) { return }
@@ -256,7 +284,8 @@ fn Shortlist.offer(edit self, take layout: Layout) {
   rank = layout.rank(@pallet)
   @layouts.insert(@layouts.partition_point(other => other.rank(@pallet) <= rank), layout)
   var kept = List<Layout>(), counts = 0
-  for group in @layouts.chunks_by(other => other.count()) {
+  for at, group in @layouts.chunks_by(other => other.count()) {
+    invariant kept.size > 0 or at == 0
     invariant @least_count >= 1 and every other in kept { other.stands(@carton, @pallet) }
 
     kept.extend(group.first_items(@kept_per_count))
@@ -273,9 +302,15 @@ fn Shortlist.offer(edit self, take layout: Layout) {
 fn offer_rows(edit list: Shortlist, room: Extent, base: Extent) {
   proved require room.is_allowed_on(list.pallet), base.is_base_of(list.carton)
   claim list.carton == old list.carton and list.pallet == old list.pallet
+  claim if old list.layouts.size > 0 or base.suits(room, list.pallet) { list.layouts.size > 0 }
 
   block = fill(room, base)
-  list.offer(Layout { family: :rows, size: block.span, blocks: [block] })
+  layout = Layout { family: :rows, size: block.span, blocks: [block] }
+  prove if base.suits(room, list.pallet) { layout.stands(list.carton, list.pallet) } by {
+    rows_stand(layout, room, base, list.carton, list.pallet)
+  }
+
+  list.offer(layout)
 }
 
 // Two blocks side by side, facing different ways. The shallower one is spread out, so that the
@@ -446,6 +481,7 @@ fn pinwheel(a: Block, b: Block, c: Block, d: Block, middle: Block) -> Layout {
 // Returns the fullest patterns first, or nothing if the carton doesn't fit on the pallet at all.
 pub fn find(carton: Carton, pallet: Pallet) -> List<Pattern> {
   claim every pattern in result { pattern.stands(carton, pallet) }
+  claim (result.size > 0) == has_a_place(carton, pallet)
 
   // Small cartons have many layouts that are as good as each other, and each is slow to try.
   cartons_in_layer = pallet.length * pallet.width / carton.base_area()
@@ -453,8 +489,21 @@ pub fn find(carton: Carton, pallet: Pallet) -> List<Pattern> {
   var rows = Shortlist { ..empty, kept_per_count: 8 }, splits = copy empty, pinwheels = copy empty
 
   base = Extent { x: carton.length, y: carton.width }
-  for x in spans(pallet.length, carton, pallet) {
-    for y in spans(pallet.width, carton, pallet) {
+  xs = spans(pallet.length, carton, pallet)
+  ys = spans(pallet.width, carton, pallet)
+  for i, x in xs {
+    invariant rows.layouts.size > 0 or every tried in xs[..i] {
+      every y in ys { not is_room_for_one(tried, y, carton, pallet) }
+    }
+
+    for j, y in ys {
+      invariant rows.layouts.size > 0 or every tried in xs[..i] {
+        every other in ys { not is_room_for_one(tried, other, carton, pallet) }
+      }
+
+      invariant rows.layouts.size > 0
+        or every tried in ys[..j] { not is_room_for_one(x, tried, carton, pallet) }
+
       room = Extent { x, y }
       offer_rows(edit rows, room, base)
       if carton.length == carton.width { continue }
@@ -466,10 +515,17 @@ pub fn find(carton: Carton, pallet: Pallet) -> List<Pattern> {
     }
   }
 
+  proof a_place_has_a_room(carton, pallet)
   layouts = rows.layouts + splits.layouts + pinwheels.layouts
-  layouts.sorted_by(layout => -layout.count()).map(layout => {
+  found = layouts.sorted_by(layout => -layout.count()).map(layout => {
     pattern = layout.expand(pallet)
     proof expansion_stands(layout, pattern, carton, pallet)
     pattern
   })
+
+  prove if found.size > 0 {
+    is_layer_of([found[0].bases[0]], carton, pallet) and rests_on_deck(found[0].bases[0], pallet)
+  }
+
+  found
 }

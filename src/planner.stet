@@ -2,7 +2,7 @@
 import ./candidate { Bond, Candidate, Limit, Merit, Room, stack_up }
 import ./goods { Carton, Pallet }
 import ./patterns { Family, Pattern }
-import ./stack { Stack }
+import ./stack { Stack, has_a_place }
 
 pub type Percent = Int where 0 <= it <= 100
 pub type Count = Int where it >= 1
@@ -139,6 +139,17 @@ fn full_count(room: Room, found: [Pattern], cost: Percent) -> Int {
 }
 
 pub fn plan(carton: Carton, pallet: Pallet, wishes: Wishes = Wishes {}) -> Plan {
+  // A carton is refused only if not even one can go on, and for the first reason that's true.
+  claim if pallet.deck_height + carton.height > pallet.max_height {
+    fails :too_tall
+  } else if pallet.max_cargo is some(limit) and carton.weight > limit {
+    fails :too_heavy
+  } else if not has_a_place(carton, pallet) {
+    fails :too_large
+  } else {
+    succeeds
+  }
+
   // The rules are checked against the carton and the limits that were asked for.
   claim if succeeds {
     result.stack.carton == carton and result.stack.pallet == pallet

@@ -48,6 +48,22 @@ test "says why a carton can't go on a pallet at all" {
   expect plan(box, Pallet { ..euro, max_cargo: 9999 }) fails :too_heavy
 }
 
+test "a carton that only just fits isn't refused" {
+  expect plan(Carton { ..box, height: 1000 }, euro).stack.layers.size == 1
+  expect plan(box, Pallet { ..euro, max_cargo: 10_000 }).stack.count() == 1
+
+  // The deck is 75% of 1600 mm, and the carton has to be turned on the second pallet.
+  pallet = each(
+    Pallet { ..euro, overhang: 200 },
+    Pallet { ..euro, overhang: 200, length: 800, width: 1200 },
+  )
+  long = Carton { ..box, length: 1600, width: 800 }
+  expect sizes(plan(long, pallet)) == [1, 1, 1, 1]
+  expect plan(long, Pallet { ..pallet, overhang: 199 }) fails :too_large
+  expect plan(long, Pallet { ..pallet, min_support: 76 }) fails :too_large
+  expect plan(Carton { ..long, width: 801 }, pallet) fails :too_large
+}
+
 test "a weight limit leaves a partial layer, in the middle" {
   chosen = plan(Carton { ..box, width: 400 }, Pallet { ..euro, max_cargo: 149_999 })
   expect sizes(chosen) == [6, 6, 2] and chosen.limit == :weight

@@ -105,6 +105,13 @@ pub spec fn rests_on_deck(base: Rect, pallet: Pallet) -> Bool {
   100 * shared_area(base, deck(pallet)) >= pallet.min_support * base.size_x * base.size_y
 }
 
+// There's somewhere on the deck where one carton could stand, if it's low and light enough.
+pub spec fn has_a_place(carton: Carton, pallet: Pallet) -> Bool {
+  any base: Rect {
+    is_layer_of([base], carton, pallet) and rests_on_deck(base, pallet)
+  }
+}
+
 pub fn Stack.checked(carton: Carton, pallet: Pallet, take layers: List<Layer>) -> Stack {
   claim succeeds == keeps_every_rule(old layers, carton, pallet)
   claim if succeeds {

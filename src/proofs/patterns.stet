@@ -152,3 +152,73 @@ proof fn expansion_stands(layout: Layout, pattern: Pattern, carton: Carton, pall
     corners_have_the_least(layout, block, base, pallet)
   }
 }
+
+// Why a carton that has a place on the deck gets a pattern: plain rows are tried in a room that's
+// the deck, made just large enough for one carton, and no place has more support than they do.
+
+spec fn can_span(size: Int, side: Int, pallet: Pallet) -> Bool {
+  size <= side + 2 * pallet.overhang and 100 * min(size, side) >= pallet.min_support * size
+}
+
+spec fn can_rest(x: Int, y: Int, pallet: Pallet) -> Bool {
+  can_span(x, pallet.length, pallet)
+    and can_span(y, pallet.width, pallet)
+    and 100 * (min(x, pallet.length) * min(y, pallet.width)) >= pallet.min_support * (x * y)
+}
+
+spec fn Extent.suits(self, room: Extent, pallet: Pallet) -> Bool {
+  can_rest(@x, @y, pallet) and room.x == max(pallet.length, @x) and room.y == max(pallet.width, @y)
+}
+
+spec fn is_room_for_one(x: Int, y: Int, carton: Carton, pallet: Pallet) -> Bool {
+  (can_rest(carton.length, carton.width, pallet)
+      and x == max(pallet.length, carton.length)
+      and y == max(pallet.width, carton.width))
+    or (can_rest(carton.width, carton.length, pallet)
+      and x == max(pallet.length, carton.width)
+      and y == max(pallet.width, carton.length))
+}
+
+proof fn a_place_has_a_room(carton: Carton, pallet: Pallet) {
+  claim if has_a_place(carton, pallet) {
+    can_rest(carton.length, carton.width, pallet) or can_rest(carton.width, carton.length, pallet)
+  }
+
+  prove every base: Rect {
+    if is_layer_of([base], carton, pallet) and rests_on_deck(base, pallet) {
+      can_rest(base.size_x, base.size_y, pallet)
+    }
+  } by {
+    along = length_on_deck(base.x, base.size_x, pallet.length)
+    across = length_on_deck(base.y, base.size_y, pallet.width)
+    prove [base][0] == base
+    prove shared_area(base, deck(pallet)) == along * across
+    prove along * across <= min(base.size_x, pallet.length) * min(base.size_y, pallet.width)
+    prove along * across <= min(base.size_x, pallet.length) * base.size_y
+    prove along * across <= base.size_x * min(base.size_y, pallet.width)
+  }
+}
+
+proof fn rows_stand(layout: Layout, room: Extent, base: Extent, carton: Carton, pallet: Pallet) {
+  require base.is_base_of(carton), base.suits(room, pallet), layout.blocks.size == 1
+  require layout.blocks[0] == fill(room, base), layout.size == layout.blocks[0].span
+  claim layout.stands(carton, pallet)
+
+  block = layout.blocks[0]
+  prove block.columns >= 1 and block.rows >= 1
+  prove base.x <= pallet.length or (block.columns == 1 and block.span.x == base.x)
+  prove base.y <= pallet.width or (block.rows == 1 and block.span.y == base.y)
+  offsets_leave_room(0, block.columns, base.x, block.span.x)
+  offsets_leave_room(0, block.rows, base.y, block.span.y)
+  prove every column in [0, block.columns - 1] {
+    length_on_deck(layout.x_of(block, column, pallet), base.x, pallet.length)
+      == min(base.x, pallet.length)
+  }
+
+  prove every row in [0, block.rows - 1] {
+    length_on_deck(layout.y_of(block, row, pallet), base.y, pallet.width)
+      == min(base.y, pallet.width)
+  }
+
+  prove layout.corners_rest_on_deck(block, pallet)
+}
