@@ -140,6 +140,9 @@ pub fn Candidate.bond(self) -> Bond {
 // Stacks complete layers, and then a partial one if it can all go in the middle. The room has to
 // allow at least one carton.
 pub fn stack_up(room: Room, take patterns: [Pattern; 2]) -> Candidate {
+  proved require patterns[0].stands(room.carton, room.pallet)
+  proved require patterns[1].fits(room.carton, room.pallet)
+
   pairing = Pairing(room.carton, patterns[0].bases, patterns[1].bases)
   most = if room.cartons() is some(limit) {
     min(room.layers, pairing.layers_filled_by(limit))
@@ -175,10 +178,19 @@ fn places_from_middle(
   pairing: Pairing,
   level: Size,
 ) -> List<Size> {
-  pairing.supported_places(level, room.pallet).sorted_by(at => {
+  claim pairing.are_places(level, result)
+  claim every at in result { pairing.supports(level, at, room.pallet) }
+
+  places = pairing.supported_places(level, room.pallet)
+  spec unsorted = places
+  sorted = places.sorted_by(at => {
     (x, y) = from_middle(patterns[level % 2].bases[at], room.pallet)
     (x * x + y * y, x.abs(), x * y)
   })
+
+  proof permutation_distinct(sorted, unsorted, at => at)
+  proof permutation_has_same_items(sorted, unsorted)
+  sorted
 }
 
 pub fn Candidate.has_partial_top(self) -> Bool { @top.size < @pairing.layer_size(@top_level) }
@@ -191,7 +203,13 @@ pub fn Candidate.topped_up(self, room: Room) -> Candidate {
   level = @top_level + 1
   wanted = cartons_wanted(room, @pairing, level)
   var top = List<Size>()
-  for at in places_from_middle(room, @patterns, @pairing, level) {
+  places = places_from_middle(room, @patterns, @pairing, level)
+  for tried, at in places {
+    invariant @pairing.are_places(level, top)
+    invariant every place in top {
+      any earlier in 0..tried { places[earlier] == place }
+    }
+
     if top.size == wanted { break }
     top.push(at)
     if not @pairing.can_carry(level, top) { _ = top.pop() }

@@ -23,7 +23,7 @@ pub spec fn load_on(layers: [Layer], level: Int, base: Rect) -> Int {
 }
 
 // It's rounded up, so that a load is never understated.
-spec fn share_of(force: Int, contact: Int, support: Int) -> Int {
+pub spec fn share_of(force: Int, contact: Int, support: Int) -> Int {
   if contact <= 0 or support <= 0 { 0 } else { (force * contact).ceil_div(support) }
 }
 

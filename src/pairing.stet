@@ -1,29 +1,92 @@
 // Two patterns that take turns up a stack: the first at even levels, and the second at odd ones.
 // Where they touch is worked out once, so that the planner can try many stacks quickly.
-import ./geometry { Layer, shared_area }
+part proofs/pairing
+
+import ./geometry { Layer, Rect, area_on, shared_area }
 import ./goods { Carton, Pallet }
 import ./load
+import ./stack { has_only, is_within_rating, rests_on }
 
 data Contact { below: Size, area: Int }
 
 // What one carton would stand on, if the layer beneath were complete.
 data Footing { contacts: List<Contact>, support: Int }
 
-pub type Pairing { carton: Carton, footings: [List<Footing>; 2] }
+pub type Pairing {
+  pub readonly carton: Carton,
+  pub readonly turns: ProofOnly<[Layer; 2]>,
+  footings: [List<Footing>; 2],
+}
+  claim has_only(@turns[0], @carton) and has_only(@turns[1], @carton)
+  claim are_footings(@footings[0], @turns[0], @turns[1])
+  claim are_footings(@footings[1], @turns[1], @turns[0])
+
+// The complete layer at a level.
+pub spec fn Pairing.layer(self, level: Int) -> Layer {
+  if level % 2 == 0 { @turns[0] } else { @turns[1] }
+}
+
+pub spec fn Pairing.are_places(self, level: Int, places: [Size]) -> Bool {
+  (every at in places { at < @layer(level).size }) and places.all_distinct(at => at)
+}
+
+pub spec fn Pairing.base_at(self, level: Int, at: Int) -> Rect {
+  @layer(level).get(at) else Rect { x: 0, y: 0, size_x: 1, size_y: 1 }
+}
+
+// Complete layers below `level`, and cartons in these places on it.
+pub spec fn Pairing.stacked(self, level: Int, places: [Size]) -> [Layer] {
+  range_list(0, level).map(lower => @layer(lower)) + [places.map(at => @base_at(level, at))]
+}
+
+pub spec fn Pairing.supports(self, level: Int, at: Int, pallet: Pallet) -> Bool {
+  level == 0 or rests_on(@base_at(level, at), @layer(level - 1), pallet)
+}
+
+// Whether this many complete layers all have their support.
+pub spec fn Pairing.supports_all(self, layers: Int, pallet: Pallet) -> Bool {
+  every level in 1..layers {
+    every at in 0..@layer(level).size { @supports(level, at, pallet) }
+  }
+}
 
 pub fn Pairing.new(carton: Carton, first: Layer, second: Layer) -> Pairing {
+  proved require has_only(first, carton), has_only(second, carton)
+  claim result.carton == carton and result.turns[0] == first and result.turns[1] == second
+
   var on_second = List.filled_by(first.size, _ => Footing { contacts: [], support: 0 })
   var on_first = List.filled_by(second.size, _ => Footing { contacts: [], support: 0 })
   for i, one in first {
+    invariant on_second.size == first.size and on_first.size == second.size
+    invariant every at in 0..first.size {
+      on_second[at].is_on(first[at], second, if at < i { second.size } else { 0 })
+    }
+
+    invariant every at in 0..second.size { on_first[at].is_on(second[at], first, i) }
+
     for j, other in second {
+      invariant on_second.size == first.size and on_first.size == second.size
+      invariant every at in 0..first.size {
+        on_second[at].is_on(
+          first[at],
+          second,
+          if at < i { second.size } else if at == i { j } else { 0 },
+        )
+      }
+
+      invariant every at in 0..second.size {
+        on_first[at].is_on(second[at], first, if at < j { i + 1 } else { i })
+      }
+
       area = shared_area(one, other)
+      prove area == shared_area(other, one)
       if area == 0 { continue }
       on_second[i].add(j, area)
       on_first[j].add(i, area)
     }
   }
 
-  Pairing { carton, footings: [on_second, on_first] }
+  Pairing { carton, turns: proof_only([first, second]), footings: [on_second, on_first] }
 }
 
 fn Footing.add(edit self, below: Size, area: Int) {
@@ -31,7 +94,11 @@ fn Footing.add(edit self, below: Size, area: Int) {
   @support += area
 }
 
-pub fn Pairing.layer_size(self, level: Size) -> Size { @footings[level % 2].size }
+pub fn Pairing.layer_size(self, level: Size) -> Size {
+  claim result == @layer(level).size
+
+  @footings[level % 2].size
+}
 
 // How many cartons the first `layers` layers hold.
 pub fn Pairing.count(self, layers: Size) -> Int {
@@ -45,11 +112,23 @@ pub fn Pairing.layers_filled_by(self, cartons: Int) -> Int {
 }
 
 pub fn Pairing.all_places(self, level: Size) -> List<Size> {
+  claim result.size == @layer(level).size and every at, place in result { place == at }
+
   List.filled_by(@layer_size(level), at => at)
 }
 
 // The places at a level that have enough under them. Every pattern can stand on the deck.
 pub fn Pairing.supported_places(self, level: Size, pallet: Pallet) -> List<Size> {
+  claim @are_places(level, result)
+  claim every at in result { @supports(level, at, pallet) }
+  claim every at in 0..@layer(level).size {
+    if @supports(level, at, pallet) { result.has(at) }
+  }
+
+  claim if result.size >= @layer(level).size {
+    every at in 0..@layer(level).size { @supports(level, at, pallet) }
+  }
+
   @all_places(level).filter(at => {
     level == 0 or pallet.is_enough_support(@footings[level % 2][at].support, @carton.base_area())
   })
@@ -57,17 +136,34 @@ pub fn Pairing.supported_places(self, level: Size, pallet: Pallet) -> List<Size>
 
 // Whether complete layers below `level` can carry cartons in these places on it.
 pub fn Pairing.can_carry(self, level: Size, places: [Size]) -> Bool {
+  proved require @are_places(level, places)
+  claim result == is_within_rating(@stacked(level, places), @carton)
+
   limit = load.rated(@carton)
   own_weight = @carton.base_area()
   var forces = List.filled(@layer_size(level), 0)
-  for at in places { forces[at] = own_weight }
+  for done, at in places {
+    invariant forces.size == @layer(level).size
+    invariant every place, force in forces {
+      force == if places[..done].has(place) { own_weight } else { 0 }
+    }
 
+    forces[at] = own_weight
+  }
+
+  spec layers = @stacked(level, places)
+  proof shape_of_stacked(self, level, places)
   for upper in reverse 1..level + 1 {
-    var loads = List.filled(@layer_size(upper - 1), 0)
-    for at, footing in @footings[upper % 2] {
-      for contact in footing.contacts {
-        loads[contact.below] += load.share(forces[at], contact.area, footing.support)
-      }
+    invariant @are_forces(forces, upper - 1, level, places)
+    invariant every checked in upper - 1..level + 1 {
+      every base in layers[checked] { load.load_on(layers, checked, base) <= limit }
+    }
+
+    var loads = @loads_beneath(upper, forces)
+    prove every at, carried in loads {
+      carried == load.load_on(layers, upper - 1, layers[upper - 1][at])
+    } by {
+      pressed_is_the_load(self, level, places, upper, forces, layers[upper - 1][at])
     }
 
     if loads.any(carried => carried > limit) { return false }
@@ -78,18 +174,64 @@ pub fn Pairing.can_carry(self, level: Size, places: [Size]) -> Bool {
   true
 }
 
+// What each carton beneath a level carries, when those on it press down with these forces.
+fn Pairing.loads_beneath(self, level: Size, forces: [Int]) -> List<Int> {
+  proved require level >= 1, forces.size == @layer(level).size
+  claim result.size == @layer(level - 1).size
+  claim every at, carried in result {
+    carried == @pressed(level, forces, @layer(level - 1)[at], forces.size)
+  }
+
+  spec below = @layer(level - 1)
+  var loads = List.filled(@layer_size(level - 1), 0)
+  for at, footing in @footings[level % 2] {
+    invariant loads.size == below.size
+    invariant every under, carried in loads { carried == @pressed(level, forces, below[under], at) }
+
+    prove footing.is_on(@base_at(level, at), below, below.size)
+    spec before = loads
+    for done, contact in footing.contacts {
+      invariant loads.size == below.size
+      invariant every under, carried in loads {
+        carried
+          == before[under]
+            + if footing.contacts[..done].any(met => met.below == under) {
+              @passed(level, forces, below[under], at)
+            } else {
+              0
+            }
+      }
+
+      loads[contact.below] += load.share(forces[at], contact.area, footing.support)
+    }
+  }
+
+  loads
+}
+
 // How many complete layers can stand, from one up to `most`.
 pub fn Pairing.complete_layers(self, most: Size, pallet: Pallet) -> Size {
   require most >= 1
+  claim 1 <= result <= most and @supports_all(result, pallet)
+  claim is_within_rating(@stacked(result - 1, @all_places(result - 1)), @carton)
 
   var high = most
   for level in reverse 1..min(most, 3) {
+    invariant 1 <= high <= most
+    invariant every checked in level..min(high, 3) {
+      every at in 0..@layer(checked).size { @supports(checked, at, pallet) }
+    }
+
     if @supported_places(level, pallet).size < @layer_size(level) { high = level }
   }
 
   // Most stacks are strong enough, so the search starts at the top.
   var low = 1, layers = high
+  spec supported = high
   while low < high {
+    invariant 1 <= low <= high <= supported and (low == high or low < layers <= high)
+    invariant is_within_rating(@stacked(low - 1, @all_places(low - 1)), @carton)
+
     if @can_carry(layers - 1, @all_places(layers - 1)) { low = layers } else { high = layers - 1 }
     layers = (low + high + 1) / 2
   }

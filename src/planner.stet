@@ -56,6 +56,8 @@ const most_for_full_search = 60
 
 // Every leader has been topped up, so that the limit which it names is what really stopped it.
 fn search(room: Room, found: [Pattern]) -> Leaders {
+  proved require every pattern in found { pattern.stands(room.carton, room.pallet) }
+
   if found[0].bases.size <= most_for_full_search {
     return try_pairs(room, found, tops_up_each: true)
   }
@@ -80,6 +82,8 @@ fn try_pairs(
   tops_up_each: Bool,
   worse_than: Merit? = none,
 ) -> Leaders {
+  proved require every pattern in found { pattern.stands(room.carton, room.pallet) }
+
   images = found.map(pattern => pattern.images())
   var leaders = Leaders {}
 
@@ -135,6 +139,8 @@ fn Leaders.choice(self, cost: Percent) -> read Candidate {
 
 // How many cartons the pallet takes when no number is asked for.
 fn full_count(room: Room, found: [Pattern], cost: Percent) -> Int {
+  proved require every pattern in found { pattern.stands(room.carton, room.pallet) }
+
   search(Room { ..room, requested: none }, found).choice(cost).merit.count
 }
 

@@ -77,7 +77,7 @@ spec fn is_supported(layers: [Layer], pallet: Pallet) -> Bool {
   }
 }
 
-spec fn is_within_rating(layers: [Layer], carton: Carton) -> Bool {
+pub spec fn is_within_rating(layers: [Layer], carton: Carton) -> Bool {
   every level, layer in layers {
     every base in layer {
       load.load_on(layers, level, base) * carton.weight
@@ -103,6 +103,10 @@ pub spec fn is_layer_of(layer: [Rect], carton: Carton, pallet: Pallet) -> Bool {
 
 pub spec fn rests_on_deck(base: Rect, pallet: Pallet) -> Bool {
   100 * shared_area(base, deck(pallet)) >= pallet.min_support * base.size_x * base.size_y
+}
+
+pub spec fn rests_on(base: Rect, below: [Rect], pallet: Pallet) -> Bool {
+  100 * area_on(base, below) >= pallet.min_support * base.size_x * base.size_y
 }
 
 // There's somewhere on the deck where one carton could stand, if it's low and light enough.
