@@ -1,9 +1,10 @@
 // One way to stack a pallet from two patterns, and how good it is.
 import ./geometry { Layer, Rect, bounds }
 import ./goods { Carton, Pallet }
-import ./pairing { Pairing }
+import ./pairing { Pairing, every_place_is_taken, more_layers_hold_more }
 import ./patterns { Pattern }
 import ./placements { far_corner_first }
+import ./stack { is_within_rating }
 
 pub table Bond | title: Str {
   interlocked  | "interlocked"
@@ -31,6 +32,11 @@ pub fn Room.new(carton: Carton, pallet: Pallet, requested: Int?) -> Room {
     by_weight: pallet.max_cargo.map(limit => limit / carton.weight),
     requested,
   }
+}
+
+pub spec fn Room.allows(self, cartons: Int) -> Bool {
+  (if @by_weight is some(most) { cartons <= most } else { true })
+    and (if @requested is some(most) { cartons <= most } else { true })
 }
 
 fn Room.cartons(self) -> Int? {
@@ -65,6 +71,23 @@ pub data Candidate {
   merit: Merit,
 }
 
+// It keeps every rule, and fits the room.
+pub spec fn Candidate.is_sound(self, room: Room) -> Bool {
+  @pairing.carton == room.carton
+    and @pairing.turns[0] == @patterns[0].bases
+    and @pairing.turns[1] == @patterns[1].bases
+    and @patterns[0].stands(room.carton, room.pallet)
+    and @patterns[1].fits(room.carton, room.pallet)
+    and @top.size > 0
+    and @pairing.are_places(@top_level, @top)
+    and @pairing.supports_all(@top_level, room.pallet)
+    and (every at in @top { @pairing.supports(@top_level, at, room.pallet) })
+    and is_within_rating(@pairing.stacked(@top_level, @top), room.carton)
+    and @top_level < room.layers
+    and @merit.count == @pairing.cartons_in(@top_level) + @top.size
+    and room.allows(@merit.count)
+}
+
 fn Candidate.new(
   room: Room,
   take patterns: [Pattern; 2],
@@ -72,6 +95,10 @@ fn Candidate.new(
   top_level: Size,
   take top: List<Size>,
 ) -> Candidate {
+  claim result.patterns == old patterns and identical(result.pairing, old pairing)
+  claim result.top_level == top_level and result.top == old top
+  claim result.merit.count == result.pairing.cartons_in(top_level) + result.top.size
+
   count = pairing.count(top_level) + top.size
   var crossing = 0, least_support = room.carton.base_area()
 
@@ -141,7 +168,8 @@ pub fn Candidate.bond(self) -> Bond {
 // allow at least one carton.
 pub fn stack_up(room: Room, take patterns: [Pattern; 2]) -> Candidate {
   proved require patterns[0].stands(room.carton, room.pallet)
-  proved require patterns[1].fits(room.carton, room.pallet)
+  proved require patterns[1].fits(room.carton, room.pallet), room.allows(1)
+  claim result.is_sound(room)
 
   pairing = Pairing(room.carton, patterns[0].bases, patterns[1].bases)
   most = if room.cartons() is some(limit) {
@@ -151,6 +179,13 @@ pub fn stack_up(room: Room, take patterns: [Pattern; 2]) -> Candidate {
   }
 
   complete = if most == 0 { 0 } else { pairing.complete_layers(most, room.pallet) }
+
+  proof more_layers_hold_more(pairing, complete, most)
+  prove room.allows(pairing.cartons_in(complete)) by {
+    if room.cartons() is some(limit) {
+      more_layers_hold_more(pairing, most, pairing.layers_filled_by(limit))
+    }
+  }
 
   wanted = cartons_wanted(room, pairing, complete)
   if wanted > 0 {
@@ -198,14 +233,21 @@ pub fn Candidate.has_partial_top(self) -> Bool { @top.size < @pairing.layer_size
 // Adds a partial layer one carton at a time, passing over the places where one would crush a carton
 // below.
 pub fn Candidate.topped_up(self, room: Room) -> Candidate {
+  proved require @is_sound(room)
+  claim result.is_sound(room)
+
   if @has_partial_top() { return self }
 
   level = @top_level + 1
+  proof every_place_is_taken(@pairing, @top_level, @top)
+  proof more_layers_hold_more(@pairing, @top_level, level)
+  prove @pairing.supports_all(level, room.pallet)
   wanted = cartons_wanted(room, @pairing, level)
   var top = List<Size>()
   places = places_from_middle(room, @patterns, @pairing, level)
   for tried, at in places {
-    invariant @pairing.are_places(level, top)
+    invariant @pairing.are_places(level, top) and top.size <= wanted
+    invariant top.size == 0 or is_within_rating(@pairing.stacked(level, top), room.carton)
     invariant every place in top {
       any earlier in 0..tried { places[earlier] == place }
     }

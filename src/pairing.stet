@@ -39,6 +39,10 @@ pub spec fn Pairing.stacked(self, level: Int, places: [Size]) -> [Layer] {
   range_list(0, level).map(lower => @layer(lower)) + [places.map(at => @base_at(level, at))]
 }
 
+pub spec fn Pairing.cartons_in(self, layers: Int) -> Int {
+  (layers + 1) / 2 * @turns[0].size + layers / 2 * @turns[1].size
+}
+
 pub spec fn Pairing.supports(self, level: Int, at: Int, pallet: Pallet) -> Bool {
   level == 0 or rests_on(@base_at(level, at), @layer(level - 1), pallet)
 }
@@ -102,11 +106,15 @@ pub fn Pairing.layer_size(self, level: Size) -> Size {
 
 // How many cartons the first `layers` layers hold.
 pub fn Pairing.count(self, layers: Size) -> Int {
+  claim result == @cartons_in(layers)
+
   (layers + 1) / 2 * @layer_size(0) + layers / 2 * @layer_size(1)
 }
 
 // How many layers this many cartons would complete.
 pub fn Pairing.layers_filled_by(self, cartons: Int) -> Int {
+  claim if cartons >= 0 { result >= 0 and @cartons_in(result) <= cartons }
+
   both = @count(2)
   2 * (cartons / both) + if cartons % both >= @layer_size(0) { 1 } else { 0 }
 }

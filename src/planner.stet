@@ -34,6 +34,11 @@ pub table Misfit | reason: Str {
 // The best so far of all the stacks, and of the interlocked ones.
 type Leaders { fullest: Candidate? = none, interlocked: Candidate? = none }
 
+spec fn Leaders.are_sound(self, room: Room) -> Bool {
+  (if @fullest is some(entry) { entry.is_sound(room) } else { true })
+    and (if @interlocked is some(entry) { entry.is_sound(room) } else { true })
+}
+
 fn Leaders.consider(edit self, entry: Candidate) {
   keep_better(edit @fullest, entry)
   if entry.bond() == :interlocked { keep_better(edit @interlocked, entry) }
@@ -57,6 +62,8 @@ const most_for_full_search = 60
 // Every leader has been topped up, so that the limit which it names is what really stopped it.
 fn search(room: Room, found: [Pattern]) -> Leaders {
   proved require every pattern in found { pattern.stands(room.carton, room.pallet) }
+  proved require room.allows(1)
+  claim result.are_sound(room)
 
   if found[0].bases.size <= most_for_full_search {
     return try_pairs(room, found, tops_up_each: true)
@@ -66,6 +73,9 @@ fn search(room: Room, found: [Pattern]) -> Leaders {
   var leaders = Leaders {}, finalist = heats.interlocked
   leaders.consider(heats.fullest_stack().topped_up(room))
   while finalist is some(entry) {
+    invariant leaders.are_sound(room)
+    invariant if finalist is some(next) { next.is_sound(room) }
+
     leaders.consider(entry.topped_up(room))
     if leaders.interlocked is not none { break }
 
@@ -83,6 +93,8 @@ fn try_pairs(
   worse_than: Merit? = none,
 ) -> Leaders {
   proved require every pattern in found { pattern.stands(room.carton, room.pallet) }
+  proved require room.allows(1)
+  claim result.are_sound(room)
 
   images = found.map(pattern => pattern.images())
   var leaders = Leaders {}
@@ -96,8 +108,12 @@ fn try_pairs(
   }
 
   for (i, j) in pairs {
+    invariant leaders.are_sound(room)
+
     if not leaders.has_room_for(room, found[i], found[j]) { continue }
     for second in images[j] {
+      invariant leaders.are_sound(room)
+
       entry = stack_up(room, [found[i], second])
       if worse_than is some(merit) and entry.merit >= merit { continue }
       leaders.consider(if tops_up_each { entry.topped_up(room) } else { entry })
@@ -140,6 +156,7 @@ fn Leaders.choice(self, cost: Percent) -> read Candidate {
 // How many cartons the pallet takes when no number is asked for.
 fn full_count(room: Room, found: [Pattern], cost: Percent) -> Int {
   proved require every pattern in found { pattern.stands(room.carton, room.pallet) }
+  proved require room.allows(1)
 
   search(Room { ..room, requested: none }, found).choice(cost).merit.count
 }

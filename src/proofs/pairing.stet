@@ -54,6 +54,25 @@ pub proof fn shape_of_stacked(pairing: Pairing, level: Size, places: [Size]) {
   claim pairing.stacked(level, places)[level] == places.map(at => pairing.base_at(level, at))
 }
 
+pub proof fn more_layers_hold_more(pairing: Pairing, fewer: Int, more: Int) {
+  require 0 <= fewer <= more
+  claim 0 <= pairing.cartons_in(fewer) <= pairing.cartons_in(more)
+  claim pairing.cartons_in(fewer + 1) == pairing.cartons_in(fewer) + pairing.layer(fewer).size
+}
+
+pub proof fn every_place_is_taken(pairing: Pairing, level: Size, places: [Size]) {
+  require pairing.are_places(level, places)
+  claim places.size <= pairing.layer(level).size
+  claim if places.size == pairing.layer(level).size {
+    every at in 0..places.size {
+      any place in places { place == at }
+    }
+  }
+
+  size = pairing.layer(level).size
+  sum_over_places(places, size, at => if any place in places { place == at } { 1 } else { 0 })
+}
+
 proof fn pressed_is_the_load(
   pairing: Pairing,
   top_level: Size,
