@@ -1,10 +1,13 @@
 // One way to stack a pallet from two patterns, and how good it is.
+part proofs/candidate
+
 import ./geometry { Layer, Rect, bounds }
 import ./goods { Carton, Pallet }
-import ./pairing { Pairing, every_place_is_taken, more_layers_hold_more }
+import ./load
+import ./pairing { Pairing, every_place_is_taken, more_layers_hold_more, shape_of_stacked }
 import ./patterns { Pattern }
 import ./placements { far_corner_first }
-import ./stack { is_within_rating }
+import ./stack { is_layer_of, is_stable, is_within_rating, rests_on_deck }
 
 pub table Bond | title: Str {
   interlocked  | "interlocked"
@@ -269,17 +272,31 @@ pub fn Candidate.limit(self, room: Room) -> Limit {
 }
 
 // Each layer's cartons are in the order of placing.
-pub fn Candidate.layers(self, pallet: Pallet) -> List<Layer> {
+pub fn Candidate.layers(self, room: Room) -> List<Layer> {
+  proved require @is_sound(room)
+  claim is_stable(result, room.carton, room.pallet)
+  claim result.size == @top_level + 1 and every layer in result { layer.size > 0 }
+  claim result.sum(layer => layer.size) == @merit.count
+
   complete = @patterns.map(pattern => far_corner_first(pattern.bases))
   var layers = List.filled_by(@top_level, level => complete[level % 2])
-  top = far_corner_first(@top.map(at => @patterns[@top_level % 2].bases[at]))
-  layers.push(if @top_level == 0 { centered(top, pallet) } else { top })
-  layers
+  top_bases = @top.map(at => @patterns[@top_level % 2].bases[at])
+  layers.push(far_corner_first(top_bases))
+  prove top_bases == @top.map(at => @pairing.base_at(@top_level, at))
+  proof shape_of_stacked(@pairing, @top_level, @top)
+  proof is_stable_in_any_order(self, room, layers)
+  if @top_level == 0 { [centered(layers[0], room)] } else { layers }
 }
 
 // A few cartons alone on the deck needn't keep their places in a pattern. If they overhang, they
 // stay where their support was checked.
-fn centered(layer: [Rect], pallet: Pallet) -> Layer {
+fn centered(layer: [Rect], room: Room) -> Layer {
+  proved require is_layer_of(layer, room.carton, room.pallet)
+  proved require every base in layer { rests_on_deck(base, room.pallet) }
+  claim result.size == layer.size and is_layer_of(result, room.carton, room.pallet)
+  claim every base in result { rests_on_deck(base, room.pallet) }
+
+  pallet = room.pallet
   edges = bounds(layer)
   spare_x = pallet.length - (edges.right - edges.left)
   spare_y = pallet.width - (edges.back - edges.front)

@@ -64,10 +64,14 @@ fn blocks(near: Rect, far: Rect) -> Bool { far.x < near.right() and far.back() >
 // Orders a layer from the back left corner to the front right, so that no carton has to be fitted
 // in behind another. Rectangles that don't overlap always have such an order.
 pub fn far_corner_first(layer: [Rect]) -> Layer {
+  claim is_permutation(result, layer)
+
   var waiting = layer.sorted_by(base => (-base.back(), base.x))
   var behind = waiting.map(near => layer.count(far => far != near and blocks(near, far)))
   var ordered = Layer()
   while not waiting.is_empty() {
+    invariant is_permutation(ordered + waiting, layer)
+
     next = behind.find(0) else panic("cartons that don't overlap can't block each other in a ring")
     placed = waiting.remove(next)
     _ = behind.remove(next)

@@ -1,8 +1,9 @@
 // Chooses the stack for one carton on one customer's pallet.
 import ./candidate { Bond, Candidate, Limit, Merit, Room, stack_up }
+import ./geometry { Layer }
 import ./goods { Carton, Pallet }
 import ./patterns { Family, Pattern }
-import ./stack { Stack, has_a_place }
+import ./stack { Stack, has_a_place, keeps_every_rule }
 
 pub type Percent = Int where 0 <= it <= 100
 pub type Count = Int where it >= 1
@@ -161,6 +162,15 @@ fn full_count(room: Room, found: [Pattern], cost: Percent) -> Int {
   search(Room { ..room, requested: none }, found).choice(cost).merit.count
 }
 
+// The check never refuses these layers, so no carton and customer can end the run here.
+fn build(carton: Carton, pallet: Pallet, take layers: List<Layer>) -> Stack {
+  proved require keeps_every_rule(layers, carton, pallet)
+
+  Stack.checked(carton, pallet, layers) catch violation {
+    panic("the planner broke a rule: {violation.name}")
+  }
+}
+
 pub fn plan(carton: Carton, pallet: Pallet, wishes: Wishes = Wishes {}) -> Plan {
   // A carton is refused only if not even one can go on, and for the first reason that's true.
   claim if pallet.deck_height + carton.height > pallet.max_height {
@@ -176,6 +186,11 @@ pub fn plan(carton: Carton, pallet: Pallet, wishes: Wishes = Wishes {}) -> Plan 
   // The rules are checked against the carton and the limits that were asked for.
   claim if succeeds {
     result.stack.carton == carton and result.stack.pallet == pallet
+  }
+
+  // A carton that isn't refused is stacked, and no layer is empty.
+  claim if succeeds {
+    result.stack.layers.size > 0 and every layer in result.stack.layers { layer.size > 0 }
   }
 
   // A pallet never gets more cartons than were asked for.
@@ -204,16 +219,8 @@ pub fn plan(carton: Carton, pallet: Pallet, wishes: Wishes = Wishes {}) -> Plan 
     usual
   }
 
-  built = Stack.checked(carton, pallet, chosen.layers(pallet)) catch violation {
-    panic("the planner broke a rule: {violation.name}")
-  }
-
-  if wishes.max_cartons is some(order) and built.count() > order {
-    panic("the planner stacked more cartons than were asked for")
-  }
-
   Plan {
-    stack: built,
+    stack: build(carton, pallet, chosen.layers(room)),
     families: [chosen.patterns[0].family, chosen.patterns[1].family],
     has_partial_top: chosen.has_partial_top(),
     bond: chosen.bond(),

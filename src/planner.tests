@@ -190,7 +190,7 @@ fn expect_limit_is_reached(carton: Carton, pallet: Pallet, interlock_cost: Perce
   answer = plan(carton, pallet, Wishes { interlock_cost }) catch _ { return }
   room = Room(carton, pallet, none)
   chosen = search(room, patterns.find(carton, pallet)).choice(interlock_cost)
-  expect chosen.layers(pallet) == answer.stack.layers
+  expect chosen.layers(room) == answer.stack.layers
 
   refusals = refusals_of_one_more(chosen, room)
   expect match answer.limit {

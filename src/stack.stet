@@ -86,7 +86,7 @@ pub spec fn is_within_rating(layers: [Layer], carton: Carton) -> Bool {
   }
 }
 
-spec fn keeps_every_rule(layers: [Layer], carton: Carton, pallet: Pallet) -> Bool {
+pub spec fn keeps_every_rule(layers: [Layer], carton: Carton, pallet: Pallet) -> Bool {
   (every layer in layers { has_only(layer, carton) })
     and (every layer in layers { has_no_overlap(layer) })
     and (every layer in layers { is_within_overhang(layer, pallet) })
@@ -114,6 +114,13 @@ pub spec fn has_a_place(carton: Carton, pallet: Pallet) -> Bool {
   any base: Rect {
     is_layer_of([base], carton, pallet) and rests_on_deck(base, pallet)
   }
+}
+
+// All the rules but the limits on height and weight.
+pub spec fn is_stable(layers: [Layer], carton: Carton, pallet: Pallet) -> Bool {
+  (every layer in layers { is_layer_of(layer, carton, pallet) })
+    and is_supported(layers, pallet)
+    and is_within_rating(layers, carton)
 }
 
 pub fn Stack.checked(carton: Carton, pallet: Pallet, take layers: List<Layer>) -> Stack {
@@ -311,4 +318,27 @@ pub proof fn layer_in_any_order(layer: [Rect], other: [Rect], carton: Carton, pa
 
   permutation_all_pairs(layer, other, (a, b) => are_apart(a, b))
   permutation_has_same_items(layer, other)
+}
+
+pub proof fn stable_in_any_order(layers: [Layer], other: [Layer], carton: Carton, pallet: Pallet) {
+  require load.is_reordering(layers, other), is_stable(other, carton, pallet)
+  claim is_stable(layers, carton, pallet)
+
+  prove every level, layer in layers { is_layer_of(layer, carton, pallet) } by {
+    layer_in_any_order(layer, other[level], carton, pallet)
+  }
+
+  prove every level, layer in layers {
+    every base in layer {
+      (any same in other[level] { same == base })
+        and load.load_on(layers, level, base) == load.load_on(other, level, base)
+        and area_under(layers, level, base, pallet) == area_under(other, level, base, pallet)
+    }
+  } by {
+    permutation_has_same_items(layer, other[level])
+    load.same_load_in_any_order(layers, other, level, base)
+    if level > 0 {
+      permutation_sum(layers[level - 1], other[level - 1], below => shared_area(base, below))
+    }
+  }
 }

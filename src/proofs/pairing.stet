@@ -99,25 +99,16 @@ proof fn pressed_is_the_load(
       top,
       layers[level],
       at => pairing.passed(level, forces, base, at),
-      one => share_from(layers, level, one, base),
+      one => load.share_from(layers, level, one, base),
     )
   } else {
     sum_by_place(
       range_list(0, forces.size),
       layers[level],
       at => pairing.passed(level, forces, base, at),
-      one => share_from(layers, level, one, base),
+      one => load.share_from(layers, level, one, base),
     )
   }
-}
-
-spec fn share_from(layers: [Layer], level: Int, top: Rect, base: Rect) -> Int {
-  if not 1 <= level < layers.size { return 0 }
-  load.share_of(
-    top.size_x * top.size_y + load.load_on(layers, level, top),
-    shared_area(top, base),
-    area_on(top, layers[level - 1]),
-  )
 }
 
 proof fn sum_by_place<T: Exact>(places: [T], bases: [Rect], f: fn(T) -> Int, g: fn(Rect) -> Int) {
