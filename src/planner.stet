@@ -198,6 +198,22 @@ pub fn plan(carton: Carton, pallet: Pallet, wishes: Wishes = Wishes {}) -> Plan 
     result.stack.layers.sum(layer => layer.size) <= order
   }
 
+  // A limit on the count, the height or the weight is named only if it was reached.
+  claim if succeeds {
+    count = result.stack.layers.sum(layer => layer.size)
+    is_ordered = wishes.max_cartons is some(order) and count == order
+    is_at_height =
+      pallet.deck_height + (result.stack.layers.size + 1) * carton.height > pallet.max_height
+    is_at_weight = pallet.max_cargo is some(limit) and (count + 1) * carton.weight > limit
+    match result.limit {
+      :request => is_ordered
+      :height => not is_ordered and is_at_height and not result.has_partial_top
+      :weight => not is_ordered and is_at_weight
+      :strength | :support =>
+        not is_ordered and not is_at_weight and (result.has_partial_top or not is_at_height)
+    }
+  }
+
   room = Room(carton, pallet, wishes.max_cartons)
   if room.layers == 0 { fail Misfit.too_tall }
   if room.by_weight == 0 { fail Misfit.too_heavy }
