@@ -289,3 +289,43 @@ test "an order is met when its cartons overhang" {
   takes = plan(carton, pallet, Wishes { interlock_cost: 13 }).stack.count()
   for order in 1..=takes { expect_order_is_met(carton, pallet, 13, takes, order) }
 }
+
+test "small cartons reach their limit and meet their order, on any pallet" {
+  (length, width) = each((150, 100), (162, 82))
+  small = Carton { length, width, height: 200, weight: 1000, max_load: each(600, 2400, 3057) }
+  pallet = Pallet { ..industrial, overhang: 10, min_support: each(60, 95) }
+  expect patterns.find(small, pallet)[0].bases.size > most_for_full_search
+  expect_limit_is_reached(small, pallet, 100)
+  takes = plan(small, pallet, Wishes { interlock_cost: 100 }).stack.count()
+  for order in [takes - 1, takes] { expect_order_is_met(small, pallet, 100, takes, order) }
+}
+
+// The proofs leave out overflow, and the jobs above are too small to meet it.
+test "a job is planned at the largest sizes, weights and ratings too" (
+  job: Job,
+  weight: goods.Weight,
+  max_load: goods.Rating,
+  overhang: goods.Distance,
+) {
+  scale =
+    goods.max_millimeters / max(max(job.length, job.width), max(job.deck_length, job.deck_width))
+  carton = Carton {
+    ..job.carton(),
+    length: scale * job.length,
+    width: scale * job.width,
+    weight,
+    max_load,
+  }
+
+  pallet = Pallet {
+    ..job.pallet(),
+    length: scale * job.deck_length,
+    width: scale * job.deck_width,
+    max_height: 28,
+    overhang,
+    max_cargo: none,
+  }
+
+  chosen = plan(carton, pallet) catch :too_large { return }
+  expect chosen.stack.load_in_grams(0, 0) <= max_load
+}
