@@ -347,6 +347,10 @@ for cost, rows in full.items():
         is_worth_it = 100 * int(tied["cartons_per_pallet"]) >= spared * int(fullest["cartons_per_pallet"])
         assert row == (tied if is_worth_it else fullest), (cost, row)
 
+# And up to 50, each higher cost interlocks some stack that the one before it didn't.
+interlocked = [sum(row["seams"] == "interlocked" for row in full[cost]) for cost in (0, 7, None, 50)]
+assert interlocked == sorted(set(interlocked)), interlocked
+
 # The end of an order keeps the same rules. It gets all its cartons if the pallet takes that many.
 for cost, order in [(None, 5), (None, 12), (None, 16), (None, 25), (None, 42), (0, 18), (100, 30)]:
     for whole, short in zip(full[cost], audit(cost, order)):
