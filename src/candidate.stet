@@ -183,7 +183,6 @@ pub fn stack_up(room: Room, take patterns: [Pattern; 2]) -> Candidate {
 
   complete = if most == 0 { 0 } else { pairing.complete_layers(most, room.pallet) }
 
-  proof more_layers_hold_more(pairing, complete, most)
   prove room.allows(pairing.cartons_in(complete)) by {
     if room.cartons() is some(limit) {
       more_layers_hold_more(pairing, most, pairing.layers_filled_by(limit))
@@ -219,16 +218,10 @@ fn places_from_middle(
   claim pairing.are_places(level, result)
   claim every at in result { pairing.supports(level, at, room.pallet) }
 
-  places = pairing.supported_places(level, room.pallet)
-  spec unsorted = places
-  sorted = places.sorted_by(at => {
+  pairing.supported_places(level, room.pallet).sorted_by(at => {
     (x, y) = from_middle(patterns[level % 2].bases[at], room.pallet)
     (x * x + y * y, x.abs(), x * y)
   })
-
-  proof permutation_distinct(sorted, unsorted, at => at)
-  proof permutation_has_same_items(sorted, unsorted)
-  sorted
 }
 
 pub fn Candidate.has_partial_top(self) -> Bool { @top.size < @pairing.layer_size(@top_level) }

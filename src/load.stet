@@ -178,7 +178,6 @@ pub proof fn same_load_in_any_order(layers: [Layer], other: [Layer], level: Int,
     }
 
     load_is_shares(layers, level, base)
-    load_is_shares(other, level, base)
     sum_same(
       layers[level + 1],
       top => share_from(layers, level + 1, top, base),

@@ -62,14 +62,8 @@ pub fn Pairing.new(carton: Carton, first: Layer, second: Layer) -> Pairing {
   var on_first = List.filled_by(second.size, _ => Footing { contacts: [], support: 0 })
   for i, one in first {
     invariant on_second.size == first.size and on_first.size == second.size
-    invariant every at in 0..first.size {
-      on_second[at].is_on(first[at], second, if at < i { second.size } else { 0 })
-    }
-
-    invariant every at in 0..second.size { on_first[at].is_on(second[at], first, i) }
 
     for j, other in second {
-      invariant on_second.size == first.size and on_first.size == second.size
       invariant every at in 0..first.size {
         on_second[at].is_on(
           first[at],
@@ -151,7 +145,6 @@ pub fn Pairing.can_carry(self, level: Size, places: [Size]) -> Bool {
   own_weight = @carton.base_area()
   var forces = List.filled(@layer_size(level), 0)
   for done, at in places {
-    invariant forces.size == @layer(level).size
     invariant every place, force in forces {
       force == if places[..done].has(place) { own_weight } else { 0 }
     }
@@ -162,6 +155,7 @@ pub fn Pairing.can_carry(self, level: Size, places: [Size]) -> Bool {
   spec layers = @stacked(level, places)
   proof shape_of_stacked(self, level, places)
   for upper in reverse 1..level + 1 {
+    // The forces are those of the lowest level that's been checked.
     invariant @are_forces(forces, upper - 1, level, places)
     invariant every checked in upper - 1..level + 1 {
       every base in layers[checked] { load.load_on(layers, checked, base) <= limit }
@@ -193,13 +187,11 @@ fn Pairing.loads_beneath(self, level: Size, forces: [Int]) -> List<Int> {
   spec below = @layer(level - 1)
   var loads = List.filled(@layer_size(level - 1), 0)
   for at, footing in @footings[level % 2] {
-    invariant loads.size == below.size
     invariant every under, carried in loads { carried == @pressed(level, forces, below[under], at) }
 
     prove footing.is_on(@base_at(level, at), below, below.size)
     spec before = loads
     for done, contact in footing.contacts {
-      invariant loads.size == below.size
       invariant every under, carried in loads {
         carried
           == before[under]
@@ -238,6 +230,8 @@ pub fn Pairing.complete_layers(self, most: Size, pallet: Pallet) -> Size {
   spec supported = high
   while low < high {
     invariant 1 <= low <= high <= supported and (low == high or low < layers <= high)
+
+    // `low` layers are always known to be strong enough.
     invariant is_within_rating(@stacked(low - 1, @all_places(low - 1)), @carton)
 
     if @can_carry(layers - 1, @all_places(layers - 1)) { low = layers } else { high = layers - 1 }

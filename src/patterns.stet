@@ -130,7 +130,6 @@ fn Layout.expand(self, pallet: Pallet) -> Pattern {
   var bases = Layer()
   for at, block in @blocks {
     invariant bases.size == @blocks[..at].sum(done => done.columns * done.rows)
-    invariant has_no_overlap(bases)
     invariant every base in bases {
       any done in 0..at { @is_in_grid(base, @blocks[done], pallet) }
     }
@@ -148,16 +147,11 @@ fn Layout.bases_of(self, block: Block, pallet: Pallet) -> Layer {
 
   var bases = Layer()
   for row in 0..block.rows {
-    invariant bases.size == block.columns * row and has_no_overlap(bases)
-    invariant every base in bases { @is_in_grid(base, block, pallet) }
     invariant row == block.rows
       or every base in bases { base.y + base.size_y <= @y_of(block, row, pallet) }
 
     proof offsets_leave_room(row, block.rows, block.base.y, block.span.y)
     for column in 0..block.columns {
-      invariant bases.size == block.columns * row + column and has_no_overlap(bases)
-      invariant every base in bases { @is_in_grid(base, block, pallet) }
-      invariant every base in bases { base.y <= @y_of(block, row, pallet) }
       invariant column == block.columns or every base in bases {
         base.y + base.size_y <= @y_of(block, row, pallet)
           or base.x + base.size_x <= @x_of(block, column, pallet)
@@ -196,24 +190,15 @@ fn spans(side: Length, carton: Carton, pallet: Pallet) -> List<Int> {
   reach = max(carton.length, carton.width) * (100 - pallet.min_support) / 100
   longest = side + 2 * min(pallet.overhang, reach)
   sizes = [carton.length, carton.width]
-  prove every size in sizes {
-    if can_span(size, side, pallet) { size <= longest }
-  } by {
-    prove size * (100 - pallet.min_support)
-      <= max(carton.length, carton.width) * (100 - pallet.min_support)
-  }
 
   var lengths: List<Int> = [side]
   for at, size in sizes {
-    invariant lengths.has(side)
     invariant every done in sizes[..at] {
       if side < done <= longest { lengths.has(done) }
     }
 
     // Past two more, a carton would be off the deck altogether.
-    spec before = lengths
-    for count in side / size + 1..min(longest / size, side / size + 2) + 1 {
-      invariant every length in before { lengths.has(length) }
+    for count in side / size + 1..=min(longest / size, side / size + 2) {
       invariant if side < size and count > 1 { lengths.has(size) }
 
       lengths.push_unique(count * size)
@@ -222,12 +207,7 @@ fn spans(side: Length, carton: Carton, pallet: Pallet) -> List<Int> {
 
   mixed = mixed_lengths(carton, side + 1, longest)
   picks = min(mixed.size, mixed_lengths_tried)
-  spec plain = lengths
-  for pick in 1..=picks {
-    invariant every length in plain { lengths.has(length) }
-
-    lengths.push_unique(mixed[pick * mixed.size / picks - 1])
-  }
+  for pick in 1..=picks { lengths.push_unique(mixed[pick * mixed.size / picks - 1]) }
 
   lengths
 }
@@ -244,8 +224,6 @@ fn mixed_lengths(carton: Carton, low: Int, high: Int) -> List<Int> {
 
     used = lengthwise * carton.length
     for crosswise in max((low - used).ceil_div(carton.width), 1)..=(high - used) / carton.width {
-      invariant every length in lengths { low <= length <= high }
-
       lengths.add(used + crosswise * carton.width)
     }
   }
@@ -306,9 +284,7 @@ fn offer_rows(edit list: Shortlist, room: Extent, base: Extent) {
 
   block = fill(room, base)
   layout = Layout { family: :rows, size: block.span, blocks: [block] }
-  prove if base.suits(room, list.pallet) { layout.stands(list.carton, list.pallet) } by {
-    rows_stand(layout, room, base, list.carton, list.pallet)
-  }
+  prove if base.suits(room, list.pallet) { layout.stands(list.carton, list.pallet) }
 
   list.offer(layout)
 }
@@ -424,8 +400,6 @@ fn offer_pinwheels(edit list: Shortlist, room: Extent, base: Extent) {
     invariant every corner in corners { corner.is_corner_of(room, base) }
 
     for rows in 1..=(room.y - base.x) / base.y {
-      invariant every corner in corners { corner.is_corner_of(room, base) }
-
       corners.push(fill(Extent { x: columns * base.x, y: rows * base.y }, base))
     }
   }

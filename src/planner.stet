@@ -74,7 +74,6 @@ fn search(room: Room, found: [Pattern]) -> Leaders {
   var leaders = Leaders {}, finalist = heats.interlocked
   leaders.consider(heats.fullest_stack().topped_up(room))
   while finalist is some(entry) {
-    invariant leaders.are_sound(room)
     invariant if finalist is some(next) { next.is_sound(room) }
 
     leaders.consider(entry.topped_up(room))
@@ -113,8 +112,6 @@ fn try_pairs(
 
     if not leaders.has_room_for(room, found[i], found[j]) { continue }
     for second in images[j] {
-      invariant leaders.are_sound(room)
-
       entry = stack_up(room, [found[i], second])
       if worse_than is some(merit) and entry.merit >= merit { continue }
       leaders.consider(if tops_up_each { entry.topped_up(room) } else { entry })

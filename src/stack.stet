@@ -315,9 +315,6 @@ proof fn total_within_ratings(layers: [Layer], bases: [Rect], carton: Carton) {
 pub proof fn layer_in_any_order(layer: [Rect], other: [Rect], carton: Carton, pallet: Pallet) {
   require is_permutation(layer, other), is_layer_of(other, carton, pallet)
   claim is_layer_of(layer, carton, pallet)
-
-  permutation_all_pairs(layer, other, (a, b) => are_apart(a, b))
-  permutation_has_same_items(layer, other)
 }
 
 pub proof fn stable_in_any_order(layers: [Layer], other: [Layer], carton: Carton, pallet: Pallet) {

@@ -9,12 +9,8 @@ proof fn is_stable_in_any_order(entry: Candidate, room: Room, layers: [Layer]) {
   claim layers.sum(layer => layer.size) == entry.merit.count
 
   stacked = entry.pairing.stacked(entry.top_level, entry.top)
-  shape_of_stacked(entry.pairing, entry.top_level, entry.top)
   stacked_is_stable(entry, room)
   stack.stable_in_any_order(layers, stacked, room.carton, room.pallet)
-  prove every level, layer in layers { layer.size == stacked[level].size } by {
-    permutation_size(layer, stacked[level])
-  }
 
   count_by_layers(entry.pairing, layers[..entry.top_level])
 }
@@ -44,8 +40,5 @@ proof fn count_by_layers(pairing: Pairing, layers: [Layer]) {
   require every level, layer in layers { layer.size == pairing.layer(level).size }
   claim layers.sum(layer => layer.size) == pairing.cartons_in(layers.size)
 
-  if layers.size > 0 {
-    count_by_layers(pairing, layers[..layers.size - 1])
-    more_layers_hold_more(pairing, layers.size - 1, layers.size)
-  }
+  if layers.size > 0 { count_by_layers(pairing, layers[..layers.size - 1]) }
 }

@@ -132,7 +132,6 @@ proof fn sum_over_places(places: [Size], count: Int, f: fn(Int) -> Int) {
 
   if count > 0 {
     if places.find_where(at => at == count - 1) is some(last) {
-      sum_without(places, last, at => f(at))
       sum_over_places(places.without(last), count - 1, f)
     } else {
       sum_over_places(places, count - 1, f)

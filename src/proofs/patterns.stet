@@ -131,9 +131,10 @@ proof fn corners_have_the_least(layout: Layout, block: Block, base: Rect, pallet
   right = length_on_deck(layout.x_of(block, block.columns - 1, pallet), base.size_x, pallet.length)
   front = length_on_deck(layout.y_of(block, 0, pallet), base.size_y, pallet.width)
   back = length_on_deck(layout.y_of(block, block.rows - 1, pallet), base.size_y, pallet.width)
+
+  // As a carton slides across the deck, the length that's on it rises, levels off and falls.
   prove along >= min(left, right) and across >= min(front, back)
   prove along * across >= min(left, right) * min(front, back)
-  prove shared_area(base, deck(pallet)) == along * across
 }
 
 proof fn expansion_stands(layout: Layout, pattern: Pattern, carton: Carton, pallet: Pallet) {
@@ -191,34 +192,6 @@ proof fn a_place_has_a_room(carton: Carton, pallet: Pallet) {
   } by {
     along = length_on_deck(base.x, base.size_x, pallet.length)
     across = length_on_deck(base.y, base.size_y, pallet.width)
-    prove [base][0] == base
-    prove shared_area(base, deck(pallet)) == along * across
     prove along * across <= min(base.size_x, pallet.length) * min(base.size_y, pallet.width)
-    prove along * across <= min(base.size_x, pallet.length) * base.size_y
-    prove along * across <= base.size_x * min(base.size_y, pallet.width)
   }
-}
-
-proof fn rows_stand(layout: Layout, room: Extent, base: Extent, carton: Carton, pallet: Pallet) {
-  require base.is_base_of(carton), base.suits(room, pallet), layout.blocks.size == 1
-  require layout.blocks[0] == fill(room, base), layout.size == layout.blocks[0].span
-  claim layout.stands(carton, pallet)
-
-  block = layout.blocks[0]
-  prove block.columns >= 1 and block.rows >= 1
-  prove base.x <= pallet.length or (block.columns == 1 and block.span.x == base.x)
-  prove base.y <= pallet.width or (block.rows == 1 and block.span.y == base.y)
-  offsets_leave_room(0, block.columns, base.x, block.span.x)
-  offsets_leave_room(0, block.rows, base.y, block.span.y)
-  prove every column in [0, block.columns - 1] {
-    length_on_deck(layout.x_of(block, column, pallet), base.x, pallet.length)
-      == min(base.x, pallet.length)
-  }
-
-  prove every row in [0, block.rows - 1] {
-    length_on_deck(layout.y_of(block, row, pallet), base.y, pallet.width)
-      == min(base.y, pallet.width)
-  }
-
-  prove layout.corners_rest_on_deck(block, pallet)
 }
