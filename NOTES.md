@@ -14,11 +14,15 @@ None.
 8. If a pallet takes M cartons, asking for any number up to M gets exactly that number.
 9. A pallet never gets more cartons than were asked for.
 10. A short pallet keeps every rule of overlap, overhang, height, weight, support, rated load and order of placing.
+11. A carton is refused only if not even one can go on the pallet, and the reason given is true.
+12. "Limited by" names a limit that was really reached.
 
 ## Other rules
 - Interlocking may cost 20% of a full pallet by default. An interlocked stack is chosen if it holds at least 80% of what the fullest stack does, and `--interlock-cost` changes that. Otherwise the fullest stack is used, and its sheet says that it isn't interlocked.
 - A carton passes its own weight, and all that it carries, to the cartons that it touches beneath it, in proportion to the area of contact. Shares are rounded up. The rated load is used as given, so it has to allow already for damp, storage time, overhang and crossed seams.
 - A top layer is partial because of the cartons' rated load, the required support, a customer's weight limit, or `--max-cartons`.
+- If several limits are reached at once, the first of requested count, height and weight is named. "Carton strength" means that every free, supported place in the top layer's pattern, or in the next layer's if the top one is complete, would crush a carton. "Support" means that no free place there has enough under it. Another pattern might hold more.
+- If a carton can't go on for several reasons, the first of "too tall", "too heavy" and "too large for the pallet" is given.
 - The height limit includes the pallet, and the weight limit doesn't.
 - A pallet holds one kind of carton, always upright. The deck counts as solid, with no gaps between its boards.
 - Support is judged by area alone. At 50% or less, a carton may pass and still tip.
