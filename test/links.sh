@@ -30,3 +30,9 @@ ln -s out alias
 expect_refusal alias
 test -L alias
 test -s out/sheets/shop/box/placements.csv
+
+# Someone points the packers at a sheet of their own.
+echo mine > special.html
+ln -sf ../../../../special.html out/sheets/shop/box/sheet.html
+expect_refusal out
+test -L out/sheets/shop/box/sheet.html
