@@ -1,5 +1,5 @@
 #!/bin/sh
-# The built program, $PROGRAM, never removes someone's link, or what's behind one.
+# The built program, $PROGRAM, never removes someone's link or pipe, or what's behind a link.
 set -eu
 
 cat > cartons.csv <<END
@@ -36,3 +36,20 @@ echo mine > special.html
 ln -sf ../../../../special.html out/sheets/shop/box/sheet.html
 expect_refusal out
 test -L out/sheets/shop/box/sheet.html
+
+# A run writes only folders and plain files. Anything else is someone's, whatever its name.
+"$PROGRAM" cartons.csv customers.csv fresh
+for name in $(cd fresh && ls -d .written-files * */* */*/* */*/*/*); do
+  for kind in link dangling pipe; do
+    rm -r out
+    cp -R fresh out
+    rm -r "out/$name"
+    case $kind in
+      link) ln -s "$PWD/fresh/$name" "out/$name" ;;
+      dangling) ln -s nowhere "out/$name" ;;
+      pipe) mkfifo "out/$name" ;;
+    esac
+    expect_refusal out
+    test -L "out/$name" || test -p "out/$name"
+  done
+done
