@@ -65,7 +65,12 @@ fn check_is_ours(folder: Path) {
   manifest = io.read_text("{folder}/{manifest_name}") catch io.Error { reason: :missing, .. } { "" }
   written = Set.of(manifest.lines())
   for entry in entries {
-    if entry.stat.kind == :folder or entry.name == manifest_name { continue }
-    if not written.has(entry.name) { fail NotOurs { name: entry.name } }
+    is_ours = match entry.stat.kind {
+      :folder => true
+      :file => entry.name == manifest_name or written.has(entry.name)
+      else => false
+    }
+
+    if not is_ours { fail NotOurs { name: entry.name } }
   }
 }
