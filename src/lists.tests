@@ -31,6 +31,12 @@ test "reads what a spreadsheet saves" {
     == [Named { name: "Box", folder: "Box", item: Carton { ..box, weight: 10_250 } }]
 }
 
+test "other columns may share a heading" {
+  text = "name,length_mm,Unit,width_mm,Unit,height_mm,unit,weight_kg,max_load_kg\n"
+    + "Box,400,mm,300,mm,250,mm,10,100\n"
+  expect read_cartons(text) == [Named { name: "Box", folder: "Box", item: box }]
+}
+
 fn row_mistake(rows: Str) -> Text { carton_mistake(carton_header + rows) }
 
 test "a bad number is reported with its line and column" {
