@@ -37,6 +37,45 @@ test "other columns may share a heading" {
   expect read_cartons(text) == [Named { name: "Box", folder: "Box", item: box }]
 }
 
+// Headings are drawn from a few, so that they often repeat.
+table Heading | text: Str {
+  blank       | ""
+  unit        | "unit"
+  loud        | " UNIT "
+  numbered    | "1 unit"
+  two_lines   | "Notes,\nif any"
+  lookalike   | "weight"
+}
+
+data OtherColumn { at: u8, heading: Heading, cell: Text }
+
+test "other columns never change what's read, or the line that a mistake is on" (
+  others: [OtherColumn; 5],
+) {
+  separator: csv.Separator = each(',', ';', '\t')
+  var header: List<Text> = carton_header.trim().split(',').map(name => "{name}")
+  var row: List<Text> = ["Box", "400", "300", "250", "10", "100"]
+  for other in others {
+    at = Int(other.at) % (header.size + 1)
+    header.insert(at, other.heading.text)
+    row.insert(at, other.cell)
+  }
+
+  var out = csv.Writer.for_programs(separator)
+  out.write_row(header)
+  out.write_row(row)
+  text = out.take_text()
+  expect read_cartons(text) == [Named { name: "Box", folder: "Box", item: box }]
+  expect carton_mistake("{text}a{Char(separator)}b")
+    == "{text.count("\n") + 1}: a row has a different number of cells than the header"
+}
+
+test "a column that's read can't be there twice, since either might be meant" {
+  heading = each("name", "weight_kg", " Weight_KG")
+  expect carton_mistake("unit,unit,{heading},{carton_header}g,g,5,Box,400,300,250,10,100")
+    == "1: two columns have the same name"
+}
+
 fn row_mistake(rows: Str) -> Text { carton_mistake(carton_header + rows) }
 
 test "a bad number is reported with its line and column" {
