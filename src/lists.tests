@@ -37,6 +37,13 @@ test "other columns may share a heading" {
   expect read_cartons(text) == [Named { name: "Box", folder: "Box", item: box }]
 }
 
+test "commas in other columns aren't taken for the separator" {
+  text = carton_header.trim().replace(",", ";")
+    + ";Store (A, B, C, D, E, F, G, H)\n"
+    + "Box;400;300;250;10;100;A, C\n"
+  expect read_cartons(text) == [Named { name: "Box", folder: "Box", item: box }]
+}
+
 // Headings are drawn from a few, so that they often repeat.
 table Heading | text: Str {
   blank       | ""
