@@ -84,15 +84,18 @@ fn read_rows<Row: csv.Csv + Owned, T: Owned>(
   text: Str,
   convert: fn(Row, Int) -> T fails Mistake,
 ) -> List<Named<T>> {
+  wanted = csv.column_names<Row>() + ["name"]
+  separator = separator_of(text, wanted)
+
   // A spreadsheet separates cells by semicolons where numbers have a decimal comma.
-  separator = csv.guess_separator(text)
   options = csv.RecordOptions {
     trim_cells: true,
     decimal_mark: if separator == ';' { :comma } else { :point },
   }
 
-  var reader = csv.named_reader(text, separator)
-  reader.rename_columns(name => name.trim().lower_ascii())
+  list = with_other_columns_numbered(text, separator, wanted)
+  var reader = csv.named_reader(list, separator)
+  reader.rename_columns(heading => column_name(heading))
   var items = List<Named<T>>(), first_lines = Map<Text, Int>()
   while reader.next() {
     if reader.row.all(cell => cell.is_blank()) { continue }
@@ -116,6 +119,36 @@ fn read_rows<Row: csv.Csv + Owned, T: Owned>(
 
   if items.is_empty() { fail Mistake { line: 1, message: "the list is empty" } }
   items
+}
+
+fn column_name(heading: Str) -> Text { heading.trim().lower_ascii() }
+
+// The one that finds the most wanted columns, since the text of the others can mislead a guess.
+fn separator_of(text: Str, wanted: [Text]) -> csv.Separator {
+  choices: [csv.Separator; 4] = [csv.guess_separator(text), ',', ';', '\t']
+  choices.max_by(separator => {
+    var header = csv.reader(text, separator)
+    _ = header.next() catch _ { return 0 }
+    header.row.count(heading => wanted.has(column_name(heading)))
+  }) else panic("there are four choices")
+}
+
+// The CSV reader refuses any repeated heading, but columns that aren't read may share one. A number
+// in front tells them apart, and keeps a heading's line breaks, so that no line's number changes.
+fn with_other_columns_numbered(text: Str, separator: csv.Separator, wanted: [Text]) -> Text {
+  var header = csv.reader(text, separator)
+  if not header.next() { return text }
+  names = header.row.map(heading => column_name(heading))
+  if Set.of(names).size == names.size { return text }
+
+  var changes = List<csv.Change>()
+  for at, heading in header.row {
+    if not wanted.has(names[at]) { changes.push(:set(header.row_number, at, "{at} {heading}")) }
+  }
+
+  csv.with_changes(text, csv.Writer.for_programs(separator), changes) catch csv.MissingRow(_) {
+    panic("the header was just read")
+  }
 }
 
 fn folder_for(name: Str) -> Text {
