@@ -184,6 +184,15 @@ test "writes the table and each placement list" with scenarios {
   })
 }
 
+test "a name that's too long for a folder still gets its sheets" with scenarios {
+  with_tool(() => {
+    write_file("cartons.csv", "{carton_header}{"茶".repeat(86)},600,400,500,10,100\n")
+    expect run_command("cartons.csv customers.csv out").exit_code == 0
+    expect read_file("out/sheets/Ann/{"茶".repeat(85)}/sheet.html") is some(sheet)
+      and sheet.contains("<h1>{"茶".repeat(86)} for Ann</h1>")
+  })
+}
+
 test "writes a diagram for each layer, and none is left from a taller stack" with scenarios {
   with_tool(() => {
     expect run_command("cartons.csv customers.csv out").exit_code == 0
