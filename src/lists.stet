@@ -151,7 +151,12 @@ fn with_other_columns_numbered(text: Str, separator: csv.Separator, wanted: [Tex
   }
 }
 
+// The longest name that the usual file systems take.
+const max_folder_bytes = 255
+
 fn folder_for(name: Str) -> Text {
+  claim result.size <= max_folder_bytes
+
   var folder = ""
   chars = name.char_list()
   for at, c in chars {
