@@ -157,14 +157,14 @@ const max_folder_bytes = 255
 fn folder_for(name: Str) -> Text {
   claim result.size <= max_folder_bytes
 
-  var folder = ""
-  chars = name.char_list()
-  for at, c in chars {
-    is_at_an_end = at == 0 or at == chars.size - 1
+  var safe = ""
+  for at, c in name.char_list() {
     is_reserved = c is '/' | '\\' | ':' | '*' | '?' | '"' | '<' | '>' | '|'
-    is_unsafe = is_reserved or Int(c) < 32 or c.is_unsafe_to_print() or (c == '.' and is_at_an_end)
-    folder.push_char(if is_unsafe { '_' } else { c })
+    is_unsafe = is_reserved or Int(c) < 32 or c.is_unsafe_to_print() or (c == '.' and at == 0)
+    safe.push_char(if is_unsafe { '_' } else { c })
   }
 
-  folder
+  // Windows drops a space or a point from the end of a name, and the cut may leave one there.
+  short = unicode.trim(safe.first_bytes(max_folder_bytes))
+  if short.strip_suffix(".") is some(stem) { "{stem}_" } else { "{short}" }
 }
