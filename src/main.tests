@@ -1,4 +1,5 @@
 // These tests run the real main on a simulated machine.
+import csv
 import server/scenarios {
   CommandResult, check_all_or_nothing, check_concurrent, read_file, run_command, write_file,
 }
@@ -190,6 +191,15 @@ test "a name that's too long for a folder still gets its sheets" with scenarios 
     expect run_command("cartons.csv customers.csv out").exit_code == 0
     expect read_file("out/sheets/Ann/{"茶".repeat(85)}/sheet.html") is some(sheet)
       and sheet.contains("<h1>{"茶".repeat(86)} for Ann</h1>")
+  })
+}
+
+test "the table gives the right folder for a name that looks like a formula" with scenarios {
+  with_tool(() => {
+    write_file("cartons.csv", carton_header + "\"Peas,-18C\",600,400,500,10,100\n")
+    expect run_command("cartons.csv customers.csv out").exit_code == 0
+    rows = csv.rows(read_file("out/cartons-per-pallet.csv") else "", ',')
+    expect rows[1].last() is some(folder) and read_file("out/{folder}/placements.csv") is not none
   })
 }
 
