@@ -37,5 +37,6 @@ None.
 - Lengths go up to 100,000 mm and weights up to 100,000 kg, which keeps the arithmetic in range. The number of cartons has no limit.
 - Every column has to be there, even `max_cargo_kg`, so that a misspelled heading can't lift a limit. Only other columns may share a heading. A row is skipped only if every cell is blank. The first mistake in a list stops the run, and nothing is written.
 - A list may be separated by commas, tabs or semicolons. With semicolons, decimals take a comma.
-- In a folder's name, a character that file systems refuse becomes `_`, and the name is cut at 255 bytes. Two names in a list may not differ only in those characters, in case or after the cut.
+- In a folder's name, a character that file systems refuse becomes `_`, as does a `=`, `@`, `+`, `-` or `'` straight after a comma or a semicolon. The name is cut at 255 bytes. Two names in a list may not differ only in those characters, in case or after the cut.
+- In cartons-per-pallet.csv, a `'` goes before any part of a name that a spreadsheet would run or change, as in `'007`.
 - The output folder's parent has to exist, and the folder can't be `.` or a link. Its `.written-files` lists what the next run may replace, even if someone has edited those files. A link in place of one stops the run, and a folder with no file in it is removed. If two runs write the same folder at once, one of them may stop as busy.

@@ -151,6 +151,11 @@ fn with_other_columns_numbered(text: Str, separator: csv.Separator, wanted: [Tex
   }
 }
 
+// The table puts a ' in front of these, for spreadsheets, so it couldn't give such a folder's name.
+fn may_start_formula(before: Str, c: Char) -> Bool {
+  (before.ends_with(",") or before.ends_with(";")) and "=@+-'＝＠＋－".chars.has(c)
+}
+
 // The longest name that the usual file systems take.
 const max_folder_bytes = 255
 
@@ -158,10 +163,10 @@ fn folder_for(name: Str) -> Text {
   claim result.size <= max_folder_bytes
 
   var safe = ""
-  for at, c in name.char_list() {
+  for c in name.chars {
     is_reserved = c is '/' | '\\' | ':' | '*' | '?' | '"' | '<' | '>' | '|'
-    is_unsafe = is_reserved or Int(c) < 32 or c.is_unsafe_to_print() or (c == '.' and at == 0)
-    safe.push_char(if is_unsafe { '_' } else { c })
+    is_unsafe = Int(c) < 32 or c.is_unsafe_to_print() or (c == '.' and safe.is_empty())
+    safe.push_char(if is_reserved or is_unsafe or may_start_formula(safe, c) { '_' } else { c })
   }
 
   // Windows drops a space or a point from the end of a name, and the cut may leave one there.
