@@ -270,6 +270,8 @@ pub fn Candidate.layers(self, room: Room) -> List<Layer> {
   claim is_stable(result, room.carton, room.pallet)
   claim result.size == @top_level + 1 and every layer in result { layer.size > 0 }
   claim result.sum(layer => layer.size) == @merit.count
+  claim result[@top_level].size == @top.size
+  claim every level in 0..@top_level { result[level].size == @pairing.layer(level).size }
 
   complete = @patterns.map(pattern => far_corner_first(pattern.bases))
   var layers = List.filled_by(@top_level, level => complete[level % 2])

@@ -211,6 +211,12 @@ pub fn plan(carton: Carton, pallet: Pallet, wishes: Wishes = Wishes {}) -> Plan 
     }
   }
 
+  // The top is partial just when it has fewer cartons than the last layer with its pattern.
+  claim if succeeds and result.stack.layers.size >= 3 {
+    layers = result.stack.layers
+    result.has_partial_top == (layers[layers.size - 1].size < layers[layers.size - 3].size)
+  }
+
   room = Room(carton, pallet, wishes.max_cartons)
   if room.layers == 0 { fail Misfit.too_tall }
   if room.by_weight == 0 { fail Misfit.too_heavy }
