@@ -1,7 +1,13 @@
 # Notes
 
 ## Open questions about the spec
-None.
+1. **May the program write beside the output folder?** Rule 7 has a hole: a file that's saved there after the check for other people's files, and before the swap, is lost without warning. With 1,000 stacks on a fast disk, that's about 0.15 s. To close it, the program would have to do its own swap, and be allowed to edit the folder's parent. Today it may edit only the folder.
+2. **Should support of 50% or less be refused, or warned of?** It's accepted, and the sheet says nothing. At 50%, about 6% of trial stacks had a carton whose middle was on or past the edge of its support, as with 370 x 430 mm on 1200 x 800. None did above 50%.
+3. **Should a stack of separate towers count as interlocked?** It does if half its cartons cross a seam, and its sheet then doesn't ask for wrapping. 784 x 85 mm on 1219 x 1016, at 90% support, is "interlocked" in six towers that no carton ties together.
+4. **Should very small cartons be refused as a mistake?** They're planned. One row of 12 x 10 x 8, meant as inches, takes a minute, and one of 1 x 1 x 1 far longer, with no message. A limit such as 2,000 to a layer would name the row at once.
+5. **May a load be exactly the rating?** Shares are rounded up, so sometimes it can't. 310 x 485 mm cartons of 10 kg, rated for 30 kg, on 1100 x 1100 at 70% support, get 23 where 24 would carry exactly 30 kg. Exact sums would gain such cartons, and a rating of 30.002 does too.
+6. **Is a slower, wider search wanted?** With over 60 to a layer, only the best stacks of complete layers get a partial one, which cost weak cartons up to 29% in trials. And only the fullest patterns are tried, so a short order may use overhang that it doesn't need.
+7. **Should an edited sheet or table stop the next run?** Today it's replaced without warning.
 
 ## Rules that must always hold
 1. No two cartons overlap.
