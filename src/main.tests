@@ -140,6 +140,63 @@ test "an order that's more than the pallet takes may still give up cartons for c
   )
 }
 
+const wine = "Wine,470,184,204,15,225\n"
+
+test "a stack that stands as separate towers is only partly interlocked" with scenarios {
+  expect_table(
+    wine + "Napkins,400,200,300,3,60\n" + soup,
+    euro,
+    "",
+    """
+      Customer  Carton       Cartons  Layers   Pattern              Seams               Limited by
+      Euro      Wine              72  8 x 9    split blocks         partly interlocked  height
+      Euro      Napkins           60  5 x 12   split blocks         partly interlocked  height
+      Euro      Tinned soup       53  7 x 8/7  rows / split blocks  interlocked         height
+
+      """,
+  )
+
+  expect_table(
+    "Pillows,590,290,410,6,60\n",
+    euro,
+    "",
+    """
+      Customer  Carton   Cartons  Layers  Pattern       Seams               Limited by
+      Euro      Pillows       16  4 x 4   split blocks  partly interlocked  height
+
+      """,
+  )
+}
+
+test "a partial top makes towers, and the loose cartons around them don't" with scenarios {
+  expect_table(
+    soup,
+    "Nine,1200,800,144,1800,0,80,112.5\nTen,1200,800,144,1800,0,80,125\n",
+    "",
+    """
+      Customer  Carton       Cartons  Layers     Pattern              Seams               Limited by
+      Nine      Tinned soup        9  1 x 8 + 1  rows / split blocks  interlocked         weight
+      Ten       Tinned soup       10  1 x 8 + 2  rows / pinwheel      partly interlocked  weight
+
+      """,
+  )
+}
+
+test "the files of a partly interlocked stack say so, and ask for wrapping" with scenarios {
+  with_tool(() => {
+    write_file("cartons.csv", carton_header + wine)
+    write_file("customers.csv", customer_header + euro)
+    expect run_command("cartons.csv customers.csv out").exit_code == 0
+    expect read_file("out/cartons-per-pallet.csv") is some(table)
+      and table.contains(",split blocks,partly interlocked,")
+    sheet = read_file("out/sheets/Euro/Wine/sheet.html") else panic("there's no sheet")
+    expect sheet.contains("<td>split blocks, partly interlocked</td>")
+    expect sheet.contains(
+      "This stack stands as 3 separate towers, so it needs wrapping or strapping."
+    )
+  })
+}
+
 test "each kind of failure has its exit code" with scenarios {
   with_tool(() => {
     write_file("bad.csv", carton_header + "Box,0,400,500,10,100\n")
