@@ -167,6 +167,27 @@ def check_picture(text, boxes, colors, customer):
             assert placed.z < box.z or placed.x + placed.size_x <= box.x or placed.y >= box.y + box.size_y
 
 
+def count_towers(layers):
+    """Groups of cartons that are joined by ties, and are at least two layers high."""
+    tied = {box: [] for layer in layers for box in layer}
+    for below, layer in zip(layers, layers[1:]):
+        for box in layer:
+            for other in below:
+                if shared(box, other) >= Fraction(min(box.size_x, box.size_y) ** 2, 10):
+                    tied[box].append(other)
+                    tied[other].append(box)
+
+    towers = 0
+    while tied:
+        waiting, heights = [next(iter(tied))], set()
+        while waiting:
+            box = waiting.pop()
+            heights.add(box.layer)
+            waiting += tied.pop(box, [])
+        towers += len(heights) >= 2
+    return towers
+
+
 def check_table(row, boxes, layers, carton, customer):
     assert int(row["cartons_per_pallet"]) == len(boxes) and int(row["layers"]) == len(layers)
     assert int(row["height_mm"]) == customer.pallet_height_mm + boxes[-1].z + carton.height_mm
@@ -188,11 +209,12 @@ def check_table(row, boxes, layers, carton, customer):
             crossing += 10 * (sum(contacts) - max(contacts)) >= box.size_x * box.size_y
     upper = len(boxes) - len(layers[0])
     assert int(row["crossing_percent"]) == (100 * crossing // upper if upper else 0)
-    seams = "interlocked" if 2 * crossing >= upper else "not interlocked"
+    crossed = "partly interlocked" if count_towers(layers) >= 2 else "interlocked"
+    seams = crossed if 2 * crossing >= upper else "not interlocked"
     assert row["seams"] == (seams if upper else "single layer")
 
 
-def check_sheet(sheet, title, row, boxes, carton, customer):
+def check_sheet(sheet, title, row, boxes, layers, carton, customer):
     assert html.unescape(re.search("<h1>(.*)</h1>", sheet)[1]) == title
     assert f"<p class='total'>{counted(len(boxes), 'carton')} in {counted(boxes[-1].layer, 'layer')}</p>" in sheet
 
@@ -213,6 +235,9 @@ def check_sheet(sheet, title, row, boxes, carton, customer):
     }
 
     assert ("t interlock, so" in sheet) == (row["seams"] == "not interlocked")
+    warning = f"This stack stands as {count_towers(layers)} separate towers, so it needs wrapping or strapping."
+    is_in_pieces = row["seams"] == "partly interlocked"
+    assert re.findall("<p class='warning'>(.*tower.*)</p>", sheet) == ([warning] if is_in_pieces else [])
     if boxes[-1].layer > 1:  # The files don't show the rest of a lone layer's pattern.
         assert ("top layer is partial" in sheet) == ("+" in row["cartons_per_layer"])
 
@@ -292,10 +317,15 @@ def check_row(row, carton, customer, order):
         check_diagram(text, layers, level, title, customer)
 
     sheet = open(folder + "/sheet.html", encoding="utf-8").read()
-    check_sheet(sheet, title, row, boxes, carton, customer)
+    check_sheet(sheet, title, row, boxes, layers, carton, customer)
     assert re.findall("<figure>(.*?)</figure>", sheet, re.S) == diagrams
     picture = re.search("<section class='overview'>\n(<svg.*?</svg>)", sheet, re.S)[1]
     check_picture(picture, boxes, legend_colors(diagrams[0]), customer)
+
+
+def crosses_seams(row):
+    """Both count as interlocked when stacks are chosen."""
+    return row["seams"] in ("interlocked", "partly interlocked")
 
 
 def audit(cost=None, order=None):
@@ -324,7 +354,7 @@ def audit(cost=None, order=None):
 
         # Cartons are given up only for crossed seams, and no more of them than is allowed.
         count, most = int(row["cartons_per_pallet"]), int(row["most_found"])
-        assert count == most or (count < most and row["seams"] == "interlocked")
+        assert count == most or (count < most and crosses_seams(row))
         assert 100 * count >= (100 - (20 if cost is None else cost)) * most
     return rows
 
@@ -335,6 +365,7 @@ full = {cost: audit(cost) for cost in (None, 0, 7, 50, 100)}
 
 # The catalog has to reach every kind of result, or the checks above would show little.
 assert {"rows", "split blocks", "pinwheel"} <= {row["pattern"] for row in full[None]}
+assert {"interlocked", "partly interlocked", "not interlocked", "single layer"} <= {row["seams"] for row in full[None]}
 assert {"height", "weight", "carton strength"} <= {row["limited_by"] for row in full[None]}
 assert {row["limited_by"] for rows in full.values() for row in rows} == {
     "height", "weight", "carton strength", "support", "too tall", "too heavy", "too large for the pallet",
@@ -348,7 +379,7 @@ for cost, rows in full.items():
         assert row == (tied if is_worth_it else fullest), (cost, row)
 
 # And up to 50, each higher cost interlocks some stack that the one before it didn't.
-interlocked = [sum(row["seams"] == "interlocked" for row in full[cost]) for cost in (0, 7, None, 50)]
+interlocked = [sum(map(crosses_seams, full[cost])) for cost in (0, 7, None, 50)]
 assert interlocked == sorted(set(interlocked)), interlocked
 
 # The end of an order keeps the same rules. It gets all its cartons if the pallet takes that many.
