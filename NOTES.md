@@ -3,7 +3,6 @@
 ## Open questions about the spec
 1. **May the program write beside the output folder?** Rule 7 has a hole: a file that's saved there after the check for other people's files, and before the swap, is lost without warning. With 1,000 stacks on a fast disk, that's about 0.15 s. To close it, the program would have to do its own swap, and be allowed to edit the folder's parent. Today it may edit only the folder.
 2. **Should support of 50% or less be refused, or warned of?** It's accepted, and the sheet says nothing. At 50%, about 6% of trial stacks had a carton whose middle was on or past the edge of its support, as with 370 x 430 mm on 1200 x 800. None did above 50%.
-3. **Should a stack of separate towers count as interlocked?** It does if half its cartons cross a seam, and its sheet then doesn't ask for wrapping. 784 x 85 mm on 1219 x 1016, at 90% support, is "interlocked" in six towers that no carton ties together.
 4. **Should very small cartons be refused as a mistake?** They're planned. One row of 12 x 10 x 8, meant as inches, takes a minute, and one of 1 x 1 x 1 far longer, with no message. A limit such as 2,000 to a layer would name the row at once.
 5. **May a load be exactly the rating?** Shares are rounded up, so sometimes it can't. 310 x 485 mm cartons of 10 kg, rated for 30 kg, on 1100 x 1100 at 70% support, get 23 where 24 would carry exactly 30 kg. Exact sums would gain such cartons, and a rating of 30.002 does too.
 6. **Is a slower, wider search wanted?** With over 60 to a layer, only the best stacks of complete layers get a partial one, which cost weak cartons up to 29% in trials. And only the fullest patterns are tried, so a short order may use overhang that it doesn't need.
@@ -22,6 +21,7 @@
 10. A short pallet keeps every rule of overlap, overhang, height, weight, support, rated load and order of placing.
 11. A carton is refused only if not even one can go on the pallet, and the reason given is true.
 12. "Limited by" names a limit that was really reached.
+13. A stack that's called just "interlocked" is never two towers or more, and the sheet of a partly interlocked one gives their true number.
 
 ## Other rules
 - Interlocking may cost 20% of a full pallet by default. An interlocked stack is chosen if it holds at least 80% of what the fullest stack does, and `--interlock-cost` changes that. Otherwise the fullest stack is used, and its sheet says that it isn't interlocked.
@@ -32,11 +32,11 @@
 - The height limit includes the pallet, and the weight limit doesn't.
 - A pallet holds one kind of carton, always upright. The deck counts as solid, with no gaps between its boards.
 - Support is judged by area alone. At 50% or less, a carton may pass and still tip.
-- A carton crosses a seam if at least a tenth of its base rests on cartons other than the one that holds most of it. A stack is interlocked if at least half of the cartons above its first layer do (`crossing_percent`).
+- A carton crosses a seam if at least a tenth of its base rests on cartons other than the one that holds most of it. A stack is interlocked if at least half of the cartons above its first layer do (`crossing_percent`). It's called "partly interlocked" if the cartons that are really placed, including a partial top, make two towers or more. That changes no choice of stack, and a stack that's "not interlocked" stays so, however many towers it has.
 - `most_found` in the table is what the fullest stack held, so it shows what interlocking cost.
 - If the fullest stack is a single layer, it's used.
 - With `--max-cartons N`, the fullest stack is the fullest of at most N cartons. For an N above what the pallet takes, the cost of interlocking is measured against that one.
-- Between stacks that hold the same number, a single layer comes first, and then an interlocked stack. After that, the order of preference is fewer layers, less overhang, a fuller first layer, fewer separate towers, more crossed seams and more support.
+- Between stacks that hold the same number, a single layer comes first, and then an interlocked stack. After that, the order of preference is fewer layers, less overhang, a fuller first layer, fewer separate pieces, more crossed seams and more support. Pieces aren't the sheet's towers: they're counted in two complete layers, and a carton with no tie is one.
 - Patterns are centered on the pallet. A partial layer takes the places nearest the middle, passing over any that lack support or would crush a carton.
 - Each layer is placed from the back left to the front right, so that no carton goes in behind another.
 - In placements.csv, `support_percent` is rounded down and `load_kg` is rounded up.

@@ -9,10 +9,11 @@ import ./patterns { Pattern }
 import ./placements { far_corner_first }
 import ./stack { is_layer_of, is_stable, is_within_rating, rests_on_deck }
 
-pub table Bond | title: Str {
-  interlocked  | "interlocked"
-  loose        | "not interlocked"
-  single_layer | "single layer"
+pub table Bond       | title: Str {
+  interlocked        | "interlocked"
+  partly_interlocked | "partly interlocked"
+  loose              | "not interlocked"
+  single_layer       | "single layer"
 }
 
 // What stops one more carton from going on.
@@ -56,7 +57,7 @@ pub data Merit {
   lowness: Int,   // fewer layers
   snugness: Int,  // less overhang
   breadth: Int,   // more cartons in the first layer
-  unity: Int,     // fewer separate towers
+  unity: Int,     // fewer separate pieces
   crossing_percent: Int,
   least_support: Int,
   balance: Int,      // a partial layer's weight is nearer the middle
@@ -133,7 +134,7 @@ fn Candidate.new(
     lowness: -top_level,
     snugness: -overhang,
     breadth: pairing.layer_size(0),
-    unity: if top_level == 0 { 0 } else { -pairing.count_towers() },
+    unity: if top_level == 0 { 0 } else { -pairing.count_pieces() },
     crossing_percent: if top_level == 0 {
       0
     } else {
@@ -157,6 +158,7 @@ fn imbalance(layer: [Rect], pallet: Pallet) -> Int {
     + layer.sum(base => from_middle(base, pallet).1).abs()
 }
 
+// Towers play no part in this, since a partly interlocked stack is chosen like any interlocked one.
 pub fn Candidate.bond(self) -> Bond {
   if @top_level == 0 {
     :single_layer

@@ -28,6 +28,12 @@ pub data Pallet {
 
 pub fn Carton.base_area(self) -> Int { @length * @width }
 
+// Whether this area of contact ties a carton to one directly beneath it.
+pub fn Carton.is_tied_by(self, contact: Int) -> Bool {
+  shorter = min(@length, @width)
+  10 * contact >= shorter * shorter
+}
+
 pub fn Pallet.is_enough_support(self, supported: Int, base_area: Int) -> Bool {
   100 * supported >= @min_support * base_area
 }

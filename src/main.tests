@@ -24,9 +24,9 @@ fn with_tool(scene: fn()) {
 test "prints the cartons per pallet" with scenarios {
   with_tool(() => {
     table = """
-      Customer  Carton  Cartons  Layers     Pattern   Seams        Limited by
-      Ann       Box           6  1 x 4 + 2  pinwheel  interlocked  weight
-      Ann       Mast          0  -          -         -            too tall
+      Customer  Carton  Cartons  Layers     Pattern   Seams               Limited by
+      Ann       Box           6  1 x 4 + 2  pinwheel  partly interlocked  weight
+      Ann       Mast          0  -          -         -                   too tall
 
       """
     expect run_command("cartons.csv customers.csv out") == CommandResult { stdout: table }
@@ -224,7 +224,7 @@ test "writes the table and each placement list" with scenarios {
       == "\u{feff}"
         + "customer,carton,cartons_per_pallet,limited_by,layers,cartons_per_layer,pattern,seams,"
         + "crossing_percent,most_found,height_mm,cargo_kg,folder\r\n"
-        + `"Ann","Box","6","weight","2","1 x 4 + 2","pinwheel","interlocked",`
+        + `"Ann","Box","6","weight","2","1 x 4 + 2","pinwheel","partly interlocked",`
         + `"100","6","1150","60","sheets/Ann/Box"`
         + "\r\n"
         + "Ann,Mast,0,too tall,,,,,,,,,\r\n"

@@ -259,24 +259,23 @@ pub fn Pairing.least_support(self, level: Size, places: [Size]) -> Int? {
   places.map(at => @footings[level % 2][at].support).min()
 }
 
-// How many parts the stack would fall into. A seam that runs through both patterns divides it,
-// and a sliver of contact doesn't tie it.
-pub fn Pairing.count_towers(self) -> Int {
-  shorter = min(@carton.length, @carton.width)
-  var parents = @all_places(0), towers = parents.size
+// How many pieces two complete layers would fall into, counting a carton with no tie as one. This
+// ranks stacks quickly. The towers of the one that's chosen are counted from its real cartons.
+pub fn Pairing.count_pieces(self) -> Int {
+  var parents = @all_places(0), pieces = parents.size
   for footing in @footings[1] {
-    firm = footing.contacts.filter(contact => 10 * contact.area >= shorter * shorter)
+    firm = footing.contacts.filter(contact => @carton.is_tied_by(contact.area))
     for at in 1..firm.size {
       one = root(edit parents, firm[0].below)
       other = root(edit parents, firm[at].below)
       if one != other {
         parents[other] = one
-        towers -= 1
+        pieces -= 1
       }
     }
   }
 
-  towers
+  pieces
 }
 
 fn root(edit parents: List<Size>, start: Size) -> Size {

@@ -14,9 +14,9 @@ test "a carton crosses a seam when a tenth of it is on the other side" {
 }
 
 test "crossed seams tie columns into one" {
-  expect Pairing(box, line(0, 0), line(1, 0)).count_towers() == 3
-  expect Pairing(box, line(0, 0), [box_at(200, 0)]).count_towers() == 2
-  expect Pairing(box, line(0, 0), line(200, 0)).count_towers() == 1
+  expect Pairing(box, line(0, 0), line(1, 0)).count_pieces() == 3
+  expect Pairing(box, line(0, 0), [box_at(200, 0)]).count_pieces() == 2
+  expect Pairing(box, line(0, 0), line(200, 0)).count_pieces() == 1
 }
 
 test "each pattern has to support the other" {

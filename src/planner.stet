@@ -4,6 +4,7 @@ import ./geometry { Layer }
 import ./goods { Carton, Pallet }
 import ./patterns { Family, Pattern }
 import ./stack { Stack, has_a_place, keeps_every_rule }
+import ./towers
 
 pub type Percent = Int where 0 <= it <= 100
 pub type Count = Int where it >= 1
@@ -20,6 +21,7 @@ pub data Plan {
   families: [Family; 2],  // of the layers at even and at odd levels
   has_partial_top: Bool,
   bond: Bond,
+  tower_count: Size,
   limit: Limit,
   crossing_percent: Int,  // of the cartons above the first layer
   fullest_count: Int,     // the most that any stack was found to hold, interlocked or not
@@ -238,11 +240,15 @@ pub fn plan(carton: Carton, pallet: Pallet, wishes: Wishes = Wishes {}) -> Plan 
     usual
   }
 
+  built = build(carton, pallet, chosen.layers(room))
+  tower_count = towers.count(built.layers, carton)
+  bond = chosen.bond()
   Plan {
-    stack: build(carton, pallet, chosen.layers(room)),
+    stack: built,
     families: [chosen.patterns[0].family, chosen.patterns[1].family],
     has_partial_top: chosen.has_partial_top(),
-    bond: chosen.bond(),
+    bond: if bond == :interlocked and tower_count >= 2 { :partly_interlocked } else { bond },
+    tower_count,
     limit: chosen.limit(room),
     crossing_percent: chosen.merit.crossing_percent,
     fullest_count: fullest.merit.count,

@@ -169,7 +169,8 @@ test "any job is planned, and does as well as plain columns but for the cost of 
 
   expect chosen.fullest_count >= job.columns_hold()
   expect 100 * chosen.stack.count() >= (100 - job.interlock_cost) * chosen.fullest_count
-  expect chosen.bond == :interlocked or chosen.stack.count() == chosen.fullest_count
+  expect (chosen.bond is :interlocked | :partly_interlocked)
+    or chosen.stack.count() == chosen.fullest_count
   expect chosen.stack.layers.all(layer => layer.size > 0)
 }
 
@@ -213,7 +214,7 @@ test "small cartons aren't said to be too weak for a top layer that would only u
   expect_limit_is_reached(small, pallet, 60)
 
   chosen = plan(small, pallet, Wishes { interlock_cost: 60 })
-  expect chosen.bond == :interlocked and chosen.limit == :strength
+  expect chosen.bond == :partly_interlocked and chosen.limit == :strength
   takes = chosen.stack.count()
   for order in [240, 241, takes - 1, takes] { expect_order_is_met(small, pallet, 60, takes, order) }
 }

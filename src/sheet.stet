@@ -43,8 +43,12 @@ fn facts(plan: Plan) -> List<(Text, Text)> {
 
 fn warnings(plan: Plan) -> List<Text> {
   var lines = List<Text>()
-  if plan.bond == :loose {
-    lines.push("These layers don't interlock, so the stack needs wrapping or strapping.")
+  match plan.bond {
+    :loose => lines.push("These layers don't interlock, so the stack needs wrapping or strapping.")
+    :partly_interlocked => lines.push(
+      "This stack stands as {plan.tower_count} separate towers, so it needs wrapping or strapping."
+    )
+    :interlocked | :single_layer => {}
   }
 
   if plan.has_partial_top {
