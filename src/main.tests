@@ -197,6 +197,41 @@ test "the files of a partly interlocked stack say so, and ask for wrapping" with
   })
 }
 
+const plates = "Plates,370,430,250,8,100\n"
+
+// The run stops with this message, and prints and writes nothing else.
+fn expect_mistake(cartons: Str, customers: Str, options: Str, message: Str) {
+  with_tool(() => {
+    write_file("cartons.csv", carton_header + cartons)
+    write_file("customers.csv", customer_header + customers)
+    expect run_command("cartons.csv customers.csv out {options}")
+      == CommandResult { exit_code: 1, stderr: "pallet-sheets: {message}\n" }
+    expect read_file("out/cartons-per-pallet.csv") is none
+  })
+}
+
+test "support of half the base is a mistake, since a carton could tip" with scenarios {
+  expect_mistake(
+    plates,
+    euro + "Lax,1200,800,144,1600,0,50,\n",
+    "",
+    "customers.csv: line 3: min_support_percent: must be from 51 to 100",
+  )
+}
+
+test "support of just over half is enough" with scenarios {
+  expect_table(
+    plates,
+    "Lax,1200,800,144,1600,0,51,\n",
+    "",
+    """
+      Customer  Carton  Cartons  Layers  Pattern              Seams        Limited by
+      Lax       Plates       20  5 x 4   rows / split blocks  interlocked  height
+
+      """,
+  )
+}
+
 test "each kind of failure has its exit code" with scenarios {
   with_tool(() => {
     write_file("bad.csv", carton_header + "Box,0,400,500,10,100\n")
