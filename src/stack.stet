@@ -17,6 +17,7 @@ pub type Stack {
   claim is_within_height(@layers, @carton, @pallet)
   claim is_within_weight(@layers, @carton, @pallet)
   claim is_supported(@layers, @pallet)
+  claim is_more_than_half_supported(@layers, @pallet)
   claim is_within_rating(@layers, @carton)
   claim load.are_loads_of(@loads, @layers)
 
@@ -74,6 +75,14 @@ spec fn is_supported(layers: [Layer], pallet: Pallet) -> Bool {
       100 * area_under(layers, level, base, pallet)
         >= pallet.min_support * base.size_x * base.size_y
     }
+  }
+}
+
+// Whatever the customer asks for. Any line through the middle of a base cuts it in half, so with
+// more than half supported there's support on both sides of that line, and the carton can't tip.
+spec fn is_more_than_half_supported(layers: [Layer], pallet: Pallet) -> Bool {
+  every level, layer in layers {
+    every base in layer { 2 * area_under(layers, level, base, pallet) > base.size_x * base.size_y }
   }
 }
 

@@ -65,6 +65,18 @@ def kilograms(value):
     return f"{whole}.{grams:03}".rstrip("0").rstrip(".") + " kg"
 
 
+def could_tip(box, holders):
+    """Whether all that holds it is on one side of some line through its middle."""
+    middle_x, middle_y = 2 * box.x + box.size_x, 2 * box.y + box.size_y
+    corners = {
+        (2 * x - middle_x, 2 * y - middle_y)
+        for other in holders
+        for x in (max(box.x, other.x), min(box.x + box.size_x, other.x + other.size_x))
+        for y in (max(box.y, other.y), min(box.y + box.size_y, other.y + other.size_y))
+    } - {(0, 0)}
+    return any(all(x * other_y >= y * other_x for other_x, other_y in corners) for x, y in corners)
+
+
 def check_placements(boxes, carton, customer):
     deck = deck_of(customer)
     sides = {0: (carton.length_mm, carton.width_mm), 90: (carton.width_mm, carton.length_mm)}
@@ -85,7 +97,9 @@ def check_placements(boxes, carton, customer):
         assert all(other.z + other.size_z <= box.z for other in under)
 
         touching = [other for other in under if other.z + other.size_z == box.z]
-        support = sum(shared(box, other) for other in ([deck] if box.z == 0 else touching))
+        holders = [deck] if box.z == 0 else touching
+        assert not could_tip(box, holders)
+        support = sum(shared(box, other) for other in holders)
         assert box.support == 100 * support // (box.size_x * box.size_y)
         assert box.support >= customer.min_support_percent
 
