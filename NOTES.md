@@ -2,7 +2,6 @@
 
 ## Open questions about the spec
 1. **May the program write beside the output folder?** Rule 7 has a hole: a file that's saved there after the check for other people's files, and before the swap, is lost without warning. With 1,000 stacks on a fast disk, that's about 0.15 s. To close it, the program would have to do its own swap, and be allowed to edit the folder's parent. Today it may edit only the folder.
-2. **Should support of 50% or less be refused, or warned of?** It's accepted, and the sheet says nothing. At 50%, about 6% of trial stacks had a carton whose middle was on or past the edge of its support, as with 370 x 430 mm on 1200 x 800. None did above 50%.
 4. **Should very small cartons be refused as a mistake?** They're planned. One row of 12 x 10 x 8, meant as inches, takes a minute, and one of 1 x 1 x 1 far longer, with no message. A limit such as 2,000 to a layer would name the row at once.
 5. **May a load be exactly the rating?** Shares are rounded up, so sometimes it can't. 310 x 485 mm cartons of 10 kg, rated for 30 kg, on 1100 x 1100 at 70% support, get 23 where 24 would carry exactly 30 kg. Exact sums would gain such cartons, and a rating of 30.002 does too.
 6. **Is a slower, wider search wanted?** With over 60 to a layer, only the best stacks of complete layers get a partial one, which cost weak cartons up to 29% in trials. And only the fullest patterns are tried, so a short order may use overhang that it doesn't need.
@@ -11,7 +10,7 @@
 ## Rules that must always hold
 1. No two cartons overlap.
 2. No carton sticks out past the allowed overhang, and no pallet is taller or heavier than its customer allows.
-3. Every carton has the required share of its base supported, by the pallet or by the cartons directly beneath it.
+3. Every carton has the required share of its base supported, by the pallet or by the cartons directly beneath it. That's always more than half, so that it can't tip.
 4. No carton carries more than its rated load.
 5. Nothing is placed before the cartons beneath it.
 6. The picture sheet, the placement list and the table all describe the same stack.
@@ -31,7 +30,6 @@
 - If a carton can't go on for several reasons, the first of "too tall", "too heavy" and "too large for the pallet" is given.
 - The height limit includes the pallet, and the weight limit doesn't.
 - A pallet holds one kind of carton, always upright. The deck counts as solid, with no gaps between its boards.
-- Support is judged by area alone. At 50% or less, a carton may pass and still tip.
 - A carton crosses a seam if at least a tenth of its base rests on cartons other than the one that holds most of it. A stack is interlocked if at least half of the cartons above its first layer do (`crossing_percent`). It's called "partly interlocked" if the cartons that are really placed, including a partial top, make two towers or more. That changes no choice of stack, and a stack that's "not interlocked" stays so, however many towers it has.
 - `most_found` in the table is what the fullest stack held, so it shows what interlocking cost.
 - If the fullest stack is a single layer, it's used.

@@ -10,8 +10,8 @@ pub type Weight = Int where 1 <= it <= max_grams
 pub type Rating = Int where 0 <= it <= max_grams
 pub type Kilograms = Decimal(3)
 
-// A share of zero would let a carton float.
-pub type SupportPercent = Int where 1 <= it <= 100
+// With half of its base supported, or less, a carton could tip.
+pub type SupportPercent = Int where 51 <= it <= 100
 
 // A carton always stands upright, since that's how its load is rated. Weights are in grams.
 pub data Carton { length: Length, width: Length, height: Length, weight: Weight, max_load: Rating }

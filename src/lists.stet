@@ -10,7 +10,7 @@ pub data Mistake { line: Int, message: Text }
 
 type LengthCell = Int where 1 <= it <= max_millimeters, "must be from 1 to 100000"
 type DistanceCell = Int where 0 <= it <= max_millimeters, "must be from 0 to 100000"
-type PercentCell = Int where 1 <= it <= 100, "must be from 1 to 100"
+type PercentCell = Int where 51 <= it <= 100, "must be from 51 to 100"
 type WeightCell = Kilograms where 1 <= it.units <= max_grams, "must be from 0.001 to 100000"
 type RatingCell = Kilograms where 0 <= it.units <= max_grams, "must be from 0 to 100000"
 

@@ -92,10 +92,18 @@ test "a bad number is reported with its line and column" {
   expect row_mistake("A,1,1,1,0,1") == "2: weight_kg: must be from 0.001 to 100000"
   expect row_mistake("A,1,1,1,1,-1") == "2: max_load_kg: must be from 0 to 100000"
   expect row_mistake("A,1,1") == "2: a row has a different number of cells than the header"
-  expect customer_mistake(customer_header + "A,1200,800,150,1150,0,0,")
-    == "2: min_support_percent: must be from 1 to 100"
   expect customer_mistake(customer_header + "A,1200,800,150,150,0,75,")
     == "2: max_height_mm includes the pallet, so it must be above pallet_height_mm"
+}
+
+test "the required support has to be from 51 to 100 percent" {
+  percent = each(-1..=101)
+  text = customer_header + "A,1200,800,150,1150,0,{percent},"
+  if 51 <= percent <= 100 {
+    expect read_customers(text)[0].item.min_support == percent
+  } else {
+    expect customer_mistake(text) == "2: min_support_percent: must be from 51 to 100"
+  }
 }
 
 test "a point between semicolons isn't guessed at, since it may mark thousands" {

@@ -284,7 +284,7 @@ test "an order is met when its cartons overhang" {
     deck_height: 3,
     max_height: 19,
     overhang: 2,
-    min_support: 1,
+    min_support: 51,
   }
 
   takes = plan(carton, pallet, Wishes { interlock_cost: 13 }).stack.count()

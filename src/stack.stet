@@ -82,7 +82,9 @@ spec fn is_supported(layers: [Layer], pallet: Pallet) -> Bool {
 // more than half supported there's support on both sides of that line, and the carton can't tip.
 spec fn is_more_than_half_supported(layers: [Layer], pallet: Pallet) -> Bool {
   every level, layer in layers {
-    every base in layer { 2 * area_under(layers, level, base, pallet) > base.size_x * base.size_y }
+    every base in layer {
+      2 * area_under(layers, level, base, pallet) > base.size_x * base.size_y
+    }
   }
 }
 

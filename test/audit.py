@@ -32,7 +32,7 @@ customers = [
     Customer("euro", 1200, 800, 144, 1600, 0, 80, ""),
     Customer("gma", 1219, 1016, 140, 1830, 25, 70, "600"),
     Customer("strict", 1100, 1100, 150, 1300, 10, 100, ""),
-    Customer("lax", 800, 601, 0, 1500, 150, 40, "90"),
+    Customer("lax", 800, 601, 0, 1500, 150, 51, "90"),
 ]
 
 
