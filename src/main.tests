@@ -232,6 +232,35 @@ test "support of just over half is enough" with scenarios {
   )
 }
 
+const candles = "Candles,12,10,8,5,50\n"
+const pins = "Pins,30,16,100,0.05,1\n"
+const tray = "Tray,1200,800,144,300,0,80,\n"
+
+fn too_small(line: Int, customer: Str) -> Text {
+  "cartons.csv: line {line}: too small for the pallet of {customer}. Are the sizes in millimeters?"
+}
+
+test "a carton in inches is a mistake" with scenarios {
+  expect_mistake(soup + candles, euro, "", too_small(3, "Euro"))
+}
+
+test "a deck may have 2,000 times the area of a base" with scenarios {
+  expect_table(
+    pins,
+    tray,
+    "",
+    """
+      Customer  Carton  Cartons  Layers    Pattern  Seams         Limited by
+      Tray      Pins       2000  1 x 2000  rows     single layer  height
+
+      """,
+  )
+}
+
+test "a deck may have no more than that" with scenarios {
+  expect_mistake(pins, tray + "Longer,1201,800,144,300,0,80,\n", "", too_small(2, "Longer"))
+}
+
 test "each kind of failure has its exit code" with scenarios {
   with_tool(() => {
     write_file("bad.csv", carton_header + "Box,0,400,500,10,100\n")
