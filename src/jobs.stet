@@ -14,6 +14,9 @@ pub fn Job.title(self) -> Text { "{@carton.name} for {@customer.name}" }
 pub fn Job.folder(self) -> Text { "sheets/{@customer.folder}/{@carton.folder}" }
 
 pub fn plan_all(customers: [Named<Pallet>], cartons: [Named<Carton>], wishes: Wishes) -> List<Job> {
+  // One carton that's far too small would hold up all the others.
+  proved require lists.are_in_proportion(cartons, customers)
+
   var pairs = List<(Named<Pallet>, Named<Carton>)>()
   for customer in customers {
     for carton in cartons { pairs.push((customer, carton)) }

@@ -67,6 +67,15 @@ pub fn read_customers(text: Str) -> List<Named<Pallet>> {
   })
 }
 
+// No deck has more than 2,000 times the area of any carton's base.
+pub spec fn are_in_proportion(cartons: [Named<Carton>], customers: [Named<Pallet>]) -> Bool {
+  every carton in cartons {
+    every customer in customers {
+      customer.item.length * customer.item.width <= 2000 * (carton.item.length * carton.item.width)
+    }
+  }
+}
+
 fn read_list<Row: csv.Csv + Owned, T: Owned>(
   text: Str,
   convert: fn(Row, Int) -> T fails Mistake,

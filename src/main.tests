@@ -261,6 +261,31 @@ test "a deck may have no more than that" with scenarios {
   expect_mistake(pins, tray + "Longer,1201,800,144,300,0,80,\n", "", too_small(2, "Longer"))
 }
 
+type Side = Int where 1 <= it <= 3
+type DeckLength = Int where 1999 <= it <= 2001
+
+// Every carton is too tall, so the lists that are accepted take no time to plan.
+test "the first carton that's too small is named, with its first such customer" (
+  bases: [(Side, Side); 3],
+  decks: [(DeckLength, Side); 3],
+) with scenarios {
+  var cartons = "", customers = ""
+  for n, (length, width) in bases { cartons.add("\nBox {n},{length},{width},5000,1,1\n") }
+  for n, (length, width) in decks { customers.add("Shop {n},{length},{width},0,900,50,80,\n") }
+  for row, (length, width) in bases {
+    if decks.find_where(((x, y)) => x * y > 2000 * length * width) is some(n) {
+      expect_mistake(cartons, customers, "", too_small(3 + 2 * row, "Shop {n}"))
+      return
+    }
+  }
+
+  with_tool(() => {
+    write_file("cartons.csv", carton_header + cartons)
+    write_file("customers.csv", customer_header + customers)
+    expect run_command("cartons.csv customers.csv out").stdout.count("too tall") == 9
+  })
+}
+
 test "each kind of failure has its exit code" with scenarios {
   with_tool(() => {
     write_file("bad.csv", carton_header + "Box,0,400,500,10,100\n")
