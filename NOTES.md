@@ -2,7 +2,6 @@
 
 ## Open questions about the spec
 1. **May the program write beside the output folder?** Rule 7 has a hole: a file that's saved there after the check for other people's files, and before the swap, is lost without warning. With 1,000 stacks on a fast disk, that's about 0.15 s. To close it, the program would have to do its own swap, and be allowed to edit the folder's parent. Today it may edit only the folder.
-4. **Should very small cartons be refused as a mistake?** They're planned. One row of 12 x 10 x 8, meant as inches, takes a minute, and one of 1 x 1 x 1 far longer, with no message. A limit such as 2,000 to a layer would name the row at once.
 5. **May a load be exactly the rating?** Shares are rounded up, so sometimes it can't. 310 x 485 mm cartons of 10 kg, rated for 30 kg, on 1100 x 1100 at 70% support, get 23 where 24 would carry exactly 30 kg. Exact sums would gain such cartons, and a rating of 30.002 does too.
 6. **Is a slower, wider search wanted?** With over 60 to a layer, only the best stacks of complete layers get a partial one, which cost weak cartons up to 29% in trials. And only the fullest patterns are tried, so a short order may use overhang that it doesn't need.
 7. **Should an edited sheet or table stop the next run?** Today it's replaced without warning.
@@ -38,7 +37,8 @@
 - Patterns are centered on the pallet. A partial layer takes the places nearest the middle, passing over any that lack support or would crush a carton.
 - Each layer is placed from the back left to the front right, so that no carton goes in behind another.
 - In placements.csv, `support_percent` is rounded down and `load_kg` is rounded up.
-- Lengths go up to 100,000 mm and weights up to 100,000 kg, which keeps the arithmetic in range. The number of cartons has no limit.
+- Lengths go up to 100,000 mm and weights up to 100,000 kg, which keeps the arithmetic in range. The number of layers has no limit.
+- A carton is a mistake if any customer's deck, without overhang, has more than 2,000 times the area of its base, even if it's too tall or too heavy, and with any options. That's checked once both lists have been read without another mistake, and before any planning. The message gives the first such carton's line, and its first such customer.
 - Every column has to be there, even `max_cargo_kg`, so that a misspelled heading can't lift a limit. Only other columns may share a heading. A row is skipped only if every cell is blank. The first mistake in a list stops the run, and nothing is written.
 - A list may be separated by commas, tabs or semicolons. With semicolons, decimals take a comma.
 - In a folder's name, a character that file systems refuse becomes `_`, as does a `=`, `@`, `+`, `-` or `'` straight after a comma or a semicolon. The name is cut at 255 bytes. Two names in a list may not differ only in those characters, in case or after the cut.

@@ -1,10 +1,11 @@
 // Reads the staff's two lists, which are CSV files as a spreadsheet saves them.
 import csv
 import unicode
+import ./geometry { deck }
 import ./goods { Carton, Kilograms, Pallet, max_grams, max_millimeters }
 
 // `folder` is the name in a form that any file system accepts. It's unique in its list.
-pub data Named<T> { name: Text, folder: Text, item: T }
+pub data Named<T> { name: Text, folder: Text, line: Int, item: T }
 
 pub data Mistake { line: Int, message: Text }
 
@@ -76,6 +77,24 @@ pub spec fn are_in_proportion(cartons: [Named<Carton>], customers: [Named<Pallet
   }
 }
 
+const max_bases_per_deck = 2000
+
+// A carton that's far too small is probably in another unit. The mistake is in the list of cartons.
+pub fn check_proportions(cartons: [Named<Carton>], customers: [Named<Pallet>]) {
+  claim succeeds == are_in_proportion(cartons, customers)
+
+  for carton in cartons {
+    for customer in customers {
+      if deck(customer.item).area() > max_bases_per_deck * carton.item.base_area() {
+        fail Mistake {
+          line: carton.line,
+          message: "too small for the pallet of {customer.name}. Are the sizes in millimeters?",
+        }
+      }
+    }
+  }
+}
+
 fn read_list<Row: csv.Csv + Owned, T: Owned>(
   text: Str,
   convert: fn(Row, Int) -> T fails Mistake,
@@ -123,7 +142,7 @@ fn read_rows<Row: csv.Csv + Owned, T: Owned>(
 
     first_lines[key] = line
     row = reader.decode<Row>(options)
-    items.push(Named { name, folder, item: convert(row, line) })
+    items.push(Named { name, folder, line, item: convert(row, line) })
   }
 
   if items.is_empty() { fail Mistake { line: 1, message: "the list is empty" } }

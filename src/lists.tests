@@ -17,7 +17,7 @@ fn customer_mistake(text: Str) -> Text {
 
 test "reads cartons and customers" {
   expect read_cartons(carton_header + "Box,400,300,250,10,100\n")
-    == [Named { name: "Box", folder: "Box", item: box }]
+    == [Named { name: "Box", folder: "Box", line: 2, item: box }]
   customers =
     read_customers(customer_header + "A,1200,800,150,1150,0,75,\nB,1200,800,150,1150,5,75,0.5\n")
   expect customers.map(customer => customer.item)
@@ -28,20 +28,20 @@ test "reads what a spreadsheet saves" {
   text = "\u{feff}Width_mm; Name;note;length_mm;height_mm;weight_kg;max_load_kg\r\n"
     + "300; Box ;fragile;400;250;10,25;100\r\n;;;;;;\r\n"
   expect read_cartons(text)
-    == [Named { name: "Box", folder: "Box", item: Carton { ..box, weight: 10_250 } }]
+    == [Named { name: "Box", folder: "Box", line: 2, item: Carton { ..box, weight: 10_250 } }]
 }
 
 test "other columns may share a heading" {
   text = "name,length_mm,Unit,width_mm,Unit,height_mm,unit,weight_kg,max_load_kg\n"
     + "Box,400,mm,300,mm,250,mm,10,100\n"
-  expect read_cartons(text) == [Named { name: "Box", folder: "Box", item: box }]
+  expect read_cartons(text) == [Named { name: "Box", folder: "Box", line: 2, item: box }]
 }
 
 test "commas in other columns aren't taken for the separator" {
   text = carton_header.trim().replace(",", ";")
     + ";Store (A, B, C, D, E, F, G, H)\n"
     + "Box;400;300;250;10;100;A, C\n"
-  expect read_cartons(text) == [Named { name: "Box", folder: "Box", item: box }]
+  expect read_cartons(text) == [Named { name: "Box", folder: "Box", line: 2, item: box }]
 }
 
 // Headings are drawn from a few, so that they often repeat.
@@ -72,7 +72,8 @@ test "other columns never change what's read, or the line that a mistake is on" 
   out.write_row(header)
   out.write_row(row)
   text = out.take_text()
-  expect read_cartons(text) == [Named { name: "Box", folder: "Box", item: box }]
+  line = 2 + header.sum(heading => heading.count("\n"))
+  expect read_cartons(text) == [Named { name: "Box", folder: "Box", line, item: box }]
   expect carton_mistake("{text}a{Char(separator)}b")
     == "{text.count("\n") + 1}: a row has a different number of cells than the header"
 }

@@ -30,16 +30,19 @@ Options is cli.Cli {
 // Each holds the message for the user.
 type Failure = bad_list(Text) | read_failed(Text) | write_failed(Text)
 
+fn mistake_in(file: cli.File, mistake: lists.Mistake) -> Failure {
+  :bad_list("{file.text()}: line {mistake.line}: {mistake.message}")
+}
+
 fn read_list<T: Owned>(file: cli.File, parse: fn(Str) -> T fails lists.Mistake) -> T {
   text = io.read_text(file.path()) catch e { fail Failure.read_failed("{e}") }
-  parse(text) catch e {
-    fail Failure.bad_list("{file.text()}: line {e.line}: {e.message}")
-  }
+  parse(text) catch e { fail mistake_in(file, e) }
 }
 
 fn run(options: Options) {
   cartons = read_list(options.cartons, text => lists.read_cartons(text))
   customers = read_list(options.customers, text => lists.read_customers(text))
+  lists.check_proportions(cartons, customers) catch e { fail mistake_in(options.cartons, e) }
   wishes = Wishes { interlock_cost: options.interlock_cost, max_cartons: options.max_cartons }
   all = jobs.plan_all(customers, cartons, wishes)
   output.save(options.out.path(), all) catch e {

@@ -261,6 +261,23 @@ test "a deck may have no more than that" with scenarios {
   expect_mistake(pins, tray + "Longer,1201,800,144,300,0,80,\n", "", too_small(2, "Longer"))
 }
 
+test "a carton is too small even if it couldn't go on, and with any options" with scenarios {
+  carton = each(candles, "Too tall,12,10,5000,5,50\n", "Too heavy,12,10,8,501,50\n")
+  options = each("", "--max-cartons 1", "--interlock-cost 0")
+  expect_mistake(carton, "Light,1200,800,144,1800,0,80,500\n", options, too_small(2, "Light"))
+}
+
+test "any other mistake in either list comes before a carton that's too small" with scenarios {
+  expect_mistake(
+    candles + "Box,0,400,500,10,100\n",
+    euro,
+    "",
+    "cartons.csv: line 3: length_mm: must be from 1 to 100000",
+  )
+
+  expect_mistake(candles, euro + ",1,1,0,1,0,80,\n", "", "customers.csv: line 3: the name is blank")
+}
+
 type Side = Int where 1 <= it <= 3
 type DeckLength = Int where 1999 <= it <= 2001
 

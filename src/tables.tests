@@ -11,7 +11,7 @@ fn expect_true_folder(name: Str) {
   list.write_row(["name", "length_mm", "width_mm", "height_mm", "weight_kg", "max_load_kg"])
   list.write_row(["{name}", "400", "300", "250", "10", "100"])
   carton = lists.read_cartons(list.take_text())[0]
-  customer = Named { name: carton.name, folder: carton.folder, item: euro }
+  customer = Named { name: carton.name, folder: carton.folder, line: 2, item: euro }
   job = Job { customer, carton, outcome: :planned(lone_box) }
   expect csv.rows(summary([job]), ',')[1].last() == job.folder()
 }

@@ -15,6 +15,10 @@ expect_at_least() {
 
 # Plain rows would hold 82 layers of 800.
 expect_at_least 65600 50,30,20,0.02,50 1200,1000,150,1800,25,70,
+
+# The smallest base that this deck allows, at 2,000 to a layer.
+expect_at_least 164000 30,16,20,0.02,50 1200,800,144,1800,0,80,
+
 expect_at_least 200 100000,37000,1000,0.001,100000 100000,100000,0,100000,100000,51,100000
 expect_at_least 4 100000,37000,1000,100000,100000 100000,100000,0,100000,100000,51,
 expect_at_least 1 1,1,1,0.001,0 1,1,0,1,100000,51,
