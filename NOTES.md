@@ -1,11 +1,5 @@
 # Notes
 
-## Open questions about the spec
-1. **May the program write beside the output folder?** Rule 7 has a hole: a file that's saved there after the check for other people's files, and before the swap, is lost without warning. With 1,000 stacks on a fast disk, that's about 0.15 s. To close it, the program would have to do its own swap, and be allowed to edit the folder's parent. Today it may edit only the folder.
-5. **May a load be exactly the rating?** Shares are rounded up, so sometimes it can't. 310 x 485 mm cartons of 10 kg, rated for 30 kg, on 1100 x 1100 at 70% support, get 23 where 24 would carry exactly 30 kg. Exact sums would gain such cartons, and a rating of 30.002 does too.
-6. **Is a slower, wider search wanted?** With over 60 to a layer, only the best stacks of complete layers get a partial one, which cost weak cartons up to 29% in trials. And only the fullest patterns are tried, so a short order may use overhang that it doesn't need.
-7. **Should an edited sheet or table stop the next run?** Today it's replaced without warning.
-
 ## Rules that must always hold
 1. No two cartons overlap.
 2. No carton sticks out past the allowed overhang, and no pallet is taller or heavier than its customer allows.
@@ -13,7 +7,7 @@
 4. No carton carries more than its rated load.
 5. Nothing is placed before the cartons beneath it.
 6. The picture sheet, the placement list and the table all describe the same stack.
-7. A run never leaves old sheets among new ones, and never removes a file that it didn't write.
+7. A run never leaves old sheets among new ones, and never removes a file that it didn't write. The one exception is a file that's saved in the output folder in a run's last moments, after the check for other people's files and before the swap. It's lost, since it matters more that the program may edit only the output folder, and replaces it in one step.
 8. If a pallet takes M cartons, asking for any number up to M gets exactly that number.
 9. A pallet never gets more cartons than were asked for.
 10. A short pallet keeps every rule of overlap, overhang, height, weight, support, rated load and order of placing.
@@ -23,7 +17,7 @@
 
 ## Other rules
 - Interlocking may cost 20% of a full pallet by default. An interlocked stack is chosen if it holds at least 80% of what the fullest stack does, and `--interlock-cost` changes that. Otherwise the fullest stack is used, and its sheet says that it isn't interlocked.
-- A carton passes its own weight, and all that it carries, to the cartons that it touches beneath it, in proportion to the area of contact. Shares are rounded up. The rated load is used as given, so it has to allow already for damp, storage time, overhang and crossed seams.
+- A carton passes its own weight, and all that it carries, to the cartons that it touches beneath it, in proportion to the area of contact. Shares are rounded up, even where that costs a carton that would load others exactly to their rating. The rated load is used as given, so it has to allow already for damp, storage time, overhang and crossed seams.
 - A top layer is partial because of the cartons' rated load, the required support, a customer's weight limit, or `--max-cartons`.
 - If several limits are reached at once, the first of requested count, height and weight is named. "Carton strength" means that every free, supported place in the top layer's pattern, or in the next layer's if the top one is complete, would crush a carton. "Support" means that no free place there has enough under it. Another pattern might hold more.
 - If a carton can't go on for several reasons, the first of "too tall", "too heavy" and "too large for the pallet" is given.
@@ -31,6 +25,7 @@
 - A pallet holds one kind of carton, always upright. The deck counts as solid, with no gaps between its boards.
 - A carton crosses a seam if at least a tenth of its base rests on cartons other than the one that holds most of it. A stack is interlocked if at least half of the cartons above its first layer do (`crossing_percent`). It's called "partly interlocked" if the cartons that are really placed, including a partial top, make two towers or more. That changes no choice of stack, and a stack that's "not interlocked" stays so, however many towers it has.
 - `most_found` in the table is what the fullest stack held, so it shows what interlocking cost.
+- The search doesn't try everything. With over 60 to a layer, only the best stacks of complete layers get a partial one, so small, weak cartons may get well under the most possible. Only the fullest patterns are tried, so a short order may use overhang that it doesn't need.
 - If the fullest stack is a single layer, it's used.
 - With `--max-cartons N`, the fullest stack is the fullest of at most N cartons. For an N above what the pallet takes, the cost of interlocking is measured against that one.
 - Between stacks that hold the same number, a single layer comes first, and then an interlocked stack. After that, the order of preference is fewer layers, less overhang, a fuller first layer, fewer separate pieces, more crossed seams and more support. Pieces aren't the sheet's towers: they're counted in two complete layers, and a carton with no tie is one.
@@ -43,4 +38,4 @@
 - A list may be separated by commas, tabs or semicolons. With semicolons, decimals take a comma.
 - In a folder's name, a character that file systems refuse becomes `_`, as does a `=`, `@`, `+`, `-` or `'` straight after a comma or a semicolon. The name is cut at 255 bytes. Two names in a list may not differ only in those characters, in case or after the cut.
 - In cartons-per-pallet.csv, a `'` goes before any part of a name that a spreadsheet would run or change, as in `'007`.
-- The output folder's parent has to exist, and the folder can't be `.` or a link. Its `.written-files` lists what the next run may replace, even if someone has edited those files. A link in place of one stops the run, and a folder with no file in it is removed. If two runs write the same folder at once, one of them may stop as busy.
+- The output folder's parent has to exist, and the folder can't be `.` or a link. Its `.written-files` lists what the next run may replace, without warning, even if someone has edited those files. A link in place of one stops the run, and a folder with no file in it is removed. If two runs write the same folder at once, one of them may stop as busy.
