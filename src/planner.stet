@@ -219,6 +219,14 @@ pub fn plan(carton: Carton, pallet: Pallet, wishes: Wishes = Wishes {}) -> Plan 
     result.has_partial_top == (layers[layers.size - 1].size < layers[layers.size - 3].size)
   }
 
+  // A stack that's called just interlocked is never two towers or more, and a partly interlocked
+  // one is.
+  claim if succeeds {
+    result.tower_count == towers.towers_of(towers.ties_in(result.stack.layers, carton))
+      and (if result.bond == :interlocked { result.tower_count < 2 })
+      and (if result.bond == :partly_interlocked { result.tower_count >= 2 })
+  }
+
   room = Room(carton, pallet, wishes.max_cartons)
   if room.layers == 0 { fail Misfit.too_tall }
   if room.by_weight == 0 { fail Misfit.too_heavy }
@@ -241,7 +249,7 @@ pub fn plan(carton: Carton, pallet: Pallet, wishes: Wishes = Wishes {}) -> Plan 
   }
 
   built = build(carton, pallet, chosen.layers(room))
-  tower_count = towers.count(built.layers, carton)
+  tower_count = towers.count(towers.ties_in(built.layers, carton))
   bond = chosen.bond()
   Plan {
     stack: built,
