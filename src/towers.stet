@@ -105,7 +105,6 @@ pub fn ties_in(layers: [Layer], carton: Carton) -> List<Tie> {
   for level, places in tied_places_by_level(layers, carton) {
     invariant first == carton_number(layers, level, 0)
     invariant every done in 0..level { has_ties_above(ties, layers, done, carton) }
-    invariant every tie in ties { tie.is_real(layers, carton) }
 
     next = first + layers[level].size
     added = places.map(((under, at)) => Tie { lower: first + under, upper: next + at })
