@@ -222,7 +222,7 @@ pub fn plan(carton: Carton, pallet: Pallet, wishes: Wishes = Wishes {}) -> Plan 
   // A stack that's called just interlocked is never two towers or more, and a partly interlocked
   // one is.
   claim if succeeds {
-    result.tower_count == towers.towers_of(towers.ties_in(result.stack.layers, carton))
+    result.tower_count == towers.count(result.stack.layers, carton)
       and (if result.bond == :interlocked { result.tower_count < 2 })
       and (if result.bond == :partly_interlocked { result.tower_count >= 2 })
   }
@@ -249,7 +249,7 @@ pub fn plan(carton: Carton, pallet: Pallet, wishes: Wishes = Wishes {}) -> Plan 
   }
 
   built = build(carton, pallet, chosen.layers(room))
-  tower_count = towers.count(towers.ties_in(built.layers, carton))
+  tower_count = towers.count(built.layers, carton)
   bond = chosen.bond()
   Plan {
     stack: built,

@@ -5,62 +5,7 @@ import ./geometry { Layer, Rect, shared_area }
 import ./goods { Carton }
 
 // Cartons are numbered from 0, layer by layer from the deck up.
-pub data Tie { lower: Size, upper: Size }
-
-// Whether these ties lead from one carton to the other, either without the last or through it.
-spec fn are_joined(ties: [Tie], a: Int, b: Int) -> Bool {
-  last = ties.last() else return a == b
-  rest = ties[..ties.size - 1]
-  are_joined(rest, a, b)
-    or (are_joined(rest, a, last.lower) and are_joined(rest, last.upper, b))
-    or (are_joined(rest, a, last.upper) and are_joined(rest, last.lower, b))
-}
-
-// Every tower has a tie, and is counted at its first.
-pub spec fn towers_of(ties: [Tie]) -> Int {
-  range_list(0, ties.size).count(at => is_first_in_tower(ties, at))
-}
-
-spec fn is_first_in_tower(ties: [Tie], at: Int) -> Bool {
-  0 <= at < ties.size
-    and every earlier in 0..at { not are_joined(ties, ties[earlier].lower, ties[at].lower) }
-}
-
-pub fn count(ties: [Tie]) -> Size {
-  claim result == towers_of(ties)
-
-  // With fewer than two towers, all the cartons that have a tie hold together.
-  claim if result < 2 {
-    every one in ties {
-      every other in ties { are_joined(ties, one.lower, other.lower) }
-    }
-  }
-
-  var groups = graph.UnionFind()
-  for done, tie in ties {
-    invariant every a: Int {
-      every b: Int {
-        (groups.smallest_in_set(a) == groups.smallest_in_set(b)) == are_joined(ties[..done], a, b)
-      }
-    }
-
-    _ = groups.union(tie.lower, tie.upper)
-  }
-
-  highest = ties.map(tie => tie.lower).max() else return 0
-  group_of = groups.labels(highest + 1)
-  var seen = Set<Size>()
-  for done, tie in ties {
-    invariant seen.size == range_list(0, done).count(at => is_first_in_tower(ties, at))
-    invariant every group: Size {
-      seen.has(group) == any at in 0..done { group_of[ties[at].lower] == group }
-    }
-
-    seen.add(group_of[tie.lower])
-  }
-
-  seen.size
-}
+data Tie { lower: Size, upper: Size }
 
 spec fn carton_number(layers: [Layer], level: Int, at: Int) -> Int {
   if 0 <= level <= layers.size { layers[..level].sum(layer => layer.size) + at } else { 0 }
@@ -69,17 +14,6 @@ spec fn carton_number(layers: [Layer], level: Int, at: Int) -> Int {
 // They share at least a tenth of the square of the base's shorter side.
 spec fn are_tied(base: Rect, top: Rect, carton: Carton) -> Bool {
   10 * shared_area(top, base) >= min(carton.length, carton.width) * min(carton.length, carton.width)
-}
-
-// Every tie between this level and the next is among these.
-spec fn has_ties_above(ties: [Tie], layers: [Layer], level: Int, carton: Carton) -> Bool {
-  0 <= level < layers.size - 1 and every under, base in layers[level] {
-    every at, top in layers[level + 1] {
-      if are_tied(base, top, carton) {
-        any tie in ties { tie.is_between(layers, level, under, at) }
-      }
-    }
-  }
 }
 
 spec fn Tie.is_between(self, layers: [Layer], level: Int, under: Int, at: Int) -> Bool {
@@ -96,24 +30,131 @@ spec fn Tie.is_real(self, layers: [Layer], carton: Carton) -> Bool {
   }
 }
 
-pub fn ties_in(layers: [Layer], carton: Carton) -> List<Tie> {
+// Every tie between this level and the next is among these.
+spec fn has_ties_above(ties: [Tie], layers: [Layer], level: Int, carton: Carton) -> Bool {
+  0 <= level < layers.size - 1 and every under, base in layers[level] {
+    every at, top in layers[level + 1] {
+      if are_tied(base, top, carton) {
+        any tie in ties { tie.is_between(layers, level, under, at) }
+      }
+    }
+  }
+}
+
+// Whether these ties lead from one carton to the other, either without the last or through it.
+spec fn are_joined(ties: [Tie], a: Int, b: Int) -> Bool {
+  last = ties.last() else return a == b
+  rest = ties[..ties.size - 1]
+  are_joined(rest, a, b)
+    or (are_joined(rest, a, last.lower) and are_joined(rest, last.upper, b))
+    or (are_joined(rest, a, last.upper) and are_joined(rest, last.lower, b))
+}
+
+spec fn is_in_tower(ties: [Tie], cartons: Int, number: Int) -> Bool {
+  any other in 0..cartons { other != number and are_joined(ties, number, other) }
+}
+
+// It's joined to a later carton, and to no earlier one. Each tower has just one such carton.
+spec fn starts_tower(ties: [Tie], cartons: Int, number: Int) -> Bool {
+  (any later in number + 1..cartons { are_joined(ties, number, later) })
+    and every earlier in 0..number { not are_joined(ties, earlier, number) }
+}
+
+spec fn towers_of(ties: [Tie], cartons: Int) -> Int {
+  range_list(0, cartons).count(number => starts_tower(ties, cartons, number))
+}
+
+pub fn count(layers: [Layer], carton: Carton) -> Size {
+  claim result == towers_of(groups_in(layers, carton).ties, layers.sum(layer => layer.size))
+
+  groups_in(layers, carton).count_towers(layers.sum(layer => layer.size))
+}
+
+// Cartons, grouped by the ties so far. Those are kept only for the proof, since thin cartons that
+// cross can have hundreds each.
+type Groups { sets: graph.UnionFind, ties: ProofOnly<List<Tie>> }
+  claim every a: Int {
+    every b: Int {
+      (@sets.smallest_in_set(a) == @sets.smallest_in_set(b)) == are_joined(@ties, a, b)
+    }
+  }
+
+fn Groups.join(edit self, tie: Tie) {
+  claim @ties == old @ties + [tie]
+
+  _ = @sets.union(tie.lower, tie.upper)
+  @ties = proof_only(@ties + [tie])
+}
+
+fn Groups.count_towers(self, cartons: Size) -> Size {
+  claim result == towers_of(@ties, cartons)
+
+  // With fewer than two towers, all the cartons that have a tie hold together.
+  claim if result < 2 {
+    every a in 0..cartons {
+      every b in 0..cartons {
+        if is_in_tower(@ties, cartons, a) and is_in_tower(@ties, cartons, b) {
+          are_joined(@ties, a, b)
+        }
+      }
+    }
+  }
+
+  firsts = @sets.labels(cartons)
+  var starts = List.filled(cartons, false)
+  for number, first in firsts {
+    invariant starts.size == cartons
+    invariant every at in 0..cartons {
+      starts[at] == any later in at + 1..number { firsts[later] == at }
+    }
+
+    if first != number { starts[first] = true }
+  }
+
+  prove every at in 0..cartons { starts[at] == starts_tower(@ties, cartons, at) }
+  prove starts == range_list(0, cartons).map(number => starts_tower(@ties, cartons, number))
+  prove every at in 0..cartons {
+    if is_in_tower(@ties, cartons, at) { starts[firsts[at]] }
+  }
+
+  starts.count(is_start => is_start)
+}
+
+fn groups_in(layers: [Layer], carton: Carton) -> Groups {
   // No tie is missed, and none is made up.
-  claim every level in 0..layers.size - 1 { has_ties_above(result, layers, level, carton) }
-  claim every tie in result { tie.is_real(layers, carton) }
+  claim every level in 0..layers.size - 1 { has_ties_above(result.ties, layers, level, carton) }
+  claim every tie in result.ties { tie.is_real(layers, carton) }
 
-  var ties = List<Tie>(), first = 0
-  for level, places in tied_places_by_level(layers, carton) {
+  var groups = Groups { sets: graph.UnionFind(), ties: proof_only([]) }, first = 0
+  var places = List<(Size, Size)>(), places_before = List<(Size, Size)>()
+  for level in 0..layers.size - 1 {
     invariant first == carton_number(layers, level, 0)
-    invariant every done in 0..level { has_ties_above(ties, layers, done, carton) }
+    invariant every done in 0..level { has_ties_above(groups.ties, layers, done, carton) }
+    invariant every tie in groups.ties { tie.is_real(layers, carton) }
+    invariant level < 1 or are_tied_places(places, layers[level - 1], layers[level], carton)
+    invariant level < 2
+      or are_tied_places(places_before, layers[level - 2], layers[level - 1], carton)
 
-    next = first + layers[level].size
-    added = places.map(((under, at)) => Tie { lower: first + under, upper: next + at })
-    prove has_ties_above(added, layers, level, carton)
-    ties.append(added)
+    // Comparing two layers of small cartons is slow, so a pair that repeats is only compared once.
+    swap(edit places, edit places_before)
+    (below, above) = (layers[level], layers[level + 1])
+    repeats = level >= 2 and below == layers[level - 2] and above == layers[level - 1]
+    if not repeats { places = tied_places(below, above, carton) }
+
+    next = first + below.size
+    spec before = groups.ties
+    for done, (under, at) in places {
+      invariant groups.ties
+        == before
+          + places[..done].map(place => Tie { lower: first + place.0, upper: next + place.1 })
+
+      groups.join(Tie { lower: first + under, upper: next + at })
+    }
+
     first = next
   }
 
-  ties
+  groups
 }
 
 // These are all the ties between two layers, and nothing else.
@@ -135,23 +176,6 @@ spec fn are_tied_places(
         }
       }
     }
-}
-
-// Comparing two layers of small cartons is slow, so a pair that repeats is only compared once.
-fn tied_places_by_level(layers: [Layer], carton: Carton) -> List<List<(Size, Size)>> {
-  claim result.size == max(layers.size - 1, 0)
-  claim every level, places in result {
-    are_tied_places(places, layers[level], layers[level + 1], carton)
-  }
-
-  var found = List<List<(Size, Size)>>()
-  for level in 0..layers.size - 1 {
-    (below, above) = (layers[level], layers[level + 1])
-    repeats = level >= 2 and below == layers[level - 2] and above == layers[level - 1]
-    found.push(if repeats { found[level - 2] } else { tied_places(below, above, carton) })
-  }
-
-  found
 }
 
 // Each pair is a place in the layer below, and one in the layer above.
