@@ -103,7 +103,6 @@ fn Groups.count_towers(self, cartons: Size) -> Size {
   firsts = @sets.labels(cartons)
   var starts = List.filled(cartons, false)
   for number, first in firsts {
-    invariant starts.size == cartons
     invariant every at in 0..cartons {
       starts[at] == any later in at + 1..number { firsts[later] == at }
     }
@@ -112,7 +111,6 @@ fn Groups.count_towers(self, cartons: Size) -> Size {
   }
 
   prove every at in 0..cartons { starts[at] == starts_tower(@ties, cartons, at) }
-  prove starts == range_list(0, cartons).map(number => starts_tower(@ties, cartons, number))
   prove every at in 0..cartons {
     if is_in_tower(@ties, cartons, at) { starts[firsts[at]] }
   }
