@@ -14,6 +14,9 @@
 11. A carton is refused only if not even one can go on the pallet, and the reason given is true.
 12. "Limited by" names a limit that was really reached.
 13. A stack that's called just "interlocked" is never two towers or more, and the sheet of a partly interlocked one gives their true number.
+14. Every carton that's ordered is on exactly one pallet of its order, or is reported as left off, and no pallet has one that wasn't ordered.
+15. Every pallet of an order keeps all of the rules above.
+16. The tables, labels, packing lists, sheets and placement lists agree, and each order's pallet numbers have no gap or repeat.
 
 ## Other rules
 - Interlocking may cost 20% of a full pallet by default. An interlocked stack is chosen if it holds at least 80% of what the fullest stack does, and `--interlock-cost` changes that. Otherwise the fullest stack is used, and its sheet says that it isn't interlocked.
@@ -37,5 +40,11 @@
 - Every column has to be there, even `max_cargo_kg`, so that a misspelled heading can't lift a limit. Only other columns may share a heading. A row is skipped only if every cell is blank. The first mistake in a list stops the run, and nothing is written.
 - A list may be separated by commas, tabs or semicolons. With semicolons, decimals take a comma.
 - In a folder's name, a character that file systems refuse becomes `_`, as does a `=`, `@`, `+`, `-` or `'` straight after a comma or a semicolon. The name is cut at 255 bytes. Two names in a list may not differ only in those characters, in case or after the cut.
-- In cartons-per-pallet.csv, a `'` goes before any part of a name that a spreadsheet would run or change, as in `'007`.
+- In cartons-per-pallet.csv and pallets.csv, a `'` goes before any part of a name that a spreadsheet would run or change, as in `'007`.
 - The output folder's parent has to exist, and the folder can't be `.` or a link. Its `.written-files` lists what the next run may replace, without warning, even if someone has edited those files. A link in place of one stops the run, and a folder with no file in it is removed. If two runs write the same folder at once, one of them may stop as busy.
+- The list of orders is read after every check of the other two, so a carton that's too small stops the run even if nobody orders it.
+- An order's name follows the rules for other names, except that the very same name may repeat. So `A-17` and `a-17` in one list are a mistake, and not one order.
+- The limit of 100000 is on each row's quantity. Rows that are added together may come to more.
+- A pallet of an order that holds M gets the full stack, so it's never limited by "requested count", even if `--max-cartons` or the quantity is M too.
+- "Left off" counts cartons, and not rows. They have no row in pallets.csv. An order with nothing on a pallet still gets its packing list.
+- A label's height includes the pallet. The weights on labels and packing lists don't.
