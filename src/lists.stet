@@ -1,11 +1,16 @@
-// Reads the staff's two lists, which are CSV files as a spreadsheet saves them.
+// Reads the staff's lists, which are CSV files as a spreadsheet saves them.
 import csv
 import unicode
 import ./geometry { deck }
 import ./goods { Carton, Kilograms, Pallet, max_grams, max_millimeters }
+import ./planner { Count }
 
 // `folder` is the name in a form that any file system accepts. It's unique in its list.
 pub data Named<T> { name: Text, folder: Text, line: Int, item: T }
+
+// An order has one line for each of its cartons.
+pub data Order { customer: Named<Pallet>, lines: List<OrderLine> }
+pub data OrderLine { carton: Named<Carton>, quantity: Count }
 
 pub data Mistake { line: Int, message: Text }
 
@@ -14,6 +19,7 @@ type DistanceCell = Int where 0 <= it <= max_millimeters, "must be from 0 to 100
 type PercentCell = Int where 51 <= it <= 100, "must be from 51 to 100"
 type WeightCell = Kilograms where 1 <= it.units <= max_grams, "must be from 0.001 to 100000"
 type RatingCell = Kilograms where 0 <= it.units <= max_grams, "must be from 0 to 100000"
+type QuantityCell = Int where 1 <= it <= 100_000, "must be from 1 to 100000"
 
 data CartonRow {
   length_mm: LengthCell,
@@ -34,8 +40,17 @@ data CustomerRow {
   max_cargo_kg: WeightCell?,
 }
 
+data OrderRow { customer: Text, carton: Text, quantity: QuantityCell }
+
 CartonRow is csv.Csv
 CustomerRow is csv.Csv
+OrderRow is csv.Csv
+
+// The column that names a row, and whether the very same name may be on several rows.
+table Naming | column: Str | may_repeat: Bool {
+  by_name    | "name"      | false
+  by_order   | "order"     | true
+}
 
 pub fn read_cartons(text: Str) -> List<Named<Carton>> {
   read_list<CartonRow, Carton>(text, (row, _) => Carton {
@@ -66,6 +81,61 @@ pub fn read_customers(text: Str) -> List<Named<Pallet>> {
       max_cargo: if row.max_cargo_kg is some(limit) { limit.units } else { none },
     }
   })
+}
+
+// The orders, and the cartons within each, go by their first rows.
+pub fn read_orders(
+  text: Str,
+  cartons: [Named<Carton>],
+  customers: [Named<Pallet>],
+) -> List<Named<Order>> {
+  (carton_index, customer_index) = (Index(cartons), Index(customers))
+  var orders = Map<Text, Named<Order>>()
+  each_row<OrderRow>(text, :by_order, row => {
+    customer = customers[customer_index.find("customer", row.item.customer, row.line)]
+    carton = cartons[carton_index.find("carton", row.item.carton, row.line)]
+    edit order = orders.get_or_insert(row.name, row.holding(Order { customer, lines: [] }))
+    if order.item.customer != customer {
+      fail Mistake {
+        line: row.line,
+        message: "order {row.name} is for {order.item.customer.name} on line {order.line}, "
+          + "so it can't be for {customer.name} too",
+      }
+    }
+
+    order.item.add(carton, row.item.quantity)
+  })
+
+  orders.values()
+}
+
+fn Order.add(edit self, carton: Named<Carton>, quantity: Count) {
+  if @lines.find_where(line => line.carton == carton) is some(at) {
+    @lines[at].quantity += quantity
+  } else {
+    @lines.push(OrderLine { carton, quantity })
+  }
+}
+
+// Where each name is in a list. Two long names can match but for how they're typed, if that gives
+// them different folders, so an exact spelling comes first.
+type Index { by_spelling: Map<Text, Int>, by_key: Map<Text, Int> }
+
+fn Index.new<T>(list: [Named<T>]) -> Index {
+  var index = Index { by_spelling: Map(), by_key: Map() }
+  for at, named in list {
+    index.by_spelling[named.name] = at
+    index.by_key[unicode.name_key(named.name)] = at
+  }
+
+  index
+}
+
+fn Index.find(self, column: Str, cell: Str, line: Int) -> Int {
+  name = name_in(column, cell, line)
+  @by_spelling.get(name)
+    else @by_key.get(unicode.name_key(name))
+    else fail Mistake { line, message: "there's no {column} called {name}" }
 }
 
 // No deck has more than 2,000 times the area of any carton's base.
@@ -99,7 +169,17 @@ fn read_list<Row: csv.Csv + Owned, T: Owned>(
   text: Str,
   convert: fn(Row, Int) -> T fails Mistake,
 ) -> List<Named<T>> {
-  read_rows<Row, T>(text, convert) catch e {
+  var items = List<Named<T>>()
+  each_row<Row>(text, :by_name, row => items.push(row.holding(convert(row.item, row.line))))
+  items
+}
+
+fn Named.holding<T, U>(self, take item: U) -> Named<U> {
+  Named { name: @name, folder: @folder, line: @line, item }
+}
+
+fn each_row<Row: csv.Csv + Owned>(text: Str, naming: Naming, visit: fn(Named<Row>) fails Mistake) {
+  read_rows<Row>(text, naming, visit) catch e {
     fail match e {
       Mistake(mistake) => mistake
       csv.ParseError(bad) => Mistake { line: bad.line, message: "{bad.kind.message()}" }
@@ -108,11 +188,9 @@ fn read_list<Row: csv.Csv + Owned, T: Owned>(
   }
 }
 
-fn read_rows<Row: csv.Csv + Owned, T: Owned>(
-  text: Str,
-  convert: fn(Row, Int) -> T fails Mistake,
-) -> List<Named<T>> {
-  wanted = csv.column_names<Row>() + ["name"]
+fn read_rows<Row: csv.Csv + Owned>(text: Str, naming: Naming, visit: fn(Named<Row>) fails Mistake) {
+  column = naming.column
+  wanted = csv.column_names<Row>() + ["{column}"]
   separator = separator_of(text, wanted)
 
   // A spreadsheet separates cells by semicolons where numbers have a decimal comma.
@@ -124,29 +202,35 @@ fn read_rows<Row: csv.Csv + Owned, T: Owned>(
   list = with_other_columns_numbered(text, separator, wanted)
   var reader = csv.named_reader(list, separator)
   reader.rename_columns(heading => column_name(heading))
-  var items = List<Named<T>>(), first_lines = Map<Text, Int>()
+  var first_uses = Map<Text, (Text, Int)>()
   while reader.next() {
     if reader.row.all(cell => cell.is_blank()) { continue }
     line = reader.line
-    cell = reader.get("name")
-      else fail Mistake { line: 1, message: "there's no column called name" }
-    name = unicode.trim(cell)
-    if name.is_empty() { fail Mistake { line, message: "the name is blank" } }
+    cell = reader.get(column)
+      else fail Mistake { line: 1, message: "there's no column called {column}" }
+    name = name_in(column, cell, line)
 
     // Some file systems ignore case, and two items must never share a folder.
     folder = folder_for(name)
     key = unicode.name_key(folder)
-    if first_lines.get(key) is some(first) {
-      fail Mistake { line, message: "the name is too like the one on line {first}" }
+    if first_uses.get(key) is some((first_name, first_line)) {
+      if not (naming.may_repeat and name == first_name) {
+        fail Mistake { line, message: "the {column} is too like the one on line {first_line}" }
+      }
+    } else {
+      first_uses[key] = (name, line)
     }
 
-    first_lines[key] = line
-    row = reader.decode<Row>(options)
-    items.push(Named { name, folder, line, item: convert(row, line) })
+    visit(Named { name, folder, line, item: reader.decode<Row>(options) })
   }
 
-  if items.is_empty() { fail Mistake { line: 1, message: "the list is empty" } }
-  items
+  if first_uses.is_empty() { fail Mistake { line: 1, message: "the list is empty" } }
+}
+
+fn name_in(column: Str, cell: Str, line: Int) -> Text {
+  name = unicode.trim(cell)
+  if name.is_empty() { fail Mistake { line, message: "the {column} is blank" } }
+  name
 }
 
 fn column_name(heading: Str) -> Text { heading.trim().lower_ascii() }

@@ -143,3 +143,100 @@ test "damaged input is read or refused" (position: u16, byte: u8) {
   input[Int(position) % input.size] = byte
   _ = carton_mistake(input.utf8_lossy())
 }
+
+const order_header = "order,customer,carton,quantity\n"
+
+fn orders_in(text: Str, names: [Text] = ["Box", "Café", "a/b"]) -> List<Named<Order>> {
+  cartons = names.map(name => "{name},400,300,250,10,100\n").join("")
+  customers = "Ann,1200,800,150,1150,0,75,\nBo Ltd,1200,800,150,1150,0,75,\n"
+  read_orders(
+    text,
+    read_cartons(carton_header + cartons),
+    read_customers(customer_header + customers),
+  )
+}
+
+// Each order as "A for Ann: 5 Box, 2 Café", or else the mistake.
+fn described_orders(text: Str) -> Text {
+  orders = orders_in(text) catch e { return "{e.line}: {e.message}" }
+  orders
+    .map(order => {
+      lines = order.item.lines.map(line => "{line.quantity} {line.carton.name}").join(", ")
+      "{order.name} for {order.item.customer.name}: {lines}"
+    })
+    .join("; ")
+}
+
+fn described_rows(rows: Str) -> Text { described_orders(order_header + rows) }
+
+test "orders and their cartons go by their first rows, and repeated rows are added" {
+  expect described_rows(
+    "B,Ann,Café,1\nA,Bo Ltd,Box,2\nB,Ann,Box,4\n B ,Ann,Café,8\nA,Bo Ltd,Café,16"
+  ) == "B for Ann: 9 Café, 4 Box; A for Bo Ltd: 2 Box, 16 Café"
+  expect described_rows("A,Ann,Box,100000\nA,Ann,Box,100000") == "A for Ann: 200000 Box"
+}
+
+test "customers and cartons are matched ignoring case, and spelled as in their own lists" {
+  expect described_rows("A,BO LTD,CAFÉ,1\nA,\u{a0}bo ltd,cafe\u{301},2") == "A for Bo Ltd: 3 Café"
+}
+
+test "an order gets the carton that it spells, of two long names that are only typed differently" {
+  names: List<Text> = ["é".repeat(128), "e\u{301}".repeat(128)]
+  name = names[each(0, 1)]
+  expect orders_in("{order_header}A,Ann,{name},1", names)[0].item.lines[0].carton.name == name
+}
+
+test "a list of orders is read like the others" {
+  text = "\u{feff}Quantity; Carton;name;Order;name;customer\r\n;;;;;\r\n5; Box ;x;A/1;y;Ann\r\n"
+  expect described_orders(text) == "A/1 for Ann: 5 Box"
+  expect orders_in(text)[0].folder == "A_1"
+  expect described_orders(each("", order_header)) == "1: the list is empty"
+  expect described_orders("customer,carton,quantity\nAnn,Box,1")
+    == "1: there's no column called order"
+  expect described_orders("order,customer,carton\nA,Ann,Box")
+    == "2: quantity: there's no column with this name"
+}
+
+test "a quantity is a whole number from 1 to 100000" {
+  expect described_rows("A,Ann,Box,{each(-1, 0, 100_001)}")
+    == "2: quantity: must be from 1 to 100000"
+  expect described_rows("A,Ann,Box,1.5") == "2: quantity: must be a whole number"
+}
+
+test "only the very same name of an order may repeat" {
+  expect described_rows("A/1,Ann,Box,1\nA/1,Ann,Box,1\n{each("a/1", "A:1")},Ann,Box,1")
+    == "4: the order is too like the one on line 2"
+  expect described_rows(" ,Ann,Box,1") == "2: the order is blank"
+}
+
+test "an unknown customer or carton is a mistake that names it" {
+  expect described_rows("A,Ann,Box,1\nB,Anne,Box,1") == "3: there's no customer called Anne"
+  expect described_rows("A,Ann,a_b,1") == "2: there's no carton called a_b"
+  expect described_rows("A,,Box,1") == "2: the customer is blank"
+  expect described_rows("A,Ann, ,1") == "2: the carton is blank"
+}
+
+test "a second customer in an order is a mistake, which comes before any on a later line" {
+  expect described_rows("A,Ann,Box,1\nB,Bo Ltd,Box,1\nA,bo ltd,Café,1\nC,Ann,Box,0")
+    == "4: order A is for Ann on line 2, so it can't be for Bo Ltd too"
+}
+
+type Choice = Int where 0 <= it <= 2
+
+test "every order has the sum of its rows for each carton, and nothing else" (
+  rows: [(Choice, Choice, QuantityCell); 8],
+) {
+  names: List<Text> = ["Box", "Café", "a/b"]
+  text =
+    rows.map(((order, carton, quantity)) => "{order},Ann,{names[carton]},{quantity}\n").join("")
+  var found = List<(Text, Text, Int)>()
+  for order in orders_in(order_header + text) {
+    for line in order.item.lines { found.push((order.name, line.carton.name, line.quantity)) }
+  }
+
+  expect found.size == Set.of(rows.map(row => (row.0, row.1))).size
+  for (order, carton, _) in rows {
+    total = rows.filter(row => row.0 == order and row.1 == carton).sum(row => row.2)
+    expect found.has(("{order}", names[carton], total))
+  }
+}
