@@ -1,0 +1,112 @@
+// Puts each order's cartons on numbered pallets.
+import ./goods { Carton, Pallet }
+import ./lists { Named, Order, OrderLine }
+import ./planner { Count, Misfit, Plan, Wishes }
+import ./plans { Plans, Request }
+import ./splitting { Batch }
+
+// The numbers of some pallets that follow one another.
+pub data Numbers { first: Count, last: Count }
+
+pub fn Numbers.count(self) -> Int { @last - @first + 1 }
+
+// As in "1-2", or "3".
+pub fn Numbers.text(self) -> Text {
+  if @first == @last { "{@first}" } else { "{@first}-{@last}" }
+}
+
+// Identical pallets, which share a printed row and a folder.
+pub data Lot { numbers: Numbers, plan: Frozen<Plan> }
+
+// What became of one line of an order. It has no lots just when it has a misfit.
+pub data Item { carton: Named<Carton>, quantity: Count, lots: List<Lot>, misfit: Misfit? }
+
+pub data Shipment { order: Text, folder: Text, customer: Named<Pallet>, items: List<Item> }
+
+pub fn Item.pallet_count(self) -> Int { @lots.sum(lot => lot.numbers.count()) }
+
+// The cartons that are on pallets.
+pub fn Item.carton_count(self) -> Int {
+  @lots.sum(lot => lot.numbers.count() * lot.plan.stack.count())
+}
+
+pub fn Shipment.pallet_count(self) -> Int { @items.sum(item => item.pallet_count()) }
+pub fn Shipment.carton_count(self) -> Int { @items.sum(item => item.carton_count()) }
+
+pub fn count_left_off(all: [Shipment]) -> Int {
+  all.sum(shipment => shipment.items.sum(item => if item.misfit is none {
+    0
+  } else {
+    item.quantity
+  }))
+}
+
+pub fn plan_all(orders: [Named<Order>], wishes: Wishes) -> List<Shipment> {
+  var ordered = List<(OrderLine, Pallet)>()
+  for order in orders {
+    for line in order.item.lines { ordered.push((line, order.item.customer.item)) }
+  }
+
+  // The full stacks decide how the orders are split, and so which other stacks are needed.
+  var known = Plans()
+  known.prepare(ordered.map(((line, pallet)) => full_stack(line, pallet, wishes)))
+  known.prepare(ordered.flat_map(((line, pallet)) => {
+    portions = portions_of(line, pallet, wishes, known) catch _ { return [] }
+    portions.map(portion => portion.request)
+  }))
+
+  orders.map(order => ship(order, wishes, known))
+}
+
+fn full_stack(line: OrderLine, pallet: Pallet, wishes: Wishes) -> Request {
+  Request { carton: line.carton.item, pallet, wishes: Wishes { ..wishes, max_cartons: none } }
+}
+
+// A batch of pallets, and the stack that goes on each.
+data Portion { batch: Batch, request: Request }
+
+fn portions_of(line: OrderLine, pallet: Pallet, wishes: Wishes, known: Plans) -> List<Portion> {
+  full = full_stack(line, pallet, wishes)
+  plan = known.get(full)
+  takes = plan.stack.count()
+  splitting.split(line.quantity, takes, plan.fullest_count, wishes.max_cartons).map(batch => {
+    exact = Request { ..full, wishes: Wishes { interlock_cost: 0, max_cartons: batch.cartons } }
+    Portion { batch, request: if batch.cartons == takes { full } else { exact } }
+  })
+}
+
+fn ship(order: Named<Order>, wishes: Wishes, known: Plans) -> Shipment {
+  customer = order.item.customer
+  var items = List<Item>(), used = 0
+  for line in order.item.lines {
+    item = load(line, customer.item, wishes, known, after: used)
+    used += item.pallet_count()
+    items.push(item)
+  }
+
+  Shipment { order: order.name, folder: "orders/{order.folder}", customer, items }
+}
+
+// Its pallets' numbers go on from `after`.
+fn load(line: OrderLine, pallet: Pallet, wishes: Wishes, known: Plans, after: Int) -> Item {
+  portions = portions_of(line, pallet, wishes, known) catch misfit {
+    return Item { carton: line.carton, quantity: line.quantity, lots: [], misfit }
+  }
+
+  var lots = List<Lot>(), used = after
+  for portion in portions {
+    plan = known.get(portion.request) catch _ { panic("the full stack fits, so a short one does") }
+    if plan.stack.count() != portion.batch.cartons {
+      panic("a pallet holds exactly the number that's asked for, up to the most that was found")
+    }
+
+    lots.push(Lot {
+      numbers: Numbers { first: used + 1, last: used + portion.batch.pallets },
+      plan,
+    })
+
+    used += portion.batch.pallets
+  }
+
+  Item { carton: line.carton, quantity: line.quantity, lots, misfit: none }
+}
