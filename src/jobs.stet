@@ -8,7 +8,9 @@ pub type Outcome = planned(Plan) | misfit(Misfit)
 
 pub data Job { customer: Named<Pallet>, carton: Named<Carton>, outcome: Outcome }
 
-pub fn Job.title(self) -> Text { "{@carton.name} for {@customer.name}" }
+pub fn title(carton: Named<Carton>, customer: Named<Pallet>) -> Text {
+  "{carton.name} for {customer.name}"
+}
 
 // Where its sheets go, inside the output folder.
 pub fn Job.folder(self) -> Text { "sheets/{@customer.folder}/{@carton.folder}" }

@@ -7,6 +7,7 @@ import ./jobs
 import ./lists
 import ./output
 import ./planner { Count, Percent, Wishes }
+import ./shipments
 import ./tables
 
 // Works out how to stack each carton on each customer's pallet.
@@ -17,6 +18,7 @@ data Options {
   // the share of cartons to give up for crossed seams
   interlock_cost: Percent = planner.default_interlock_cost,
   max_cartons: Count?,  // put no more than this on a pallet, as for the end of an order
+  orders: cli.File?,    // a CSV file of orders, to split into numbered pallets
 }
 
 Options is cli.Cli {
@@ -24,11 +26,12 @@ Options is cli.Cli {
   customers as "CUSTOMERS",
   out as "OUT",
   interlock_cost as "--interlock-cost PERCENT",
-  max_cartons as "--max-cartons N"
+  max_cartons as "--max-cartons N",
+  orders as "--orders FILE"
 }
 
 // Each holds the message for the user.
-type Failure = bad_list(Text) | read_failed(Text) | write_failed(Text)
+type Failure = bad_list(Text) | read_failed(Text) | write_failed(Text) | left_off(Text)
 
 fn mistake_in(file: cli.File, mistake: lists.Mistake) -> Failure {
   :bad_list("{file.text()}: line {mistake.line}: {mistake.message}")
@@ -44,17 +47,32 @@ fn run(options: Options) {
   customers = read_list(options.customers, text => lists.read_customers(text))
   lists.check_proportions(cartons, customers) catch e { fail mistake_in(options.cartons, e) }
   wishes = Wishes { interlock_cost: options.interlock_cost, max_cartons: options.max_cartons }
-  all = jobs.plan_all(customers, cartons, wishes)
-  output.save(options.out.path(), all) catch e {
+  if options.orders is some(file) {
+    orders = read_list(file, text => lists.read_orders(text, cartons, customers))
+    all = shipments.plan_all(orders, wishes)
+    publish(options.out, tables.order_overview(all), add => output.add_orders(all, add))
+    left_off = shipments.count_left_off(all)
+    if left_off > 0 {
+      fail Failure.left_off("left off {left_off} of the cartons that were ordered")
+    }
+  } else {
+    all = jobs.plan_all(customers, cartons, wishes)
+    publish(options.out, tables.overview(all), add => output.add_catalog(all, add))
+  }
+}
+
+// Writes the folder, and then prints the table.
+fn publish(out: cli.File, table: Str, fill: fn(fn(Str, Str) fails error.Error) fails error.Error) {
+  output.save(out.path(), fill) catch e {
     fail Failure.write_failed(match e {
-      output.NotOurs(found) => "{options.out.text()} holds {found.name}, "
+      output.NotOurs(found) => "{out.text()} holds {found.name}, "
         + "which this program didn't write. Move it, or choose another folder"
       io.Error(reason) => "{reason}"
-      error.Error(reason) => "can't write {options.out.text()}: {reason}"
+      error.Error(reason) => "can't write {out.text()}: {reason}"
     })
   }
 
-  io.with_stdout(print => print(tables.overview(all))) catch e {
+  io.with_stdout(print => print(table)) catch e {
     fail Failure.write_failed("the table is incomplete: {e.text()}")
   }
 }
@@ -70,6 +88,7 @@ fn main() -> u8 {
       :bad_list(message) => report_error(1, message)
       :read_failed(message) => report_error(2, message)
       :write_failed(message) => report_error(3, message)
+      :left_off(message) => report_error(4, message)
     }
   }
 

@@ -1,5 +1,6 @@
 // Writes the output folder. It's replaced whole, so that a machine or a packer never finds a sheet
 // from an earlier run beside the new ones.
+import error
 import file_trees
 import io
 import system
@@ -7,6 +8,7 @@ import ./diagram
 import ./jobs { Job }
 import ./planner { Plan }
 import ./sheet
+import ./shipments { Shipment }
 import ./tables
 
 // Lists the files that a run wrote, which are the only ones that the next run may remove.
@@ -14,7 +16,8 @@ const manifest_name = ".written-files"
 
 pub data NotOurs { name: Text }
 
-pub fn save(folder: Path, all: [Job]) {
+// `fill` is given a function that adds a file, by its name and its text.
+pub fn save(folder: Path, fill: fn(fn(Str, Str) fails error.Error) fails error.Error) {
   options = system.TreeOptions {
     max_total_bytes: Size.largest(),
     max_entries: Size.largest(),
@@ -24,13 +27,10 @@ pub fn save(folder: Path, all: [Job]) {
 
   file_trees.save_tree_with(folder, options, tree => {
     var manifest = ""
-    add(edit tree, edit manifest, "cartons-per-pallet.csv", tables.summary(all))
-    for job in all {
-      :planned(plan) = job.outcome else continue
-      for (name, text) in files_for(job, plan) {
-        add(edit tree, edit manifest, "{job.folder()}/{name}", text)
-      }
-    }
+    fill((name, text) => {
+      tree.add_file(name, fill: write => write(text))
+      manifest.add("{name}\n")
+    })
 
     tree.add_file(manifest_name, fill: write => write(manifest))
 
@@ -39,23 +39,42 @@ pub fn save(folder: Path, all: [Job]) {
   })
 }
 
-fn files_for(job: Job, plan: Plan) -> List<(Text, Text)> {
+pub fn add_catalog(all: [Job], add: fn(Str, Str) fails error.Error) {
+  add("cartons-per-pallet.csv", tables.summary(all))
+  for job in all {
+    :planned(plan) = job.outcome else continue
+    for (name, text) in files_for(jobs.title(job.carton, job.customer), plan) {
+      add("{job.folder()}/{name}", text)
+    }
+  }
+}
+
+pub fn add_orders(all: [Shipment], add: fn(Str, Str) fails error.Error) {
+  add("pallets.csv", tables.pallet_list(all))
+  for shipment in all {
+    for item in shipment.items {
+      title = jobs.title(item.carton, shipment.customer)
+      for lot in item.lots {
+        for (name, text) in files_for(title, lot.plan.value) {
+          add("{shipment.folder_of(lot)}/{name}", text)
+        }
+      }
+    }
+  }
+}
+
+fn files_for(title: Str, plan: Plan) -> List<(Text, Text)> {
   var files: List<(Text, Text)> = [
     ("placements.csv", tables.placement_list(plan.stack)),
-    ("sheet.html", sheet.page(job.title(), plan).into_text()),
+    ("sheet.html", sheet.page(title, plan).into_text()),
   ]
   layers = plan.stack.layers.size
   for level in 0..layers {
     number = (level + 1).zero_pad(max("{layers}".size, 2))
-    files.push(("layer-{number}.svg", diagram.of_layer(plan.stack, level, job.title()).xml()))
+    files.push(("layer-{number}.svg", diagram.of_layer(plan.stack, level, title).xml()))
   }
 
   files
-}
-
-fn add(edit tree: file_trees.TreeWriter, edit manifest: Text, name: Str, text: Str) {
-  tree.add_file(name, fill: write => write(text))
-  manifest.add("{name}\n")
 }
 
 fn check_is_ours(folder: Path) {

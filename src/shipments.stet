@@ -23,6 +23,9 @@ pub data Item { carton: Named<Carton>, quantity: Count, lots: List<Lot>, misfit:
 
 pub data Shipment { order: Text, folder: Text, customer: Named<Pallet>, items: List<Item> }
 
+// Where a lot's sheets go, inside the output folder.
+pub fn Shipment.folder_of(self, lot: Lot) -> Text { "{@folder}/{lot.numbers.text()}" }
+
 pub fn Item.pallet_count(self) -> Int { @lots.sum(lot => lot.numbers.count()) }
 
 // The cartons that are on pallets.

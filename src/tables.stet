@@ -4,26 +4,53 @@ import unicode
 import ./goods { kilograms }
 import ./jobs { Job }
 import ./placements
-import ./planner { Plan }
+import ./planner { Misfit, Plan }
+import ./shipments { Shipment }
 import ./stack { Stack }
+
+const overview_columns: List<Text> = [
+  "Customer", "Carton", "Cartons", "Layers", "Pattern", "Seams", "Limited by",
+]
 
 // The table of cartons per pallet, for the terminal.
 pub fn overview(all: [Job]) -> Text {
-  var rows: List<List<Text>> = [
-    ["Customer", "Carton", "Cartons", "Layers", "Pattern", "Seams", "Limited by"],
-  ]
+  var rows: List<List<Text>> = [overview_columns]
   for job in all {
     names: List<Text> = [job.customer.name, job.carton.name]
     rows.push(
       names + match job.outcome {
         :planned(plan) => overview_cells(plan)
-        :misfit(misfit) => ["0", "-", "-", "-", misfit.reason]
+        :misfit(misfit) => misfit_cells(misfit)
       }
     )
   }
 
   unicode.format_table(rows, [:left, :left, :right])
 }
+
+// The same table for orders, with their totals.
+pub fn order_overview(all: [Shipment]) -> Text {
+  var rows: List<List<Text>> = [["Order", "Pallets"] + overview_columns]
+  for shipment in all {
+    for item in shipment.items {
+      names: List<Text> = [shipment.customer.name, item.carton.name]
+      for lot in item.lots {
+        rows.push([shipment.order, lot.numbers.text()] + names + overview_cells(lot.plan.value))
+      }
+
+      if item.misfit is some(misfit) {
+        rows.push([shipment.order, "-"] + names + misfit_cells(misfit))
+      }
+    }
+  }
+
+  pallets = all.sum(shipment => shipment.pallet_count())
+  cartons = all.sum(shipment => shipment.carton_count())
+  unicode.format_table(rows, [:left, :left, :left, :left, :right])
+    + "Pallets: {pallets}. Cartons: {cartons}. Left off: {shipments.count_left_off(all)}.\n"
+}
+
+fn misfit_cells(misfit: Misfit) -> List<Text> { ["0", "-", "-", "-", misfit.reason] }
 
 fn overview_cells(plan: Plan) -> List<Text> {
   [
@@ -47,6 +74,9 @@ fn layer_counts(plan: Plan) -> Text {
   text
 }
 
+// Without this mark, Excel garbles accented names.
+const byte_order_mark = "\u{feff}"
+
 const summary_columns: List<Text> = [
   "customer", "carton", "cartons_per_pallet", "limited_by", "layers", "cartons_per_layer",
   "pattern", "seams", "crossing_percent", "most_found", "height_mm", "cargo_kg", "folder",
@@ -67,7 +97,7 @@ pub fn summary(all: [Job]) -> Text {
     out.write_row(row)
   }
 
-  "\u{feff}{out.take_text()}"  // Without this mark, Excel garbles accented names.
+  "{byte_order_mark}{out.take_text()}"
 }
 
 fn summary_cells(plan: Plan) -> List<Text> {
@@ -83,6 +113,37 @@ fn summary_cells(plan: Plan) -> List<Text> {
     "{plan.stack.height()}",
     kilograms(plan.stack.weight()),
   ]
+}
+
+const pallet_columns: List<Text> = [
+  "order", "pallet", "customer", "carton", "cartons", "seams", "height_mm", "cargo_kg", "folder",
+]
+
+// Every single pallet of every order, for a spreadsheet.
+pub fn pallet_list(all: [Shipment]) -> Text {
+  var out = csv.Writer.for_people(',', [:words, :general, :words, :words])
+  out.write_row(pallet_columns)
+  for shipment in all {
+    for item in shipment.items {
+      for lot in item.lots {
+        for number in lot.numbers.first..=lot.numbers.last {
+          out.write_row([
+            shipment.order,
+            "{number}",
+            shipment.customer.name,
+            item.carton.name,
+            "{lot.plan.stack.count()}",
+            lot.plan.bond.title,
+            "{lot.plan.stack.height()}",
+            kilograms(lot.plan.stack.weight()),
+            shipment.folder_of(lot),
+          ])
+        }
+      }
+    }
+  }
+
+  "{byte_order_mark}{out.take_text()}"
 }
 
 // The list for the stacking machine. Every cell is a number, so none needs quotes.
