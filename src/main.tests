@@ -245,6 +245,7 @@ test "a carton in inches is a mistake" with scenarios {
 }
 
 test "a deck may have 2,000 times the area of a base" with scenarios {
+  set_time_limit(120s)
   expect_table(
     pins,
     tray,
@@ -286,7 +287,6 @@ test "the first carton that's too small is named, with its first such customer" 
   bases: [(Side, Side); 3],
   decks: [(DeckLength, Side); 3],
 ) with scenarios {
-  set_time_limit(120s)
   var cartons = "", customers = ""
   for n, (length, width) in bases { cartons.add("\nBox {n},{length},{width},5000,1,1\n") }
   for n, (length, width) in decks { customers.add("Shop {n},{length},{width},0,900,50,80,\n") }
