@@ -116,7 +116,7 @@ fn legend(built: Stack, top: F64) -> Html {
 }
 
 // Each carton has its step number from the placement list.
-pub fn of_layer(built: Stack, level: Size, caption: Str) -> Html {
+pub fn of_layer(built: Stack, level: Size, caption: Str, order_line: Text? = none) -> Html {
   require level < built.layers.size
 
   view = View(built)
@@ -131,11 +131,17 @@ pub fn of_layer(built: Stack, level: Size, caption: Str) -> Html {
   cartons = layer.map(base => view.frame(base).rect(carton_color(built, base).text()))
   labels = List.filled_by(layer.size, at => view.frame(layer[at]).label(first_step + at))
   height = number(view.bottom + 76.0)
+  order: Html = if order_line is some(line) {
+    "<text x='24' y='76' font-size='15' font-weight='bold' fill='{ink}'>{line}</text>"
+  } else {
+    ""
+  }
+
   """
     <svg xmlns='http://www.w3.org/2000/svg' viewBox='0 0 {page_width} {height}' font-family='sans-serif'>
     <rect width='{page_width}' height='{height}' fill='#ffffff'/>
     <text x='24' y='34' font-size='22' font-weight='bold' fill='{ink}'>{heading(built, level, first_step)}</text>
-    <text x='24' y='58' font-size='15' fill='{ink}'>{caption}</text>
+    <text x='24' y='58' font-size='15' fill='{ink}'>{caption}</text>{order}
     <g class='deck' stroke='#8a6f45' stroke-width='3'>{view.frame(deck(built.pallet)).rect(deck_color.text())}</g>
     <g class='beneath'>{beneath.map(frame => frame.rect(beneath_color))}</g>
     <g class='cartons' stroke='{ink}' stroke-width='1.5'>{cartons}</g>

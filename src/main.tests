@@ -630,6 +630,19 @@ test "writes a row for every pallet, though a carton is left off" with scenarios
   })
 }
 
+test "a sheet and its diagrams name their pallets, out of the whole order's" with scenarios {
+  with_orders(mixed_order, () => {
+    expect run_command(ship).exit_code == 4
+    for name in ["sheet.html", "layer-01.svg", "layer-02.svg"] {
+      expect read_file("out/orders/007/1-2/{name}") is some(full)
+        and full.contains(">Order 007, pallets 1-2 of 4<")
+      expect read_file("out/orders/007/3/{name}") is some(short)
+        and short.contains(">Order 007, pallet 3 of 4<")
+        and short.contains(">Tinned soup for Nordmarkt<")
+    }
+  })
+}
+
 test "orders and the table of cartons per pallet replace each other" with scenarios {
   with_tool(() => {
     write_file("orders.csv", order_header + "A,Ann,Box,1\n")

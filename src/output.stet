@@ -55,7 +55,7 @@ pub fn add_orders(all: [Shipment], add: fn(Str, Str) fails error.Error) {
     for item in shipment.items {
       title = jobs.title(item.carton, shipment.customer)
       for lot in item.lots {
-        for (name, text) in files_for(title, lot.plan.value) {
+        for (name, text) in files_for(title, lot.plan.value, shipment.order_line(lot)) {
           add("{shipment.folder_of(lot)}/{name}", text)
         }
       }
@@ -63,15 +63,15 @@ pub fn add_orders(all: [Shipment], add: fn(Str, Str) fails error.Error) {
   }
 }
 
-fn files_for(title: Str, plan: Plan) -> List<(Text, Text)> {
+fn files_for(title: Str, plan: Plan, order_line: Text? = none) -> List<(Text, Text)> {
   var files: List<(Text, Text)> = [
     ("placements.csv", tables.placement_list(plan.stack)),
-    ("sheet.html", sheet.page(title, plan).into_text()),
+    ("sheet.html", sheet.page(title, plan, order_line).into_text()),
   ]
   layers = plan.stack.layers.size
   for level in 0..layers {
     number = (level + 1).zero_pad(max("{layers}".size, 2))
-    files.push(("layer-{number}.svg", diagram.of_layer(plan.stack, level, title).xml()))
+    files.push(("layer-{number}.svg", diagram.of_layer(plan.stack, level, title, order_line).xml()))
   }
 
   files

@@ -58,15 +58,16 @@ fn warnings(plan: Plan) -> List<Text> {
   lines
 }
 
-pub fn page(title: Str, plan: Plan) -> Html {
+pub fn page(title: Str, plan: Plan, order_line: Text? = none) -> Html {
   built = plan.stack
   var rows = List<Html>(), notes = List<Html>(), layers = List<Html>()
   for (name, value) in facts(plan) { rows.push("<tr><th>{name}</th><td>{value}</td></tr>\n") }
   for line in warnings(plan) { notes.push("<p class='warning'>{line}</p>\n") }
   for level in 0..built.layers.size {
-    layers.push("<figure>{diagram.of_layer(built, level, title)}</figure>\n")
+    layers.push("<figure>{diagram.of_layer(built, level, title, order_line)}</figure>\n")
   }
 
+  order: Html = if order_line is some(line) { "<h2>{line}</h2>" } else { "" }
   """
     <!doctype html>
     <html lang='en'>
@@ -74,7 +75,7 @@ pub fn page(title: Str, plan: Plan) -> Html {
     <meta name='viewport' content='width=device-width, initial-scale=1'>
     <title>{title}</title>
     {style}
-    <h1>{title}</h1>
+    <h1>{title}</h1>{order}
     <p class='total'>{built.count().with_noun("carton", "cartons")} in {built.layers.size.with_noun("layer", "layers")}</p>
     <section class='overview'>
     {picture.of_stack(built)}

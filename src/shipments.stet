@@ -26,6 +26,12 @@ pub data Shipment { order: Text, folder: Text, customer: Named<Pallet>, items: L
 // Where a lot's sheets go, inside the output folder.
 pub fn Shipment.folder_of(self, lot: Lot) -> Text { "{@folder}/{lot.numbers.text()}" }
 
+// As in "Order A-17, pallets 1-2 of 5".
+pub fn Shipment.order_line(self, lot: Lot) -> Text {
+  noun = if lot.numbers.count() == 1 { "pallet" } else { "pallets" }
+  "Order {@order}, {noun} {lot.numbers.text()} of {@pallet_count()}"
+}
+
 pub fn Item.pallet_count(self) -> Int { @lots.sum(lot => lot.numbers.count()) }
 
 // The cartons that are on pallets.
