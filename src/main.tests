@@ -643,6 +643,24 @@ test "a sheet and its diagrams name their pallets, out of the whole order's" wit
   })
 }
 
+test "each pallet has a label, which asks for wrapping just when its sheet does" with scenarios {
+  with_orders(mixed_order + "B&B,Nordmarkt,Cereal,16\nC,Nordmarkt,Floor lamp,1\n", () => {
+    expect run_command(ship).exit_code == 4
+    page = read_file("out/orders/007/labels.html") else panic("there are no labels")
+    labels = page.split_text("<section class='label'>").list()[1..]
+    expect labels.map(label => label.contains("Wrap or strap")) == [false, false, true, false]
+    for at, label in labels { expect label.contains("<h1>Pallet {at + 1} of 4</h1>") }
+    for fact in ["007", "Nordmarkt", "Tinned soup", "10", "584 mm", "125 kg"] {
+      expect labels[2].contains("<td>{fact}</td>")
+    }
+
+    expect read_file("out/orders/B&B/labels.html") is some(columns)
+      and columns.contains("<td>B&amp;B</td>")
+      and columns.contains("Wrap or strap")
+    expect read_file("out/orders/C/labels.html") is none
+  })
+}
+
 test "orders and the table of cartons per pallet replace each other" with scenarios {
   with_tool(() => {
     write_file("orders.csv", order_header + "A,Ann,Box,1\n")

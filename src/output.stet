@@ -6,6 +6,7 @@ import io
 import system
 import ./diagram
 import ./jobs { Job }
+import ./labels
 import ./planner { Plan }
 import ./sheet
 import ./shipments { Shipment }
@@ -52,6 +53,10 @@ pub fn add_catalog(all: [Job], add: fn(Str, Str) fails error.Error) {
 pub fn add_orders(all: [Shipment], add: fn(Str, Str) fails error.Error) {
   add("pallets.csv", tables.pallet_list(all))
   for shipment in all {
+    if shipment.pallet_count() > 0 {
+      add("{shipment.folder}/labels.html", labels.page(shipment).into_text())
+    }
+
     for item in shipment.items {
       title = jobs.title(item.carton, shipment.customer)
       for lot in item.lots {

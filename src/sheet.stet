@@ -41,16 +41,18 @@ fn facts(plan: Plan) -> List<(Text, Text)> {
   ]
 }
 
+pub fn wrapping_warning(plan: Plan) -> Text? {
+  match plan.bond {
+    :loose => "These layers don't interlock, so the stack needs wrapping or strapping."
+    :partly_interlocked =>
+      "This stack stands as {plan.tower_count} separate towers, so it needs wrapping or strapping."
+    :interlocked | :single_layer => none
+  }
+}
+
 fn warnings(plan: Plan) -> List<Text> {
   var lines = List<Text>()
-  match plan.bond {
-    :loose => lines.push("These layers don't interlock, so the stack needs wrapping or strapping.")
-    :partly_interlocked => lines.push(
-      "This stack stands as {plan.tower_count} separate towers, so it needs wrapping or strapping."
-    )
-    :interlocked | :single_layer => {}
-  }
-
+  if wrapping_warning(plan) is some(line) { lines.push(line) }
   if plan.has_partial_top {
     lines.push("The top layer is partial. Put its cartons only where they're shown.")
   }
