@@ -661,6 +661,29 @@ test "each pallet has a label, which asks for wrapping just when its sheet does"
   })
 }
 
+test "a packing list has what ships, and warns of what's left off" with scenarios {
+  with_orders(mixed_order + "C,Harbor Foods,Crane,1\n", () => {
+    write_file("cartons.csv", carton_header + soup + cereal + lamp + "Crane,400,300,9000,1,1\n")
+    expect run_command(ship).exit_code == 4
+    list = read_file("out/orders/007/packing-list.html") else panic("there's no packing list")
+    for part in [
+      "<h2>Nordmarkt</h2>",
+      "<td>Tinned soup</td><td>100</td><td>1-3</td>",
+      "<td>Cereal</td><td>4</td><td>4</td>",
+      "<th>Pallets</th><td>4</td>",
+      "<th>Cartons</th><td>104</td>",
+      "<td>1266.8 kg</td>",
+      "Left off: 4 of Floor lamp, too large for the pallet.",
+    ] {
+      expect list.contains(part)
+    }
+
+    expect read_file("out/orders/C/packing-list.html") is some(empty)
+      and empty.contains("Left off: 1 of Crane, too tall.")
+      and empty.contains("<td>0 kg</td>")
+  })
+}
+
 test "orders and the table of cartons per pallet replace each other" with scenarios {
   with_tool(() => {
     write_file("orders.csv", order_header + "A,Ann,Box,1\n")

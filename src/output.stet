@@ -7,6 +7,7 @@ import system
 import ./diagram
 import ./jobs { Job }
 import ./labels
+import ./packing_list
 import ./planner { Plan }
 import ./sheet
 import ./shipments { Shipment }
@@ -53,6 +54,7 @@ pub fn add_catalog(all: [Job], add: fn(Str, Str) fails error.Error) {
 pub fn add_orders(all: [Shipment], add: fn(Str, Str) fails error.Error) {
   add("pallets.csv", tables.pallet_list(all))
   for shipment in all {
+    add("{shipment.folder}/packing-list.html", packing_list.page(shipment).into_text())
     if shipment.pallet_count() > 0 {
       add("{shipment.folder}/labels.html", labels.page(shipment).into_text())
     }

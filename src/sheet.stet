@@ -5,7 +5,7 @@ import ./goods { kilograms }
 import ./picture
 import ./planner { Plan }
 
-const style: Html = embed "sheet-style.html"
+pub const style: Html = embed "sheet-style.html"
 
 fn facts(plan: Plan) -> List<(Text, Text)> {
   built = plan.stack
