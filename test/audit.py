@@ -373,33 +373,38 @@ def audit(cost=None, order=None):
     return rows
 
 
-write_list("cartons.csv", cartons)
-write_list("customers.csv", customers)
-full = {cost: audit(cost) for cost in (None, 0, 7, 50, 100)}
+def main():
+    write_list("cartons.csv", cartons)
+    write_list("customers.csv", customers)
+    full = {cost: audit(cost) for cost in (None, 0, 7, 50, 100)}
 
-# The catalog has to reach every kind of result, or the checks above would show little.
-assert {"rows", "split blocks", "pinwheel"} <= {row["pattern"] for row in full[None]}
-assert {"interlocked", "partly interlocked", "not interlocked", "single layer"} <= {row["seams"] for row in full[None]}
-assert {"height", "weight", "carton strength"} <= {row["limited_by"] for row in full[None]}
-assert {row["limited_by"] for rows in full.values() for row in rows} == {
-    "height", "weight", "carton strength", "support", "too tall", "too heavy", "too large for the pallet",
-}
+    # The catalog has to reach every kind of result, or the checks above would show little.
+    assert {"rows", "split blocks", "pinwheel"} <= {row["pattern"] for row in full[None]}
+    assert {"interlocked", "partly interlocked", "not interlocked", "single layer"} <= {row["seams"] for row in full[None]}
+    assert {"height", "weight", "carton strength"} <= {row["limited_by"] for row in full[None]}
+    assert {row["limited_by"] for rows in full.values() for row in rows} == {
+        "height", "weight", "carton strength", "support", "too tall", "too heavy", "too large for the pallet",
+    }
 
-# The interlocked stack that's taken at any cost is taken whenever it costs little enough.
-for cost, rows in full.items():
-    for row, fullest, tied in zip(rows, full[0], full[100]):
-        spared = 100 - (20 if cost is None else cost)
-        is_worth_it = 100 * int(tied["cartons_per_pallet"]) >= spared * int(fullest["cartons_per_pallet"])
-        assert row == (tied if is_worth_it else fullest), (cost, row)
+    # The interlocked stack that's taken at any cost is taken whenever it costs little enough.
+    for cost, rows in full.items():
+        for row, fullest, tied in zip(rows, full[0], full[100]):
+            spared = 100 - (20 if cost is None else cost)
+            is_worth_it = 100 * int(tied["cartons_per_pallet"]) >= spared * int(fullest["cartons_per_pallet"])
+            assert row == (tied if is_worth_it else fullest), (cost, row)
 
-# And up to 50, each higher cost interlocks some stack that the one before it didn't.
-interlocked = [sum(map(crosses_seams, full[cost])) for cost in (0, 7, None, 50)]
-assert interlocked == sorted(set(interlocked)), interlocked
+    # And up to 50, each higher cost interlocks some stack that the one before it didn't.
+    interlocked = [sum(map(crosses_seams, full[cost])) for cost in (0, 7, None, 50)]
+    assert interlocked == sorted(set(interlocked)), interlocked
 
-# The end of an order keeps the same rules. It gets all its cartons if the pallet takes that many.
-for cost, order in [(None, 5), (None, 12), (None, 16), (None, 25), (None, 42), (0, 18), (100, 30)]:
-    for whole, short in zip(full[cost], audit(cost, order)):
-        count = int(short["cartons_per_pallet"])
-        assert count <= order, (cost, order, short)
-        if order <= int(whole["cartons_per_pallet"]):
-            assert count == order and short["limited_by"] == "requested count", (cost, order, short)
+    # The end of an order keeps the same rules. It gets all its cartons if the pallet takes that many.
+    for cost, order in [(None, 5), (None, 12), (None, 16), (None, 25), (None, 42), (0, 18), (100, 30)]:
+        for whole, short in zip(full[cost], audit(cost, order)):
+            count = int(short["cartons_per_pallet"])
+            assert count <= order, (cost, order, short)
+            if order <= int(whole["cartons_per_pallet"]):
+                assert count == order and short["limited_by"] == "requested count", (cost, order, short)
+
+
+if __name__ == "__main__":
+    main()

@@ -33,3 +33,16 @@ for n in 1 2 3 4 5; do
 done
 "$PROGRAM" cartons.csv customers.csv out > table
 test "$(ls out/sheets/*/*/sheet.html | wc -l)" -eq 1000
+
+# The largest quantity, at one to a pallet, and then an order for every carton from each customer.
+printf 'order,customer,carton,quantity\nA,shop 1,box 1,100000\n' > orders.csv
+"$PROGRAM" cartons.csv customers.csv out --orders orders.csv --max-cartons 1
+test "$(wc -l < out/pallets.csv)" -eq 100001
+test "$(grep -c '<h1>Pallet [0-9]* of 100000<' out/orders/A/labels.html)" -eq 100000
+
+echo order,customer,carton,quantity > orders.csv
+for n in $(seq 1000); do
+  echo "order $((n % 5)),shop $((n % 5 + 1)),box $(((n + 4) / 5)),$n" >> orders.csv
+done
+"$PROGRAM" cartons.csv customers.csv out --orders orders.csv > table
+tail -n 1 table | grep 'Cartons: 500500. Left off: 0.'

@@ -1,0 +1,162 @@
+#!/usr/bin/env python3
+# Runs the built program, $PROGRAM, on a varied list of orders. It splits them again by itself, and
+# checks every file against that, and against the audited stacks of runs without --orders.
+import csv
+import functools
+import html
+import os
+import random
+import re
+import subprocess
+from collections import namedtuple
+from fractions import Fraction
+
+from audit import cartons, check_row, customers, kilograms, misfit, write_list
+
+OrderRow = namedtuple("OrderRow", "order customer carton quantity")
+
+
+def read(path):
+    with open(path, encoding="utf-8-sig") as file:
+        return file.read()
+
+
+def files_in(folder):
+    return {name: read(f"{folder}/{name}") for name in os.listdir(folder)}
+
+
+@functools.cache
+def lone_stack(carton, customer, cost, order=None):
+    """The audited row and files that one carton and customer get without --orders."""
+    write_list("carton.csv", [carton])
+    write_list("customer.csv", [customer])
+    options = ["--interlock-cost", str(cost)] + (["--max-cartons", str(order)] if order else [])
+    command = [os.environ["PROGRAM"], "carton.csv", "customer.csv", "out", *options]
+    subprocess.run(command, check=True, stdout=subprocess.DEVNULL)
+    [row] = csv.DictReader(read("out/cartons-per-pallet.csv").splitlines())
+    check_row(row, carton, customer, order)
+    return row, files_in("out/" + row["folder"])
+
+
+def stacks_for(carton, customer, quantity, cost, cap):
+    """Loads one pallet at a time, and returns the row and the files of each."""
+    whole = lone_stack(carton, customer, cost)
+    takes, most = int(whole[0]["cartons_per_pallet"]), int(whole[0]["most_found"])
+    size, counts = min(takes, cap or takes), []
+    while sum(counts) < quantity:
+        counts.append(min(size, quantity - sum(counts)))
+    if len(counts) > 1 and counts[-1] < size and sum(counts[-2:]) <= min(most, cap or most):
+        counts[-2:] = [sum(counts[-2:])]
+    stacks = [whole if count == takes else lone_stack(carton, customer, 0, count) for count in counts]
+    assert sum(len(files["placements.csv"].splitlines()) - 1 for _, files in stacks) == quantity
+    return stacks
+
+
+def span(numbers):
+    return f"{numbers[0]}-{numbers[-1]}" if numbers[1:] else str(numbers[0])
+
+
+def words(page):
+    """The pieces of text between a page's tags."""
+    return [html.unescape(text) for text in re.split("<[^>]*>", page.split("</style>")[-1]) if text.strip()]
+
+
+def check_order(name, customer, quantities, cost, cap):
+    """Checks an order's folder, and returns the rows that it needs in the two tables."""
+    stacks = {
+        carton: [] if misfit(carton, customer) else stacks_for(carton, customer, quantity, cost, cap)
+        for carton, quantity in quantities.items()
+    }
+    total = sum(map(len, stacks.values()))
+    printed, listed, labels, shipped, warnings, entries = [], [], [], [], [], {"packing-list.html"}
+    for carton, pallets in stacks.items():
+        if reason := misfit(carton, customer):
+            printed.append([name, "-", customer.name, carton.name, "0", "-", "-", "-", reason])
+            warnings.append(f"Left off: {quantities[carton]} of {carton.name}, {reason}.")
+            continue
+
+        numbered = dict(enumerate(pallets, len(listed) + 1))
+        shipped += [carton.name, str(quantities[carton]), span(list(numbered))]
+        for number, (row, files) in numbered.items():
+            alike = [other for other in numbered if numbered[other][0] == row]
+            folder, count = f"orders/{name}/{span(alike)}", row["cartons_per_pallet"]
+            figures = [row[column] for column in ("seams", "height_mm", "cargo_kg")]
+            listed.append([name, str(number), customer.name, carton.name, count, *figures, folder])
+            labels.append([
+                f"Pallet {number} of {total}", "Order", name, "Customer", customer.name, "Carton", carton.name,
+                "Cartons", count, "Height with pallet", f"{row['height_mm']} mm",
+                "Weight of cartons", kilograms(row["cargo_kg"]),
+            ] + ["Wrap or strap"] * ("needs wrapping or strapping" in files["sheet.html"]))
+            if number != alike[0]:
+                continue
+
+            # Its files are those of the lone stack, with one more line in the sheet and in each diagram.
+            line = html.escape(f"Order {name}, pallet{'s' * (len(alike) > 1)} {span(alike)} of {total}")
+            written = files_in("shipped/" + folder)
+            assert written.keys() == files.keys()
+            for file, text in written.items():
+                rest, found = re.subn(f"<(h2|text)[^>]*>{re.escape(line)}</\\1>", "", text)
+                assert rest == files[file] and found == text.count("<h1>") + text.count("class='steps'")
+            shown = [row[column] for column in ("cartons_per_layer", "pattern", "seams", "limited_by")]
+            printed.append([name, span(alike), customer.name, carton.name, count, *shown])
+            entries |= {span(alike), "labels.html"}
+
+    assert set(os.listdir(f"shipped/orders/{name}")) == entries
+    if total:
+        pages = read(f"shipped/orders/{name}/labels.html").split("<section class='label'>")[1:]
+        assert [words(page) for page in pages] == labels
+    assert words(read(f"shipped/orders/{name}/packing-list.html")) == [
+        f"Packing list for order {name}", customer.name, *warnings,
+        "Carton", "Quantity", "Pallet numbers", *shipped,
+        "Totals that ship", "Pallets", str(total), "Cartons", str(sum(int(row[4]) for row in listed)),
+        "Weight of cartons", kilograms(sum(Fraction(row[7]) for row in listed)),
+    ]
+    return printed, listed
+
+
+def audit_orders(rows, cost, cap=None):
+    write_list("orders.csv", [row._replace(customer=row.customer.name.upper(), carton=row.carton.name) for row in rows])
+    options = ["--interlock-cost", str(cost)] + (["--max-cartons", str(cap)] if cap else [])
+    command = [os.environ["PROGRAM"], "--orders", "orders.csv", "cartons.csv", "customers.csv", "shipped", *options]
+    answer = subprocess.run(command, capture_output=True, text=True)
+
+    orders, printed, listed = {}, [], []
+    for row in rows:
+        quantities = orders.setdefault((row.order, row.customer), {})
+        quantities[row.carton] = quantities.get(row.carton, 0) + row.quantity
+    for (name, customer), quantities in orders.items():
+        print(name, customer, quantities, *options)
+        more_printed, more_listed = check_order(name, customer, quantities, cost, cap)
+        printed += more_printed
+        listed += more_listed
+
+    left_off = sum(row.quantity for row in rows if misfit(row.carton, row.customer))
+    loaded = sum(row.quantity for row in rows) - left_off
+    *table, totals = answer.stdout.splitlines()[1:]
+    assert [re.split("  +", line) for line in table] == printed
+    assert totals == f"Pallets: {len(listed)}. Cartons: {loaded}. Left off: {left_off}."
+    assert answer.returncode == 4 and f"left off {left_off} " in answer.stderr
+    assert list(csv.reader(read("shipped/pallets.csv").splitlines()))[1:] == listed
+    assert sorted(os.listdir("shipped")) == [".written-files", "orders", "pallets.csv"]
+    assert sorted(os.listdir("shipped/orders")) == sorted(name for name, _ in orders)
+
+
+write_list("cartons.csv", cartons)
+write_list("customers.csv", customers)
+
+# Orders are mixed up in their list. Each carton that gives something up for crossed seams is also
+# ordered in the most that can join a full pallet, and in one more.
+rng = random.Random(2)
+rows = [OrderRow("all left off", customers[0], cartons[-2], 3)]
+for n in rng.choices(range(12), k=70):
+    rows.append(OrderRow(f"R&D {n}", customers[n % 4], rng.choice(cartons[-20:]), rng.randint(1, 90)))
+for customer in customers:
+    for carton in cartons[:30]:
+        whole, _ = lone_stack(carton, customer, 20)
+        takes, most = int(whole["cartons_per_pallet"]), int(whole["most_found"])
+        if takes < most:
+            rows += [OrderRow(f"{customer.name} edge {more}", customer, carton, takes + most + more) for more in (0, 1)]
+assert any("edge" in row.order for row in rows)
+rng.shuffle(rows)
+for cost, cap in [(20, None), (20, 24), (100, 40)]:
+    audit_orders(rows, cost, cap)
