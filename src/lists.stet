@@ -89,6 +89,9 @@ pub fn read_orders(
   cartons: [Named<Carton>],
   customers: [Named<Pallet>],
 ) -> List<Named<Order>> {
+  // Orders come only from here, so none is planned with a carton that's far too small.
+  proved require are_in_proportion(cartons, customers)
+
   (carton_index, customer_index) = (Index(cartons), Index(customers))
   var orders = Map<Text, Named<Order>>()
   each_row<OrderRow>(text, :by_order, row => {

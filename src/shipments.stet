@@ -2,7 +2,7 @@
 import ./goods { Carton, Pallet }
 import ./lists { Named, Order, OrderLine }
 import ./planner { Count, Misfit, Plan, Wishes }
-import ./plans { Plans, Request }
+import ./plans { Plans, Request, is_plan_for, misfit_of }
 import ./splitting { Batch }
 
 // The numbers of some pallets that follow one another.
@@ -50,7 +50,45 @@ pub fn count_left_off(all: [Shipment]) -> Int {
   }))
 }
 
+spec fn pallets_in(lots: [Lot]) -> Int { lots.sum(lot => lot.numbers.last - lot.numbers.first + 1) }
+spec fn cartons_on(lot: Lot) -> Int { lot.plan.stack.layers.sum(layer => layer.size) }
+
+// The whole quantity is on pallets that were planned for this carton and customer. Or else not even
+// one carton can go on, and it's left off for the true reason.
+spec fn Item.fills(self, line: OrderLine, pallet: Pallet, wishes: Wishes) -> Bool {
+  loaded = @lots.sum(lot => (lot.numbers.last - lot.numbers.first + 1) * cartons_on(lot))
+  @carton == line.carton
+    and @quantity == line.quantity
+    and @misfit == misfit_of(line.carton.item, pallet)
+    and (if @misfit is none { loaded == line.quantity } else { @lots.size == 0 })
+    and every lot in @lots {
+      is_plan_for(lot.plan.value, line.carton.item, pallet)
+        and 1 <= cartons_on(lot) <= (wishes.max_cartons else line.quantity)
+    }
+}
+
+// The numbers go on from `after`, with no gap or repeat.
+spec fn are_numbered(lots: [Lot], after: Int) -> Bool {
+  every at, lot in lots {
+    lot.numbers.first == after + pallets_in(lots[..at]) + 1
+      and lot.numbers.first <= lot.numbers.last
+  }
+}
+
+// It has an item for each line of the order and no other, on pallets that are numbered from 1.
+spec fn Shipment.fills(self, order: Named<Order>, wishes: Wishes) -> Bool {
+  @order == order.name
+    and @customer == order.item.customer
+    and @items.size == order.item.lines.size
+    and every at, item in @items {
+      item.fills(order.item.lines[at], @customer.item, wishes)
+        and are_numbered(item.lots, @items[..at].sum(earlier => pallets_in(earlier.lots)))
+    }
+}
+
 pub fn plan_all(orders: [Named<Order>], wishes: Wishes) -> List<Shipment> {
+  claim result.size == orders.size and every at, order in orders { result[at].fills(order, wishes) }
+
   var ordered = List<(OrderLine, Pallet)>()
   for order in orders {
     for line in order.item.lines { ordered.push((line, order.item.customer.item)) }
@@ -85,9 +123,17 @@ fn portions_of(line: OrderLine, pallet: Pallet, wishes: Wishes, known: Plans) ->
 }
 
 fn ship(order: Named<Order>, wishes: Wishes, known: Plans) -> Shipment {
+  claim result.fills(order, wishes)
+
   customer = order.item.customer
   var items = List<Item>(), used = 0
-  for line in order.item.lines {
+  for done, line in order.item.lines {
+    invariant items.size == done and used == items.sum(item => pallets_in(item.lots))
+    invariant every at, item in items { item.fills(order.item.lines[at], customer.item, wishes) }
+    invariant every at, item in items {
+      are_numbered(item.lots, items[..at].sum(earlier => pallets_in(earlier.lots)))
+    }
+
     item = load(line, customer.item, wishes, known, after: used)
     used += item.pallet_count()
     items.push(item)
@@ -98,12 +144,16 @@ fn ship(order: Named<Order>, wishes: Wishes, known: Plans) -> Shipment {
 
 // Its pallets' numbers go on from `after`.
 fn load(line: OrderLine, pallet: Pallet, wishes: Wishes, known: Plans, after: Int) -> Item {
+  claim result.fills(line, pallet, wishes) and are_numbered(result.lots, after)
+
   portions = portions_of(line, pallet, wishes, known) catch misfit {
     return Item { carton: line.carton, quantity: line.quantity, lots: [], misfit }
   }
 
   var lots = List<Lot>(), used = after
   for portion in portions {
+    invariant used == after + pallets_in(lots) and are_numbered(lots, after)
+
     plan = known.get(portion.request) catch _ { panic("the full stack fits, so a short one does") }
     if plan.stack.count() != portion.batch.cartons {
       panic("a pallet holds exactly the number that's asked for, up to the most that was found")
