@@ -53,14 +53,17 @@ pub fn count_left_off(all: [Shipment]) -> Int {
 spec fn pallets_in(lots: [Lot]) -> Int { lots.sum(lot => lot.numbers.last - lot.numbers.first + 1) }
 spec fn cartons_on(lot: Lot) -> Int { lot.plan.stack.layers.sum(layer => layer.size) }
 
+spec fn cartons_in(lots: [Lot]) -> Int {
+  lots.sum(lot => (lot.numbers.last - lot.numbers.first + 1) * cartons_on(lot))
+}
+
 // The whole quantity is on pallets that were planned for this carton and customer. Or else not even
 // one carton can go on, and it's left off for the true reason.
 spec fn Item.fills(self, line: OrderLine, pallet: Pallet, wishes: Wishes) -> Bool {
-  loaded = @lots.sum(lot => (lot.numbers.last - lot.numbers.first + 1) * cartons_on(lot))
   @carton == line.carton
     and @quantity == line.quantity
     and @misfit == misfit_of(line.carton.item, pallet)
-    and (if @misfit is none { loaded == line.quantity } else { @lots.size == 0 })
+    and (if @misfit is none { cartons_in(@lots) == line.quantity } else { @lots.size == 0 })
     and every lot in @lots {
       is_plan_for(lot.plan.value, line.carton.item, pallet)
         and 1 <= cartons_on(lot) <= (wishes.max_cartons else line.quantity)
@@ -113,6 +116,16 @@ fn full_stack(line: OrderLine, pallet: Pallet, wishes: Wishes) -> Request {
 data Portion { batch: Batch, request: Request }
 
 fn portions_of(line: OrderLine, pallet: Pallet, wishes: Wishes, known: Plans) -> List<Portion> {
+  claim if misfit_of(line.carton.item, pallet) is some(misfit) { fails misfit } else { succeeds }
+  claim if succeeds {
+    result.sum(portion => portion.batch.pallets * portion.batch.cartons) == line.quantity
+      and every portion in result {
+        portion.request.carton == line.carton.item
+          and portion.request.pallet == pallet
+          and portion.batch.cartons <= (wishes.max_cartons else line.quantity)
+      }
+  }
+
   full = full_stack(line, pallet, wishes)
   plan = known.get(full)
   takes = plan.stack.count()
@@ -151,7 +164,14 @@ fn load(line: OrderLine, pallet: Pallet, wishes: Wishes, known: Plans, after: In
   }
 
   var lots = List<Lot>(), used = after
-  for portion in portions {
+  for done, portion in portions {
+    invariant every lot in lots {
+      is_plan_for(lot.plan.value, line.carton.item, pallet)
+        and 1 <= cartons_on(lot) <= (wishes.max_cartons else line.quantity)
+    }
+
+    invariant cartons_in(lots)
+      == portions[..done].sum(part => part.batch.pallets * part.batch.cartons)
     invariant used == after + pallets_in(lots) and are_numbered(lots, after)
 
     plan = known.get(portion.request) catch _ { panic("the full stack fits, so a short one does") }
@@ -159,11 +179,9 @@ fn load(line: OrderLine, pallet: Pallet, wishes: Wishes, known: Plans, after: In
       panic("a pallet holds exactly the number that's asked for, up to the most that was found")
     }
 
-    lots.push(Lot {
-      numbers: Numbers { first: used + 1, last: used + portion.batch.pallets },
-      plan,
-    })
-
+    lot = Lot { numbers: Numbers { first: used + 1, last: used + portion.batch.pallets }, plan }
+    prove cartons_on(lot) == portion.batch.cartons
+    lots.push(lot)
     used += portion.batch.pallets
   }
 
