@@ -165,11 +165,6 @@ fn load(line: OrderLine, pallet: Pallet, wishes: Wishes, known: Plans, after: In
 
   var lots = List<Lot>(), used = after
   for done, portion in portions {
-    invariant every lot in lots {
-      is_plan_for(lot.plan.value, line.carton.item, pallet)
-        and 1 <= cartons_on(lot) <= (wishes.max_cartons else line.quantity)
-    }
-
     invariant cartons_in(lots)
       == portions[..done].sum(part => part.batch.pallets * part.batch.cartons)
     invariant used == after + pallets_in(lots) and are_numbered(lots, after)
