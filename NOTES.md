@@ -1,5 +1,8 @@
 # Notes
 
+## Open question
+What should happen when a row's `per_pallet` is more than its pallet can hold, as with Tinned soup in 60s for Nordmarkt? The ticket says that a full pallet holds `per_pallet`, but that would break rule 15. For now each full pallet holds the most that was found, 48, and "Limited by" names what really stopped it, to keep rule 12. Everything ships and the run exits with 0, so only the table shows that the customer won't get 60s. Should it be a mistake in the list instead?
+
 ## Rules that must always hold
 1. No two cartons overlap.
 2. No carton sticks out past the allowed overhang, and no pallet is taller or heavier than its customer allows.
@@ -17,6 +20,8 @@
 14. Every carton that's ordered is on exactly one pallet of its order, or is reported as left off, and no pallet has one that wasn't ordered.
 15. Every pallet of an order keeps all of the rules above.
 16. The tables, labels, packing lists, sheets and placement lists agree, and each order's pallet numbers have no gap or repeat.
+17. No pallet holds more cartons than its row's `per_pallet`.
+18. A row without a `per_pallet` gets the same stacks whatever the other rows say.
 
 ## Other rules
 - Interlocking may cost 20% of a full pallet by default. An interlocked stack is chosen if it holds at least 80% of what the fullest stack does, and `--interlock-cost` changes that. Otherwise the fullest stack is used, and its sheet says that it isn't interlocked.
@@ -37,7 +42,7 @@
 - In placements.csv, `support_percent` is rounded down and `load_kg` is rounded up.
 - Lengths go up to 100,000 mm and weights up to 100,000 kg, which keeps the arithmetic in range. The number of layers has no limit.
 - A carton is a mistake if any customer's deck, without overhang, has more than 2,000 times the area of its base, even if it's too tall or too heavy, and with any options. That's checked once both lists have been read without another mistake, and before any planning. The message gives the first such carton's line, and its first such customer.
-- Every column has to be there, even `max_cargo_kg`, so that a misspelled heading can't lift a limit. Only other columns may share a heading. A row is skipped only if every cell is blank. The first mistake in a list stops the run, and nothing is written.
+- Every column has to be there, even `max_cargo_kg`, so that a misspelled heading can't lift a limit. The one exception is `per_pallet`, so a heading such as `per pallet` is ignored like any other column. Only other columns may share a heading. A row is skipped only if every cell is blank. The first mistake in a list stops the run, and nothing is written.
 - A list may be separated by commas, tabs or semicolons. With semicolons, decimals take a comma.
 - In a folder's name, a character that file systems refuse becomes `_`, as does a `=`, `@`, `+`, `-` or `'` straight after a comma or a semicolon. The name is cut at 255 bytes. Two names in a list may not differ only in those characters, in case or after the cut.
 - In cartons-per-pallet.csv and pallets.csv, a `'` goes before any part of a name that a spreadsheet would run or change, as in `'007`.
@@ -45,6 +50,8 @@
 - The list of orders is read after every check of the other two, so a carton that's too small stops the run even if nobody orders it.
 - An order's name follows the rules for other names, except that the very same name may repeat. So `A-17` and `a-17` in one list are a mistake, and not one order.
 - The limit of 100000 is on each row's quantity. Rows that are added together may come to more.
-- A pallet of an order that holds M gets the full stack, so it's never limited by "requested count", even if `--max-cartons` or the quantity is M too.
+- A pallet of an order that holds M gets the full stack, so it's never limited by "requested count", even if `--max-cartons`, `per_pallet` or the quantity is M too.
+- A `per_pallet` above `most_found` is still met if `--max-cartons` gets that number with `--interlock-cost 0`, as it sometimes does for small, weak cartons.
+- Rows that are added together have to agree on `per_pallet` even if `--max-cartons` is below both numbers, or the carton is left off.
 - "Left off" counts cartons, and not rows. They have no row in pallets.csv. An order with nothing on a pallet still gets its packing list.
 - A label's height includes the pallet. The weights on labels and packing lists don't.
