@@ -10,7 +10,7 @@ pub data Named<T> { name: Text, folder: Text, line: Int, item: T }
 
 // An order has one line for each of its cartons.
 pub data Order { customer: Named<Pallet>, lines: List<OrderLine> }
-pub data OrderLine { carton: Named<Carton>, quantity: Count }
+pub data OrderLine { carton: Named<Carton>, quantity: Count, per_pallet: Count? = none }
 
 pub data Mistake { line: Int, message: Text }
 
@@ -40,7 +40,7 @@ data CustomerRow {
   max_cargo_kg: WeightCell?,
 }
 
-data OrderRow { customer: Text, carton: Text, quantity: QuantityCell }
+data OrderRow { customer: Text, carton: Text, quantity: QuantityCell, per_pallet: QuantityCell? }
 
 CartonRow is csv.Csv
 CustomerRow is csv.Csv
@@ -106,17 +106,28 @@ pub fn read_orders(
       }
     }
 
-    order.item.add(carton, row.item.quantity)
+    order.item.add(
+      OrderLine { carton, quantity: row.item.quantity, per_pallet: row.item.per_pallet },
+      row.line,
+    )
   })
 
   orders.values()
 }
 
-fn Order.add(edit self, carton: Named<Carton>, quantity: Count) {
-  if @lines.find_where(line => line.carton == carton) is some(at) {
-    @lines[at].quantity += quantity
+fn Order.add(edit self, take row: OrderLine, line_number: Int) {
+  if edit @lines.first_where(line => line.carton == row.carton) is some(earlier) {
+    if row.per_pallet != earlier.per_pallet {
+      expected = if earlier.per_pallet is some(count) { "{count}" } else { "blank" }
+      fail Mistake {
+        line: line_number,
+        message: "per_pallet: must be {expected}, as on this order's first row of {row.carton.name}",
+      }
+    }
+
+    earlier.quantity += row.quantity
   } else {
-    @lines.push(OrderLine { carton, quantity })
+    @lines.push(row)
   }
 }
 
@@ -196,9 +207,10 @@ fn read_rows<Row: csv.Csv + Owned>(text: Str, naming: Naming, visit: fn(Named<Ro
   wanted = csv.column_names<Row>() + ["{column}"]
   separator = separator_of(text, wanted)
 
-  // A spreadsheet separates cells by semicolons where numbers have a decimal comma.
   options = csv.RecordOptions {
+    allow_missing: ["per_pallet"],
     trim_cells: true,
+    // A spreadsheet separates cells by semicolons where numbers have a decimal comma.
     decimal_mark: if separator == ';' { :comma } else { :point },
   }
 

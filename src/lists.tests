@@ -156,12 +156,17 @@ fn orders_in(text: Str, names: [Text] = ["Box", "Café", "a/b"]) -> List<Named<O
   )
 }
 
-// Each order as "A for Ann: 5 Box, 2 Café", or else the mistake.
+fn described_line(line: OrderLine) -> Text {
+  size = if line.per_pallet is some(count) { " in {count}s" } else { "" }
+  "{line.quantity} {line.carton.name}{size}"
+}
+
+// Each order as "A for Ann: 5 Box, 20 Café in 8s", or else the mistake.
 fn described_orders(text: Str) -> Text {
   orders = orders_in(text) catch e { return "{e.line}: {e.message}" }
   orders
     .map(order => {
-      lines = order.item.lines.map(line => "{line.quantity} {line.carton.name}").join(", ")
+      lines = order.item.lines.map(line => described_line(line)).join(", ")
       "{order.name} for {order.item.customer.name}: {lines}"
     })
     .join("; ")
@@ -239,4 +244,40 @@ test "every order has the sum of its rows for each carton, and nothing else" (
     total = rows.filter(row => row.0 == order and row.1 == carton).sum(row => row.2)
     expect found.has(("{order}", names[carton], total))
   }
+}
+
+fn described_per_pallet(rows: Str) -> Text {
+  described_orders("order,customer,carton,quantity,per_pallet\n" + rows)
+}
+
+test "per_pallet is blank, or a whole number from 1 to 100000" {
+  count = each(1, 100_000)
+  expect described_per_pallet("A,Ann,Box,5,{count}") == "A for Ann: 5 Box in {count}s"
+  expect described_per_pallet("A,Ann,Box,5,{each("", " ")}") == "A for Ann: 5 Box"
+  expect described_per_pallet("A,Ann,Box,5,{each(-1, 0, 100_001)}")
+    == "2: per_pallet: must be from 1 to 100000"
+  expect described_per_pallet("A,Ann,Box,5,{each("1.5", "many", "-")}")
+    == "2: per_pallet: must be a whole number"
+}
+
+test "per_pallet is found like any other column, and only in the list of orders" {
+  expect described_orders(" Per_Pallet ;order;x;customer;x;carton;quantity\n 4 ;A;;Ann;;Box;9")
+    == "A for Ann: 9 Box in 4s"
+  expect described_orders("order,customer,carton,quantity,per_pallet,PER_PALLET\nA,Ann,Box,9,4,5")
+    .starts_with("1: ")
+  expect read_cartons("per_pallet,{carton_header}many,Box,400,300,250,10,100").size == 1
+}
+
+test "rows that are added together keep their per_pallet, and other rows may differ" {
+  expect described_per_pallet(
+    "A,Ann,Box,1,40\nA,Ann,Café,2,8\nB,Ann,Box,4,\nC,Ann,Box,8,32\nA,Ann,BOX,16,040\nB,Ann,Box,32,"
+  ) == "A for Ann: 17 Box in 40s, 2 Café in 8s; B for Ann: 36 Box; C for Ann: 8 Box in 32s"
+}
+
+test "the first row whose per_pallet differs is a mistake, even if one of the two is blank" {
+  expect described_per_pallet(
+    "A,Ann,Box,1,40\nA,Ann,Box,1,40\nA,Ann,box,1,{each("32", "")}\nA,Ann,Box,1,0"
+  ) == "4: per_pallet: must be 40, as on this order's first row of Box"
+  expect described_per_pallet("A,Ann,Box,1,\nA,Ann,Box,1,40")
+    == "3: per_pallet: must be blank, as on this order's first row of Box"
 }

@@ -585,8 +585,8 @@ test "a carton that can't go on its pallet is left off" with scenarios {
 }
 
 // The run stops with this message, and prints and writes nothing else.
-fn expect_order_mistake(rows: Str, message: Str) {
-  with_orders(order_header + rows, () => {
+fn expect_order_mistake(rows: Str, message: Str, header: Str = order_header) {
+  with_orders(header + rows, () => {
     expect run_command(ship)
       == CommandResult { exit_code: 1, stderr: "pallet-sheets: orders.csv: {message}\n" }
     expect read_file("out/pallets.csv") is none
@@ -711,4 +711,26 @@ test "whatever fails, the folder holds the old orders or the new ones" with scen
     expect run_command(ship).exit_code == 0
     check_all_or_nothing("{ship} --max-cartons 1")
   })
+}
+
+const per_pallet_header = "order,customer,carton,quantity,per_pallet\n"
+
+test "a per_pallet that's out of range, or unlike an earlier row's, is a mistake" with scenarios {
+  expect_order_mistake(
+    "B-10,Nordmarkt,Tinned soup,80,0\n",
+    "line 2: per_pallet: must be from 1 to 100000",
+    per_pallet_header,
+  )
+
+  expect_order_mistake(
+    "B-9,Nordmarkt,Tinned soup,80,40\nB-9,Nordmarkt,Cereal,16,8\nB-9,Nordmarkt,Tinned soup,32,32\n",
+    "line 4: per_pallet: must be 40, as on this order's first row of Tinned soup",
+    per_pallet_header,
+  )
+
+  expect_order_mistake(
+    "B-9,Nordmarkt,Tinned soup,80,\nB-9,Nordmarkt,Tinned soup,40,40\n",
+    "line 3: per_pallet: must be blank, as on this order's first row of Tinned soup",
+    per_pallet_header,
+  )
 }
