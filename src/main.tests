@@ -39,6 +39,7 @@ test "prints the cartons per pallet" with scenarios {
 
 const cereal = "Cereal,590,390,310,4.2,14\n"
 const lamp = "Floor lamp,1250,260,240,6,40\n"
+const oil = "Olive oil,330,215,290,11.2,90\n"
 const soup = "Tinned soup,400,300,220,12.5,140\n"
 const towels = "Towels,565,380,390,15,225\n"
 const nordmarkt = "Nordmarkt,1200,800,144,1600,0,80,\n"
@@ -434,7 +435,7 @@ const ship = "cartons.csv customers.csv out --orders orders.csv"
 
 fn with_orders(orders: Str, scene: fn()) {
   with_tool(() => {
-    write_file("cartons.csv", carton_header + soup + cereal + lamp)
+    write_file("cartons.csv", carton_header + soup + cereal + lamp + oil)
     write_file("customers.csv", customer_header + nordmarkt + harbor)
     write_file("orders.csv", orders)
     scene()
@@ -733,4 +734,128 @@ test "a per_pallet that's out of range, or unlike an earlier row's, is a mistake
     "line 3: per_pallet: must be blank, as on this order's first row of Tinned soup",
     per_pallet_header,
   )
+}
+
+test "a row's per_pallet fills its pallets, beside a row that has none" with scenarios {
+  orders = """
+    order,customer,carton,quantity,per_pallet
+    B-1,Nordmarkt,Tinned soup,200,40
+    B-1,Nordmarkt,Cereal,32,
+    B-1,Nordmarkt,Olive oil,100,36
+
+    """
+  table = """
+    Order  Pallets  Customer   Carton       Cartons  Layers       Pattern              Seams            Limited by
+    B-1    1-5      Nordmarkt  Tinned soup       40  5 x 8/7 + 2  rows / split blocks  interlocked      requested count
+    B-1    6-7      Nordmarkt  Cereal            16  4 x 4        rows                 not interlocked  height
+    B-1    8-9      Nordmarkt  Olive oil         36  3 x 12       pinwheel             interlocked      requested count
+    B-1    10       Nordmarkt  Olive oil         28  2 x 12 + 4   pinwheel             interlocked      requested count
+    Pallets: 10. Cartons: 332. Left off: 0.
+
+    """
+  with_orders(orders, () => { expect run_command(ship) == CommandResult { stdout: table } })
+}
+
+test "a remainder joins no pallet of a row that has a per_pallet" with scenarios {
+  orders = """
+    order,customer,carton,quantity,per_pallet
+    B-2,Nordmarkt,Tinned soup,93,45
+    B-3,Nordmarkt,Tinned soup,93,
+
+    """
+  table = """
+    Order  Pallets  Customer   Carton       Cartons  Layers   Pattern              Seams            Limited by
+    B-2    1-2      Nordmarkt  Tinned soup       45  6 x 8/7  rows / split blocks  interlocked      height
+    B-2    3        Nordmarkt  Tinned soup        3  1 x 3    rows                 single layer     requested count
+    B-3    1        Nordmarkt  Tinned soup       45  6 x 8/7  rows / split blocks  interlocked      height
+    B-3    2        Nordmarkt  Tinned soup       48  6 x 8    rows                 not interlocked  requested count
+    Pallets: 5. Cartons: 186. Left off: 0.
+
+    """
+  with_orders(orders, () => { expect run_command(ship) == CommandResult { stdout: table } })
+}
+
+test "per_pallet gives up crossed seams, but a remainder of M keeps them" with scenarios {
+  orders = """
+    order,customer,carton,quantity,per_pallet
+    B-4,Nordmarkt,Tinned soup,100,48
+    B-5,Nordmarkt,Tinned soup,93,48
+
+    """
+  table = """
+    Order  Pallets  Customer   Carton       Cartons  Layers   Pattern              Seams            Limited by
+    B-4    1-2      Nordmarkt  Tinned soup       48  6 x 8    rows                 not interlocked  requested count
+    B-4    3        Nordmarkt  Tinned soup        4  1 x 4    rows                 single layer     requested count
+    B-5    1        Nordmarkt  Tinned soup       48  6 x 8    rows                 not interlocked  requested count
+    B-5    2        Nordmarkt  Tinned soup       45  6 x 8/7  rows / split blocks  interlocked      height
+    Pallets: 5. Cartons: 193. Left off: 0.
+
+    """
+  with_orders(orders, () => { expect run_command(ship) == CommandResult { stdout: table } })
+}
+
+test "rows with the same per_pallet are added together" with scenarios {
+  orders = """
+    order,customer,carton,quantity,per_pallet
+    B-6,Harbor Foods,Tinned soup,70,50
+    B-7,Harbor Foods,Tinned soup,10,40
+    B-6,Harbor Foods,Cereal,3,1
+    B-6,Harbor Foods,tinned SOUP,31,50
+
+    """
+  table = """
+    Order  Pallets  Customer      Carton       Cartons  Layers  Pattern       Seams         Limited by
+    B-6    1-2      Harbor Foods  Tinned soup       50  5 x 10  split blocks  interlocked   requested count
+    B-6    3        Harbor Foods  Tinned soup        1  1 x 1   split blocks  single layer  requested count
+    B-6    4-6      Harbor Foods  Cereal             1  1 x 1   split blocks  single layer  requested count
+    B-7    1        Harbor Foods  Tinned soup       10  1 x 10  split blocks  single layer  requested count
+    Pallets: 7. Cartons: 114. Left off: 0.
+
+    """
+  with_orders(orders, () => { expect run_command(ship) == CommandResult { stdout: table } })
+}
+
+test "--max-cartons is used where it's less than per_pallet" with scenarios {
+  orders = """
+    order,customer,carton,quantity,per_pallet
+    B-8,Nordmarkt,Tinned soup,50,32
+    B-8,Nordmarkt,Olive oil,50,12
+
+    """
+  table = """
+    Order  Pallets  Customer   Carton       Cartons  Layers       Pattern              Seams         Limited by
+    B-8    1-2      Nordmarkt  Tinned soup       24  3 x 8/7 + 1  rows / split blocks  interlocked   requested count
+    B-8    3        Nordmarkt  Tinned soup        2  1 x 2        rows                 single layer  requested count
+    B-8    4-7      Nordmarkt  Olive oil         12  1 x 12       pinwheel             single layer  requested count
+    B-8    8        Nordmarkt  Olive oil          2  1 x 2        pinwheel             single layer  requested count
+    Pallets: 8. Cartons: 100. Left off: 0.
+
+    """
+  with_orders(orders, () => {
+    expect run_command("{ship} --max-cartons 24") == CommandResult { stdout: table }
+  })
+}
+
+test "a per_pallet that's too many gets the most that fit, and the true limit" with scenarios {
+  orders = """
+    order,customer,carton,quantity,per_pallet
+    C-1,Nordmarkt,Tinned soup,100,49
+    C-1,Nordmarkt,Cereal,33,100000
+    C-2,Nordmarkt,Tinned soup,48,60
+    C-3,Harbor Foods,Tinned soup,60,60
+
+    """
+  table = """
+    Order  Pallets  Customer      Carton       Cartons  Layers      Pattern       Seams            Limited by
+    C-1    1-2      Nordmarkt     Tinned soup       48  6 x 8       rows          not interlocked  height
+    C-1    3        Nordmarkt     Tinned soup        4  1 x 4       rows          single layer     requested count
+    C-1    4-5      Nordmarkt     Cereal            16  4 x 4       rows          not interlocked  height
+    C-1    6        Nordmarkt     Cereal             1  1 x 1       rows          single layer     requested count
+    C-2    1        Nordmarkt     Tinned soup       48  6 x 8       rows          not interlocked  requested count
+    C-3    1        Harbor Foods  Tinned soup       56  5 x 10 + 6  split blocks  interlocked      weight
+    C-3    2        Harbor Foods  Tinned soup        4  1 x 4       split blocks  single layer     requested count
+    Pallets: 9. Cartons: 241. Left off: 0.
+
+    """
+  with_orders(orders, () => { expect run_command(ship) == CommandResult { stdout: table } })
 }

@@ -97,9 +97,11 @@ pub fn plan_all(orders: [Named<Order>], wishes: Wishes) -> List<Shipment> {
     for line in order.item.lines { ordered.push((line, order.item.customer.item)) }
   }
 
-  // The full stacks decide how the orders are split, and so which other stacks are needed.
+  // The full stacks, and those that rows ask for, decide how the orders are split, and so which
+  // other stacks are needed.
   var known = Plans()
   known.prepare(ordered.map(((line, pallet)) => full_stack(line, pallet, wishes)))
+  known.prepare(ordered.filter_map(((line, pallet)) => asked_stack(line, pallet, wishes)))
   known.prepare(ordered.flat_map(((line, pallet)) => {
     portions = portions_of(line, pallet, wishes, known) catch _ { return [] }
     portions.map(portion => portion.request)
@@ -110,6 +112,21 @@ pub fn plan_all(orders: [Named<Order>], wishes: Wishes) -> List<Shipment> {
 
 fn full_stack(line: OrderLine, pallet: Pallet, wishes: Wishes) -> Request {
   Request { carton: line.carton.item, pallet, wishes: Wishes { ..wishes, max_cartons: none } }
+}
+
+fn stack_of_up_to(cartons: Count, line: OrderLine, pallet: Pallet) -> Request {
+  Request {
+    carton: line.carton.item,
+    pallet,
+    wishes: Wishes { interlock_cost: 0, max_cartons: cartons },
+  }
+}
+
+// The stack for a row's `per_pallet`. If the pallet can't hold that many, it's the fullest that's
+// found, and names the limit that stopped it.
+fn asked_stack(line: OrderLine, pallet: Pallet, wishes: Wishes) -> Request? {
+  cartons = min(try line.per_pallet, line.quantity)
+  stack_of_up_to(min(cartons, wishes.max_cartons else cartons), line, pallet)
 }
 
 // A batch of pallets, and the stack that goes on each.
@@ -129,9 +146,23 @@ fn portions_of(line: OrderLine, pallet: Pallet, wishes: Wishes, known: Plans) ->
   full = full_stack(line, pallet, wishes)
   plan = known.get(full)
   takes = plan.stack.count()
-  splitting.split(line.quantity, takes, plan.fullest_count, wishes.max_cartons).map(batch => {
-    exact = Request { ..full, wishes: Wishes { interlock_cost: 0, max_cartons: batch.cartons } }
-    Portion { batch, request: if batch.cartons == takes { full } else { exact } }
+  var usual = full, size = takes, most = plan.fullest_count
+  if asked_stack(line, pallet, wishes) is some(asked) {
+    usual = asked
+    size = known.get(asked).stack.count()
+    most = size  // This leaves no room for a remainder to join.
+  }
+
+  splitting.split(line.quantity, size, most, wishes.max_cartons).map(batch => {
+    request = if batch.cartons == takes {
+      full
+    } else if batch.cartons == size {
+      usual
+    } else {
+      stack_of_up_to(batch.cartons, line, pallet)
+    }
+
+    Portion { batch, request }
   })
 }
 

@@ -5,10 +5,18 @@ const strict = Pallet { ..euro, min_support: 80 }
 
 const mast = Carton { ..box, height: 3000 }
 
-fn order_of(lines: [(Carton, Count)], pallet: Pallet = strict) -> Named<Order> {
+fn order_of(
+  lines: [(Carton, Count)],
+  pallet: Pallet = strict,
+  per_pallet: Count? = none,
+) -> Named<Order> {
   named("A", Order {
     customer: named("Ann", pallet),
-    lines: lines.map(((carton, quantity)) => OrderLine { carton: named("Box", carton), quantity }),
+    lines: lines.map(((carton, quantity)) => OrderLine {
+      carton: named("Box", carton),
+      quantity,
+      per_pallet,
+    }),
   })
 }
 
@@ -47,6 +55,35 @@ test "a pallet of what it takes gets the full stack, and any other gives up noth
   }
 }
 
+test "a carton that can't go on is left off, whatever its per_pallet" {
+  all = plan_all([order_of([(mast, 7), (box, 7)], per_pallet: 5)], Wishes {})
+  expect described(all[0]) == "1: 5, 2: 2" and count_left_off(all) == 7
+}
+
+test "a per_pallet above the most found is met, if asking for it finds a stack" {
+  weak = Carton { length: 156, width: 110, height: 200, weight: 1000, max_load: 939 }
+  pallet = Pallet { ..euro, width: 1000, overhang: 10, min_support: 60 }
+  expect planner.plan(weak, pallet).fullest_count == 71
+
+  rest = each(1, 71, 72, 79)
+  all = plan_all([order_of([(weak, 160 + rest)], pallet, per_pallet: 80)], Wishes {})
+  expect described(all[0]) == "1-2: 80, 3: {rest}"
+}
+
+test "a row without a per_pallet gets the same stacks, whatever the others say" {
+  wishes = Wishes { max_cartons: each(none, 31) }
+  plain = order_of([(box, each(62, 70))])
+  other = order_of([(box, 70)], per_pallet: each(10, 30, 32, 33))
+  alone = plan_all([plain], wishes)[0].items[0].lots
+  for lots in [
+    plan_all([plain, other], wishes)[0].items[0].lots,
+    plan_all([other, plain], wishes)[1].items[0].lots,
+  ] {
+    expect lots.map(lot => (lot.numbers, lot.plan.stack.layers, lot.plan.limit))
+      == alone.map(lot => (lot.numbers, lot.plan.stack.layers, lot.plan.limit))
+  }
+}
+
 type Side = Int where 250 <= it <= 900
 type Quantity = Int where 1 <= it <= 100
 type Rating = Int where 0 <= it <= 40_000
@@ -61,4 +98,23 @@ test "any carton's whole quantity is shipped or left off" (
   all = plan_all([order_of([(Carton { ..box, length, width, max_load }, quantity)])], wishes)
   expect all[0].carton_count() + count_left_off(all) == quantity
   expect (count_left_off(all) > 0) == (min(length, width) > 800)
+}
+
+test "any carton goes in its per_pallet, or as near to that as fits, and then the remainder" (
+  length: Side,
+  width: Side,
+  max_load: Rating,
+  quantity: Quantity,
+  per_pallet: Quantity,
+  wishes: Wishes,
+) {
+  carton = Carton { ..box, length, width, max_load }
+  fits = planner.plan(carton, strict).fullest_count catch :too_large { return }
+  size = min(min(per_pallet, fits), wishes.max_cartons else fits)
+  var expected = List<Int>.filled(quantity / size, size)
+  if quantity % size > 0 { expected.push(quantity % size) }
+
+  lots = plan_all([order_of([(carton, quantity)], per_pallet: per_pallet)], wishes)[0].items[0].lots
+  expect lots.flat_map(lot => List<Int>.filled(lot.numbers.count(), lot.plan.stack.count()))
+    == expected
 }
