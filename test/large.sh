@@ -46,3 +46,9 @@ for n in $(seq 1000); do
 done
 "$PROGRAM" cartons.csv customers.csv out --orders orders.csv > table
 tail -n 1 table | grep 'Cartons: 500500. Left off: 0.'
+
+# The largest quantity again, with the smallest and the largest per_pallet.
+printf 'order,customer,carton,quantity,per_pallet\nA,shop 1,box 1,100000,1\nB,shop 1,box 1,100000,100000\n' > orders.csv
+"$PROGRAM" cartons.csv customers.csv out --orders orders.csv > table
+test "$(grep -c '^A,' out/pallets.csv)" -eq 100000
+tail -n 1 table | grep 'Cartons: 200000. Left off: 0.'

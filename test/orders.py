@@ -13,7 +13,7 @@ from fractions import Fraction
 
 from audit import cartons, check_row, customers, kilograms, misfit, write_list
 
-OrderRow = namedtuple("OrderRow", "order customer carton quantity")
+OrderRow = namedtuple("OrderRow", "order customer carton quantity per_pallet", defaults=[None])
 
 
 def read(path):
@@ -52,6 +52,20 @@ def stacks_for(carton, customer, quantity, cost, cap):
     return stacks
 
 
+def stacks_per_pallet(carton, customer, quantity, cost, cap, per_pallet):
+    """The same for a row with a per_pallet, which may be more than fits."""
+    whole = lone_stack(carton, customer, cost)
+    takes, most = int(whole[0]["cartons_per_pallet"]), int(whole[0]["most_found"])
+    asked = min(per_pallet, cap or per_pallet, quantity)
+    size = int(lone_stack(carton, customer, 0, asked)[0]["cartons_per_pallet"])
+    assert min(asked, most) <= size <= asked
+    counts = [min(size, quantity - done) for done in range(0, quantity, size)]
+    return [
+        whole if count == takes else lone_stack(carton, customer, 0, asked if count == size else count)
+        for count in counts
+    ]
+
+
 def span(numbers):
     return f"{numbers[0]}-{numbers[-1]}" if numbers[1:] else str(numbers[0])
 
@@ -61,10 +75,12 @@ def words(page):
     return [html.unescape(text) for text in re.split("<[^>]*>", page.split("</style>")[-1]) if text.strip()]
 
 
-def check_order(name, customer, quantities, cost, cap):
+def check_order(name, customer, quantities, per_pallet, cost, cap):
     """Checks an order's folder, and returns the rows that it needs in the two tables."""
     stacks = {
-        carton: [] if misfit(carton, customer) else stacks_for(carton, customer, quantity, cost, cap)
+        carton: [] if misfit(carton, customer)
+        else stacks_per_pallet(carton, customer, quantity, cost, cap, per_pallet[carton]) if per_pallet[carton]
+        else stacks_for(carton, customer, quantity, cost, cap)
         for carton, quantity in quantities.items()
     }
     total = sum(map(len, stacks.values()))
@@ -126,7 +142,8 @@ def audit_orders(rows, cost, cap=None):
         quantities[row.carton] = quantities.get(row.carton, 0) + row.quantity
     for (name, customer), quantities in orders.items():
         print(name, customer, quantities, *options)
-        more_printed, more_listed = check_order(name, customer, quantities, cost, cap)
+        per_pallet = {row.carton: row.per_pallet for row in rows if row.order == name}
+        more_printed, more_listed = check_order(name, customer, quantities, per_pallet, cost, cap)
         printed += more_printed
         listed += more_listed
 
@@ -157,6 +174,17 @@ for customer in customers:
         if takes < most:
             rows += [OrderRow(f"{customer.name} edge {more}", customer, carton, takes + most + more) for more in (0, 1)]
 assert any("edge" in row.order for row in rows)
+
+# Half of those rows are ordered again, mostly with a per_pallet. The edges get one on each side of
+# the most that fits, and one of M.
+for row in rows[::2]:
+    per_pallet = random.Random(row.order + row.carton.name).choice([None, 1, 7, 24, 30, 100000])
+    rows.append(row._replace(order=f"{row.order} booked", per_pallet=per_pallet))
+for row in [row for row in rows if row.order.endswith("edge 1")]:
+    whole, _ = lone_stack(row.carton, row.customer, 20)
+    takes, most = int(whole["cartons_per_pallet"]), int(whole["most_found"])
+    for at, per_pallet in enumerate([takes, most, most + 1]):
+        rows.append(row._replace(order=f"{row.order} booked {at}", per_pallet=per_pallet))
 rng.shuffle(rows)
 for cost, cap in [(20, None), (20, 24), (100, 40)]:
     audit_orders(rows, cost, cap)
