@@ -29,10 +29,19 @@ pub spec fn is_plan_for(plan: Plan, carton: Carton, pallet: Pallet) -> Bool {
   plan.stack.carton == carton and plan.stack.pallet == pallet
 }
 
+spec fn is_within_count(plan: Plan, wishes: Wishes) -> Bool {
+  if wishes.max_cartons is some(most) {
+    plan.stack.layers.sum(layer => layer.size) <= most
+  } else {
+    true
+  }
+}
+
 spec fn is_answer_to(request: Request, answer: Answer) -> Bool {
   match answer {
     :planned(plan) => misfit_of(request.carton, request.pallet) is none
       and is_plan_for(plan.value, request.carton, request.pallet)
+      and is_within_count(plan.value, request.wishes)
     :misfit(misfit) => misfit_of(request.carton, request.pallet) == misfit
   }
 }
@@ -61,7 +70,9 @@ pub fn Plans.get(self, request: Request) -> Frozen<Plan> {
   claim if misfit_of(request.carton, request.pallet) is some(misfit) {
     fails misfit
   } else {
-    succeeds and is_plan_for(result.value, request.carton, request.pallet)
+    succeeds
+      and is_plan_for(result.value, request.carton, request.pallet)
+      and is_within_count(result.value, request.wishes)
   }
 
   match @answers.get(request) else panic("the request wasn't prepared") {

@@ -68,6 +68,18 @@ spec fn Item.fills(self, line: OrderLine, pallet: Pallet, wishes: Wishes) -> Boo
       is_plan_for(lot.plan.value, line.carton.item, pallet)
         and 1 <= cartons_on(lot) <= (wishes.max_cartons else line.quantity)
     }
+    and (if line.per_pallet is some(most) { are_booked_in(@lots, most) } else { true })
+}
+
+// No pallet holds more than `per_pallet`. They all hold the same, but for a last one with fewer.
+spec fn are_booked_in(lots: [Lot], per_pallet: Int) -> Bool {
+  (every lot in lots { cartons_on(lot) <= per_pallet })
+    and lots.size <= 2
+    and (if lots.size == 2 {
+      cartons_on(lots[1]) < cartons_on(lots[0]) and lots[1].numbers.first == lots[1].numbers.last
+    } else {
+      true
+    })
 }
 
 // The numbers go on from `after`, with no gap or repeat.
@@ -143,6 +155,14 @@ fn portions_of(line: OrderLine, pallet: Pallet, wishes: Wishes, known: Plans) ->
       }
   }
 
+  claim if succeeds and line.per_pallet is some(per_pallet) {
+    (every portion in result { portion.batch.cartons <= per_pallet })
+      and result.size <= 2
+      and (if result.size == 2 {
+        result[1].batch.cartons < result[0].batch.cartons and result[1].batch.pallets == 1
+      })
+  }
+
   full = full_stack(line, pallet, wishes)
   plan = known.get(full)
   takes = plan.stack.count()
@@ -199,6 +219,10 @@ fn load(line: OrderLine, pallet: Pallet, wishes: Wishes, known: Plans, after: In
     invariant cartons_in(lots)
       == portions[..done].sum(part => part.batch.pallets * part.batch.cartons)
     invariant used == after + pallets_in(lots) and are_numbered(lots, after)
+    invariant lots.size == done and every at, lot in lots {
+      cartons_on(lot) == portions[at].batch.cartons
+        and lot.numbers.count() == portions[at].batch.pallets
+    }
 
     plan = known.get(portion.request) catch _ { panic("the full stack fits, so a short one does") }
     if plan.stack.count() != portion.batch.cartons {
