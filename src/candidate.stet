@@ -187,6 +187,7 @@ pub fn stack_up(room: Room, take patterns: [Pattern; 2]) -> Candidate {
 
   prove room.allows(pairing.cartons_in(complete)) by {
     if room.cartons() is some(limit) {
+      // The layers that the limit fills are within it, so any fewer are too.
       more_layers_hold_more(pairing, most, pairing.layers_filled_by(limit))
     }
   }
@@ -238,6 +239,8 @@ pub fn Candidate.topped_up(self, room: Room) -> Candidate {
 
   level = @top_level + 1
   proof every_place_is_taken(@pairing, @top_level, @top)
+
+  // The layer that's now complete adds just its own cartons to the count.
   proof more_layers_hold_more(@pairing, @top_level, level)
   prove @pairing.supports_all(level, room.pallet)
   wanted = cartons_wanted(room, @pairing, level)

@@ -284,6 +284,8 @@ fn offer_rows(edit list: Shortlist, room: Extent, base: Extent) {
 
   block = fill(room, base)
   layout = Layout { family: :rows, size: block.span, blocks: [block] }
+
+  // Plain rows can go on the deck whenever their base suits the room.
   prove if base.suits(room, list.pallet) { layout.stands(list.carton, list.pallet) }
 
   list.offer(layout)
