@@ -859,3 +859,35 @@ test "a per_pallet that's too many gets the most that fit, and the true limit" w
     """
   with_orders(orders, () => { expect run_command(ship) == CommandResult { stdout: table } })
 }
+
+// Every file that the last run wrote, with its text.
+fn output_files() -> List<(Text, Text?)> {
+  manifest = read_file("out/.written-files") else return []
+  manifest.lines().map(name => ("{name}", read_file("out/{name}")))
+}
+
+// Runs a command that has to be refused, and returns its message. It's tried with no output folder,
+// and then with that of an earlier run.
+fn refusal_of(command: Str, exit_code: u8) -> Text {
+  answer = run_command(command)
+  expect answer.exit_code == exit_code and answer.stdout == "" and output_files().is_empty()
+
+  expect run_command("cartons.csv customers.csv out --max-cartons 1").exit_code == 0
+  earlier = output_files()
+  expect run_command(command) == answer and output_files() == earlier
+  answer.stderr
+}
+
+test "an option that's given twice is wrong, even with the same value" with scenarios {
+  (option, first, second) = each(
+    ("--orders", "orders.csv", "more.csv"),
+    ("--max-cartons", "12", "16"),
+    ("--interlock-cost", "0", "20"),
+  )
+  again = each("{option} {second}", "{option}={first}")
+  with_orders(order_header + "C-1,Nordmarkt,Cereal,16\n", () => {
+    write_file("more.csv", order_header + "C-2,Nordmarkt,Cereal,16\n")
+    expect refusal_of("{option} {first} cartons.csv customers.csv out {again}", 2)
+      .contains("{option} was given twice")
+  })
+}
