@@ -22,6 +22,7 @@ What should happen when a row's `per_pallet` is more than its pallet can hold, a
 16. The tables, labels, packing lists, sheets and placement lists agree, and each order's pallet numbers have no gap or repeat.
 17. No pallet holds more cartons than its row's `per_pallet`.
 18. A row without a `per_pallet` gets the same stacks whatever the other rows say.
+19. A run that's refused prints no table, and leaves the output folder as it was.
 
 ## Other rules
 - Interlocking may cost 20% of a full pallet by default. An interlocked stack is chosen if it holds at least 80% of what the fullest stack does, and `--interlock-cost` changes that. Otherwise the fullest stack is used, and its sheet says that it isn't interlocked.

@@ -82,7 +82,10 @@ fn report_error(exit_code: u8, message: Str) -> u8 {
 }
 
 fn main() -> u8 {
-  options = cli.read<Options>("pallet-sheets") catch e { return cli.report(e) }
+  options = cli.read<Options>("pallet-sheets", reject_repeats: true) catch e {
+    return cli.report(e)
+  }
+
   run(options) catch failure {
     return match failure {
       :bad_list(message) => report_error(1, message)
