@@ -836,30 +836,6 @@ test "--max-cartons is used where it's less than per_pallet" with scenarios {
   })
 }
 
-test "a per_pallet that's too many gets the most that fit, and the true limit" with scenarios {
-  orders = """
-    order,customer,carton,quantity,per_pallet
-    C-1,Nordmarkt,Tinned soup,100,49
-    C-1,Nordmarkt,Cereal,33,100000
-    C-2,Nordmarkt,Tinned soup,48,60
-    C-3,Harbor Foods,Tinned soup,60,60
-
-    """
-  table = """
-    Order  Pallets  Customer      Carton       Cartons  Layers      Pattern       Seams            Limited by
-    C-1    1-2      Nordmarkt     Tinned soup       48  6 x 8       rows          not interlocked  height
-    C-1    3        Nordmarkt     Tinned soup        4  1 x 4       rows          single layer     requested count
-    C-1    4-5      Nordmarkt     Cereal            16  4 x 4       rows          not interlocked  height
-    C-1    6        Nordmarkt     Cereal             1  1 x 1       rows          single layer     requested count
-    C-2    1        Nordmarkt     Tinned soup       48  6 x 8       rows          not interlocked  requested count
-    C-3    1        Harbor Foods  Tinned soup       56  5 x 10 + 6  split blocks  interlocked      weight
-    C-3    2        Harbor Foods  Tinned soup        4  1 x 4       split blocks  single layer     requested count
-    Pallets: 9. Cartons: 241. Left off: 0.
-
-    """
-  with_orders(orders, () => { expect run_command(ship) == CommandResult { stdout: table } })
-}
-
 // Every file that the last run wrote, with its text.
 fn output_files() -> List<(Text, Text?)> {
   manifest = read_file("out/.written-files") else return []
@@ -889,5 +865,85 @@ test "an option that's given twice is wrong, even with the same value" with scen
     write_file("more.csv", order_header + "C-2,Nordmarkt,Cereal,16\n")
     expect refusal_of("{option} {first} cartons.csv customers.csv out {again}", 2)
       .contains("{option} was given twice")
+  })
+}
+
+fn no_room(line: Int, found: Int, carton: Str, limit: Str) -> Text {
+  "pallet-sheets: orders.csv: line {line}: per_pallet: "
+    + "room was found for only {found} of {carton} on a pallet, limited by {limit}\n"
+}
+
+test "a per_pallet that doesn't fit is a mistake, which names the true limit" with scenarios {
+  (row, message) = each(
+    ("C-3,Nordmarkt,Tinned soup,120,60", no_room(2, 48, "Tinned soup", "height")),
+    ("C-1,Nordmarkt,Tinned soup,100,49", no_room(2, 48, "Tinned soup", "height")),
+    ("C-1,Nordmarkt,Cereal,33,100000", no_room(2, 16, "Cereal", "height")),
+    ("C-3,Harbor Foods,Tinned soup,60,60", no_room(2, 56, "Tinned soup", "weight")),
+    ("C-3,Harbor Foods,Cereal,60,30", no_room(2, 21, "Cereal", "carton strength")),
+  )
+  with_orders(per_pallet_header + row, () => { expect refusal_of(ship, 1) == message })
+}
+
+test "of several that don't fit, the one whose first row is earliest is given" with scenarios {
+  orders = """
+    order,customer,carton,quantity,per_pallet
+    C-4,Nordmarkt,Cereal,32,16
+    C-5,Nordmarkt,Tinned soup,30,60
+    C-4,Nordmarkt,Tinned soup,100,49
+    C-5,Nordmarkt,Tinned soup,19,60
+
+    """
+  with_orders(orders, () => {
+    expect refusal_of(ship, 1) == no_room(3, 48, "Tinned soup", "height")
+  })
+}
+
+test "any other mistake comes before a per_pallet that doesn't fit" with scenarios {
+  expect_order_mistake(
+    "C-3,Nordmarkt,Tinned soup,120,60\nC-3,Nordmarkt,Tinned soap,5,\n",
+    "line 3: there's no carton called Tinned soap",
+    per_pallet_header,
+  )
+}
+
+test "per_pallet needn't fit if the quantity does, or the carton is left off" with scenarios {
+  orders = """
+    order,customer,carton,quantity,per_pallet
+    C-6,Nordmarkt,Tinned soup,48,60
+    C-6,Nordmarkt,Floor lamp,70,60
+
+    """
+  table = """
+    Order  Pallets  Customer   Carton       Cartons  Layers  Pattern  Seams            Limited by
+    C-6    1        Nordmarkt  Tinned soup       48  6 x 8   rows     not interlocked  requested count
+    C-6    -        Nordmarkt  Floor lamp         0  -       -        -                too large for the pallet
+    Pallets: 1. Cartons: 48. Left off: 70.
+
+    """
+  with_orders(orders, () => {
+    expect run_command(ship) == CommandResult {
+      exit_code: 4,
+      stdout: table,
+      stderr: "pallet-sheets: left off 70 of the cartons that were ordered\n",
+    }
+  })
+}
+
+test "per_pallet needn't fit if --max-cartons does" with scenarios {
+  orders = """
+    order,customer,carton,quantity,Per_Pallet,price per pallet
+    JAN-17,Nordmarkt,Tinned soup,120,60,310
+
+    """
+  table = """
+    Order   Pallets  Customer   Carton       Cartons  Layers       Pattern              Seams            Limited by
+    JAN-17  1-2      Nordmarkt  Tinned soup       48  6 x 8        rows                 not interlocked  requested count
+    JAN-17  3        Nordmarkt  Tinned soup       24  3 x 8/7 + 1  rows / split blocks  interlocked      requested count
+    Pallets: 3. Cartons: 120. Left off: 0.
+
+    """
+  with_orders(orders, () => {
+    expect run_command("{ship} --max-cartons 48") == CommandResult { stdout: table }
+    expect refusal_of("{ship} --max-cartons 49", 1) == no_room(2, 48, "Tinned soup", "height")
   })
 }
