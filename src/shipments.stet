@@ -68,18 +68,21 @@ spec fn Item.fills(self, line: OrderLine, pallet: Pallet, wishes: Wishes) -> Boo
       is_plan_for(lot.plan.value, line.carton.item, pallet)
         and 1 <= cartons_on(lot) <= (wishes.max_cartons else line.quantity)
     }
-    and (if line.per_pallet is some(most) { are_booked_in(@lots, most) } else { true })
-}
-
-// No pallet holds more than `per_pallet`. They all hold the same, but for a last one with fewer.
-spec fn are_booked_in(lots: [Lot], per_pallet: Int) -> Bool {
-  (every lot in lots { cartons_on(lot) <= per_pallet })
-    and lots.size <= 2
-    and (if lots.size == 2 {
-      cartons_on(lots[1]) < cartons_on(lots[0]) and lots[1].numbers.first == lots[1].numbers.last
+    and (if line.per_pallet is some(per_pallet) {
+      are_booked_in(@lots, min(per_pallet, wishes.max_cartons else per_pallet))
     } else {
       true
     })
+}
+
+// Every pallet holds exactly `booked`, but for a last one that may hold fewer.
+spec fn are_booked_in(lots: [Lot], booked: Int) -> Bool {
+  lots.size <= 2
+    and (if lots.size == 2 { cartons_on(lots[1]) < booked } else { true })
+    and every at, lot in lots {
+      is_last_pallet = at == lots.size - 1 and lot.numbers.first == lot.numbers.last
+      cartons_on(lot) == booked or (is_last_pallet and cartons_on(lot) < booked)
+    }
 }
 
 // The numbers go on from `after`, with no gap or repeat.
@@ -156,11 +159,13 @@ fn portions_of(line: OrderLine, pallet: Pallet, wishes: Wishes, known: Plans) ->
   }
 
   claim if succeeds and line.per_pallet is some(per_pallet) {
-    (every portion in result { portion.batch.cartons <= per_pallet })
-      and result.size <= 2
-      and (if result.size == 2 {
-        result[1].batch.cartons < result[0].batch.cartons and result[1].batch.pallets == 1
-      })
+    booked = min(per_pallet, wishes.max_cartons else per_pallet)
+    result.size <= 2
+      and (if result.size == 2 { result[1].batch.cartons < booked })
+      and every at, portion in result {
+        is_last_pallet = at == result.size - 1 and portion.batch.pallets == 1
+        portion.batch.cartons == booked or (is_last_pallet and portion.batch.cartons < booked)
+      }
   }
 
   full = full_stack(line, pallet, wishes)
