@@ -1,8 +1,5 @@
 # Notes
 
-## Open question
-What should happen when a row's `per_pallet` is more than its pallet can hold, as with Tinned soup in 60s for Nordmarkt? The ticket says that a full pallet holds `per_pallet`, but that would break rule 15. For now each full pallet holds the most that was found, 48, and "Limited by" names what really stopped it, to keep rule 12. Everything ships and the run exits with 0, so only the table shows that the customer won't get 60s. Should it be a mistake in the list instead?
-
 ## Rules that must always hold
 1. No two cartons overlap.
 2. No carton sticks out past the allowed overhang, and no pallet is taller or heavier than its customer allows.
@@ -20,7 +17,7 @@ What should happen when a row's `per_pallet` is more than its pallet can hold, a
 14. Every carton that's ordered is on exactly one pallet of its order, or is reported as left off, and no pallet has one that wasn't ordered.
 15. Every pallet of an order keeps all of the rules above.
 16. The tables, labels, packing lists, sheets and placement lists agree, and each order's pallet numbers have no gap or repeat.
-17. No pallet holds more cartons than its row's `per_pallet`.
+17. In a run that ships a row with a `per_pallet`, every pallet of that row but the last holds exactly that number, or `--max-cartons` if that's less. The last holds no more.
 18. A row without a `per_pallet` gets the same stacks whatever the other rows say.
 19. A run that's refused prints no table, and leaves the output folder as it was.
 
@@ -52,7 +49,7 @@ What should happen when a row's `per_pallet` is more than its pallet can hold, a
 - An order's name follows the rules for other names, except that the very same name may repeat. So `A-17` and `a-17` in one list are a mistake, and not one order.
 - The limit of 100000 is on each row's quantity. Rows that are added together may come to more.
 - A pallet of an order that holds M gets the full stack, so it's never limited by "requested count", even if `--max-cartons`, `per_pallet` or the quantity is M too.
-- A `per_pallet` above `most_found` is still met if `--max-cartons` gets that number with `--interlock-cost 0`, as it sometimes does for small, weak cartons.
+- A `per_pallet` above `most_found` is still met if `--max-cartons` gets that number with `--interlock-cost 0`, as it sometimes does for small, weak cartons. If it isn't met, the mistake gives that stack's number and limit, so a lower `per_pallet` may still get more than the number given.
 - Rows that are added together have to agree on `per_pallet` even if `--max-cartons` is below both numbers, or the carton is left off.
 - "Left off" counts cartons, and not rows. They have no row in pallets.csv. An order with nothing on a pallet still gets its packing list.
 - A label's height includes the pallet. The weights on labels and packing lists don't.

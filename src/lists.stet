@@ -10,7 +10,13 @@ pub data Named<T> { name: Text, folder: Text, line: Int, item: T }
 
 // An order has one line for each of its cartons.
 pub data Order { customer: Named<Pallet>, lines: List<OrderLine> }
-pub data OrderLine { carton: Named<Carton>, quantity: Count, per_pallet: Count? = none }
+
+pub data OrderLine {
+  carton: Named<Carton>,
+  quantity: Count,
+  per_pallet: Count? = none,
+  first_row: Int,  // its line in the list
+}
 
 pub data Mistake { line: Int, message: Text }
 
@@ -106,21 +112,23 @@ pub fn read_orders(
       }
     }
 
-    order.item.add(
-      OrderLine { carton, quantity: row.item.quantity, per_pallet: row.item.per_pallet },
-      row.line,
-    )
+    order.item.add(OrderLine {
+      carton,
+      quantity: row.item.quantity,
+      per_pallet: row.item.per_pallet,
+      first_row: row.line,
+    })
   })
 
   orders.values()
 }
 
-fn Order.add(edit self, take row: OrderLine, line_number: Int) {
+fn Order.add(edit self, take row: OrderLine) {
   if edit @lines.first_where(line => line.carton == row.carton) is some(earlier) {
     if row.per_pallet != earlier.per_pallet {
       expected = if earlier.per_pallet is some(count) { "{count}" } else { "blank" }
       fail Mistake {
-        line: line_number,
+        line: row.first_row,
         message: "per_pallet: must be {expected}, as on this order's first row of {row.carton.name}",
       }
     }

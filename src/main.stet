@@ -49,7 +49,7 @@ fn run(options: Options) {
   wishes = Wishes { interlock_cost: options.interlock_cost, max_cartons: options.max_cartons }
   if options.orders is some(file) {
     orders = read_list(file, text => lists.read_orders(text, cartons, customers))
-    all = shipments.plan_all(orders, wishes)
+    all = shipments.plan_all(orders, wishes) catch e { fail mistake_in(file, e) }
     publish(options.out, tables.order_overview(all), add => output.add_orders(all, add))
     left_off = shipments.count_left_off(all)
     if left_off > 0 {

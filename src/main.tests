@@ -943,7 +943,7 @@ test "per_pallet needn't fit if --max-cartons does" with scenarios {
 
     """
   with_orders(orders, () => {
-    expect run_command("{ship} --max-cartons 48") == CommandResult { stdout: table }
     expect refusal_of("{ship} --max-cartons 49", 1) == no_room(2, 48, "Tinned soup", "height")
+    expect run_command("{ship} --max-cartons 48") == CommandResult { stdout: table }
   })
 }

@@ -1,6 +1,6 @@
 // Puts each order's cartons on numbered pallets.
 import ./goods { Carton, Pallet }
-import ./lists { Named, Order, OrderLine }
+import ./lists { Mistake, Named, Order, OrderLine }
 import ./planner { Count, Misfit, Plan, Wishes }
 import ./plans { Plans, Request, is_plan_for, misfit_of }
 import ./splitting { Batch }
@@ -104,19 +104,50 @@ spec fn Shipment.fills(self, order: Named<Order>, wishes: Wishes) -> Bool {
     }
 }
 
+spec fn may_be_refused(line: OrderLine, pallet: Pallet) -> Bool {
+  line.per_pallet is not none and misfit_of(line.carton.item, pallet) is none
+}
+
+spec fn is_ordered(line: OrderLine, pallet: Pallet, orders: [Named<Order>]) -> Bool {
+  any order in orders {
+    order.item.customer.item == pallet and order.item.lines.has(line)
+  }
+}
+
 pub fn plan_all(orders: [Named<Order>], wishes: Wishes) -> List<Shipment> {
-  claim result.size == orders.size and every at, order in orders { result[at].fills(order, wishes) }
+  claim if succeeds {
+    result.size == orders.size and every at, order in orders { result[at].fills(order, wishes) }
+  }
+
+  // Only a row with a `per_pallet` can be refused, and not if its carton would be left off.
+  claim if fails {
+    any order in orders {
+      any line in order.item.lines { may_be_refused(line, order.item.customer.item) }
+    }
+  }
 
   var ordered = List<(OrderLine, Pallet)>()
   for order in orders {
-    for line in order.item.lines { ordered.push((line, order.item.customer.item)) }
+    invariant every row in ordered { is_ordered(row.0, row.1, orders) }
+
+    for line in order.item.lines {
+      invariant every row in ordered { is_ordered(row.0, row.1, orders) }
+
+      ordered.push((line, order.item.customer.item))
+    }
   }
 
-  // The full stacks, and those that rows ask for, decide how the orders are split, and so which
-  // other stacks are needed.
   var known = Plans()
+  known.prepare(ordered.filter_map(((line, pallet)) => {
+    stack_of_up_to(try needed_on_each(line, wishes), line, pallet)
+  }))
+
+  for (line, pallet) in ordered.sorted_by(((line, _)) => line.first_row) {
+    check_per_pallet(line, pallet, wishes, known)
+  }
+
+  // The full stacks decide how the orders are split, and so which other stacks are needed.
   known.prepare(ordered.map(((line, pallet)) => full_stack(line, pallet, wishes)))
-  known.prepare(ordered.filter_map(((line, pallet)) => asked_stack(line, pallet, wishes)))
   known.prepare(ordered.flat_map(((line, pallet)) => {
     portions = portions_of(line, pallet, wishes, known) catch _ { return [] }
     portions.map(portion => portion.request)
@@ -137,11 +168,26 @@ fn stack_of_up_to(cartons: Count, line: OrderLine, pallet: Pallet) -> Request {
   }
 }
 
-// The stack for a row's `per_pallet`. If the pallet can't hold that many, it's the fullest that's
-// found, and names the limit that stopped it.
-fn asked_stack(line: OrderLine, pallet: Pallet, wishes: Wishes) -> Request? {
+// The number that a full pallet has to hold, if the row has a `per_pallet`.
+fn needed_on_each(line: OrderLine, wishes: Wishes) -> Count? {
   cartons = min(try line.per_pallet, line.quantity)
-  stack_of_up_to(min(cartons, wishes.max_cartons else cartons), line, pallet)
+  min(cartons, wishes.max_cartons else cartons)
+}
+
+// A carton that can't go on at all isn't a mistake, since it's left off.
+fn check_per_pallet(line: OrderLine, pallet: Pallet, wishes: Wishes, known: Plans) {
+  claim if fails { may_be_refused(line, pallet) }
+
+  needed = needed_on_each(line, wishes) else return
+  plan = known.get(stack_of_up_to(needed, line, pallet)) catch _ { return }
+  found = plan.stack.count()
+  if found < needed {
+    fail Mistake {
+      line: line.first_row,
+      message: "per_pallet: room was found for only {found} of {line.carton.name} on a pallet, "
+        + "limited by {plan.limit.title}",
+    }
+  }
 }
 
 // A batch of pallets, and the stack that goes on each.
@@ -171,18 +217,15 @@ fn portions_of(line: OrderLine, pallet: Pallet, wishes: Wishes, known: Plans) ->
   full = full_stack(line, pallet, wishes)
   plan = known.get(full)
   takes = plan.stack.count()
-  var usual = full, size = takes, most = plan.fullest_count
-  if asked_stack(line, pallet, wishes) is some(asked) {
-    usual = asked
-    size = known.get(asked).stack.count()
-    most = size  // This leaves no room for a remainder to join.
+  var size = takes, most = plan.fullest_count
+  if needed_on_each(line, wishes) is some(needed) {
+    size = needed
+    most = needed  // This leaves no room for a remainder to join.
   }
 
   splitting.split(line.quantity, size, most, wishes.max_cartons).map(batch => {
     request = if batch.cartons == takes {
       full
-    } else if batch.cartons == size {
-      usual
     } else {
       stack_of_up_to(batch.cartons, line, pallet)
     }

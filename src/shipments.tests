@@ -16,6 +16,7 @@ fn order_of(
       carton: named("Box", carton),
       quantity,
       per_pallet,
+      first_row: 2,
     }),
   })
 }
@@ -70,10 +71,16 @@ test "a per_pallet above the most found is met, if asking for it finds a stack" 
   expect described(all[0]) == "1-2: 80, 3: {rest}"
 }
 
+test "a per_pallet of one more than fits is a mistake, unless --max-cartons is less" {
+  orders = [order_of([(box, 70)], per_pallet: 33)]
+  expect plan_all(orders, Wishes { max_cartons: each(none, 33) }) fails Mistake { line: 2, .. }
+  expect described(plan_all(orders, Wishes { max_cartons: 31 })[0]) == "1-2: 31, 3: 8"
+}
+
 test "a row without a per_pallet gets the same stacks, whatever the others say" {
   wishes = Wishes { max_cartons: each(none, 31) }
   plain = order_of([(box, each(62, 70))])
-  other = order_of([(box, 70)], per_pallet: each(10, 30, 32, 33))
+  other = order_of([(box, 70)], per_pallet: each(10, 30, 31, 32))
   alone = plan_all([plain], wishes)[0].items[0].lots
   for lots in [
     plan_all([plain, other], wishes)[0].items[0].lots,
@@ -100,7 +107,7 @@ test "any carton's whole quantity is shipped or left off" (
   expect (count_left_off(all) > 0) == (min(length, width) > 800)
 }
 
-test "any carton goes in its per_pallet, or as near to that as fits, and then the remainder" (
+test "any carton goes in its per_pallet and then the remainder, or else too few fit" (
   length: Side,
   width: Side,
   max_load: Rating,
@@ -110,11 +117,17 @@ test "any carton goes in its per_pallet, or as near to that as fits, and then th
 ) {
   carton = Carton { ..box, length, width, max_load }
   fits = planner.plan(carton, strict).fullest_count catch :too_large { return }
-  size = min(min(per_pallet, fits), wishes.max_cartons else fits)
+  orders = [order_of([(carton, quantity)], per_pallet: per_pallet)]
+  size = min(per_pallet, wishes.max_cartons else per_pallet)
+  if min(size, quantity) > fits {
+    expect plan_all(orders, wishes) fails Mistake { line: 2, .. }
+    return
+  }
+
   var expected = List<Int>.filled(quantity / size, size)
   if quantity % size > 0 { expected.push(quantity % size) }
 
-  lots = plan_all([order_of([(carton, quantity)], per_pallet: per_pallet)], wishes)[0].items[0].lots
+  lots = plan_all(orders, wishes)[0].items[0].lots
   expect lots.flat_map(lot => List<Int>.filled(lot.numbers.count(), lot.plan.stack.count()))
     == expected
 }

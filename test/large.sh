@@ -47,8 +47,13 @@ done
 "$PROGRAM" cartons.csv customers.csv out --orders orders.csv > table
 tail -n 1 table | grep 'Cartons: 500500. Left off: 0.'
 
-# The largest quantity again, with the smallest and the largest per_pallet.
+# The largest quantity again, with the smallest and the largest per_pallet. That doesn't fit, so it
+# ships only if --max-cartons does.
 printf 'order,customer,carton,quantity,per_pallet\nA,shop 1,box 1,100000,1\nB,shop 1,box 1,100000,100000\n' > orders.csv
-"$PROGRAM" cartons.csv customers.csv out --orders orders.csv > table
+"$PROGRAM" cartons.csv customers.csv out --orders orders.csv --max-cartons 10 > table
+tail -n 1 table | grep 'Pallets: 110000. Cartons: 200000. Left off: 0.'
+status=0
+"$PROGRAM" cartons.csv customers.csv out --orders orders.csv 2> message || status=$?
+test "$status" -eq 1
+grep 'line 3: per_pallet' message
 test "$(grep -c '^A,' out/pallets.csv)" -eq 100000
-tail -n 1 table | grep 'Cartons: 200000. Left off: 0.'

@@ -53,17 +53,25 @@ def stacks_for(carton, customer, quantity, cost, cap):
 
 
 def stacks_per_pallet(carton, customer, quantity, cost, cap, per_pallet):
-    """The same for a row with a per_pallet, which may be more than fits."""
+    """The same for a row with a per_pallet."""
     whole = lone_stack(carton, customer, cost)
-    takes, most = int(whole[0]["cartons_per_pallet"]), int(whole[0]["most_found"])
-    asked = min(per_pallet, cap or per_pallet, quantity)
-    size = int(lone_stack(carton, customer, 0, asked)[0]["cartons_per_pallet"])
-    assert min(asked, most) <= size <= asked
+    size = min(per_pallet, cap or per_pallet)
     counts = [min(size, quantity - done) for done in range(0, quantity, size)]
-    return [
-        whole if count == takes else lone_stack(carton, customer, 0, asked if count == size else count)
-        for count in counts
-    ]
+    takes = int(whole[0]["cartons_per_pallet"])
+    stacks = [whole if count == takes else lone_stack(carton, customer, 0, count) for count in counts]
+    assert [len(files["placements.csv"].splitlines()) - 1 for _, files in stacks] == counts
+    return stacks
+
+
+def shortfall(row, rows, cap):
+    """The row of the table for the most that was found, if that's too few for a row's per_pallet."""
+    if not row.per_pallet or misfit(row.carton, row.customer):
+        return None
+    quantity = sum(other.quantity for other in rows if (other.order, other.carton) == (row.order, row.carton))
+    needed = min(row.per_pallet, quantity, cap or quantity)
+    found, _ = lone_stack(row.carton, row.customer, 0, needed)
+    assert min(needed, int(lone_stack(row.carton, row.customer, 0)[0]["most_found"])) <= int(found["cartons_per_pallet"])
+    return found if int(found["cartons_per_pallet"]) < needed else None
 
 
 def span(numbers):
@@ -130,11 +138,31 @@ def check_order(name, customer, quantities, per_pallet, cost, cap):
     return printed, listed
 
 
-def audit_orders(rows, cost, cap=None):
+def ship(rows, options):
     write_list("orders.csv", [row._replace(customer=row.customer.name.upper(), carton=row.carton.name) for row in rows])
-    options = ["--interlock-cost", str(cost)] + (["--max-cartons", str(cap)] if cap else [])
     command = [os.environ["PROGRAM"], "--orders", "orders.csv", "cartons.csv", "customers.csv", "shipped", *options]
-    answer = subprocess.run(command, capture_output=True, text=True)
+    return subprocess.run(command, capture_output=True, text=True)
+
+
+def without_mistakes(rows, cap, options):
+    """Checks that each per_pallet that doesn't fit is refused in its turn, and returns the other rows."""
+    assert any(shortfall(row, rows, cap) for row in rows)
+    for row in rows:
+        if row in rows and (found := shortfall(row, rows, cap)):
+            answer = ship(rows, options)
+            assert (answer.returncode, answer.stdout) == (1, "")
+            assert answer.stderr == (
+                f"pallet-sheets: orders.csv: line {rows.index(row) + 2}: per_pallet: room was found for only "
+                f"{found['cartons_per_pallet']} of {row.carton.name} on a pallet, limited by {found['limited_by']}\n"
+            )
+            rows = [other for other in rows if (other.order, other.carton) != (row.order, row.carton)]
+    return rows
+
+
+def audit_orders(rows, cost, cap=None):
+    options = ["--interlock-cost", str(cost)] + (["--max-cartons", str(cap)] if cap else [])
+    rows = without_mistakes(rows, cap, options)
+    answer = ship(rows, options)
 
     orders, printed, listed = {}, [], []
     for row in rows:
