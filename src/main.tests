@@ -947,3 +947,12 @@ test "per_pallet needn't fit if --max-cartons does" with scenarios {
     expect run_command("{ship} --max-cartons 48") == CommandResult { stdout: table }
   })
 }
+
+test "a slip in per_pallet's heading is a mistake" with scenarios {
+  heading = each("per pallet", "per-pallet", "per_pallet\u{a0}", "Cartons per pallet")
+  with_orders("order,customer,carton,quantity,{heading}\nC-7,Nordmarkt,Tinned soup,80,40\n", () => {
+    expect refusal_of(ship, 1)
+      == "pallet-sheets: orders.csv: line 1: column 5's heading is like per_pallet, "
+        + "but isn't read. Retype it as per_pallet, or remove the column\n"
+  })
+}
