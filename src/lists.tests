@@ -281,3 +281,80 @@ test "the first row whose per_pallet differs is a mistake, even if one of the tw
   expect described_per_pallet("A,Ann,Box,1,\nA,Ann,Box,1,40")
     == "3: per_pallet: must be blank, as on this order's first row of Box"
 }
+
+// None is a letter.
+const fillers: List<Text> = [
+  "",
+  "",
+  " ",
+  "_",
+  "-",
+  "\u{a0}",
+  "\u{200b}",
+  "\u{feff}",
+  "\n",
+  ",",
+  ";",
+  "\"",
+  "2",
+  "–",
+  "№",
+]
+
+// How one letter of a heading is typed.
+data Keystroke { is_capital: Bool, filler: u8 }
+
+fn typed(letters: Str, strokes: [Keystroke]) -> Text {
+  var heading = ""
+  for at, stroke in strokes[..letters.size + 1] {
+    letter = letters.slice(at, at + 1) else ""
+    heading.add(fillers[Int(stroke.filler) % fillers.size])
+    heading.add(if stroke.is_capital { letter.upper_ascii() } else { "{letter}" })
+  }
+
+  heading
+}
+
+// One row of 9 boxes, with a 4 under each of these headings. The headings are on line 3.
+fn described_under(headings: [Text], at: Int, separator: csv.Separator) -> Text {
+  var header: List<Text> = ["order", "customer", "carton", "quantity"]
+  var row: List<Text> = ["A", "Ann", "Box", "9"]
+  for heading in headings {
+    header.insert(at, heading)
+    row.insert(at, "4")
+  }
+
+  var out = csv.Writer.for_programs(separator)
+  out.write_row(header)
+  out.write_row(row)
+  described_orders("\u{feff}\n\n{out.take_text()}")
+}
+
+type Column = Int where 0 <= it <= 4
+
+test "a heading with the letters of per_pallet is read or refused, and never ignored" (
+  strokes: [Keystroke; 17],
+  at: Column,
+) {
+  heading = typed(each("perpallet", "cartonsperpallet"), strokes)
+  if heading.trim().lower_ascii() == "per_pallet" {
+    expect described_under([heading], at, ',') == "A for Ann: 9 Box in 4s"
+    return
+  }
+
+  others: List<Text> = each([], ["per_pallet"], [heading], ["note", "note"])
+  expect described_under(others + [heading], at, each(',', ';', '\t'))
+    .starts_with("3: column {at + 1}'s heading is like per_pallet")
+}
+
+test "a heading with any other letters is ignored" (strokes: [Keystroke; 17], at: Column) {
+  letters = each("priceperpallet", "perpallets", "cartonperpallet", "pallet", "perpalet")
+  expect described_under([typed(letters, strokes)], at, ',') == "A for Ann: 9 Box"
+  expect described_under(["{typed("perpallet", strokes)}{each("é", "箱")}"], at, ',')
+    == "A for Ann: 9 Box"
+}
+
+test "the other lists ignore a heading that's like per_pallet" {
+  expect read_cartons("Cartons per pallet,{carton_header}45,Box,400,300,250,10,100").size == 1
+  expect read_customers("per pallet,{customer_header}45,A,1200,800,150,1150,0,75,").size == 1
+}
