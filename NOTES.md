@@ -40,7 +40,7 @@
 - In placements.csv, `support_percent` is rounded down and `load_kg` is rounded up.
 - Lengths go up to 100,000 mm and weights up to 100,000 kg, which keeps the arithmetic in range. The number of layers has no limit.
 - A carton is a mistake if any customer's deck, without overhang, has more than 2,000 times the area of its base, even if it's too tall or too heavy, and with any options. That's checked once both lists have been read without another mistake, and before any planning. The message gives the first such carton's line, and its first such customer.
-- Every column has to be there, even `max_cargo_kg`, so that a misspelled heading can't lift a limit. The one exception is `per_pallet`, so a heading such as `per pallet` is ignored like any other column. Only other columns may share a heading. A row is skipped only if every cell is blank. The first mistake in a list stops the run, and nothing is written.
+- Every column has to be there, even `max_cargo_kg`, so that a misspelled heading can't lift a limit. The one exception is `per_pallet`. A heading that's like it is reported before any mistake in a row, and its letters are those of any alphabet. Only other columns may share a heading. A row is skipped only if every cell is blank. The first mistake in a list stops the run, and nothing is written.
 - A list may be separated by commas, tabs or semicolons. With semicolons, decimals take a comma.
 - In a folder's name, a character that file systems refuse becomes `_`, as does a `=`, `@`, `+`, `-` or `'` straight after a comma or a semicolon. The name is cut at 255 bytes. Two names in a list may not differ only in those characters, in case or after the cut.
 - In cartons-per-pallet.csv and pallets.csv, a `'` goes before any part of a name that a spreadsheet would run or change, as in `'007`.

@@ -214,6 +214,7 @@ fn read_rows<Row: csv.Csv + Owned>(text: Str, naming: Naming, visit: fn(Named<Ro
   column = naming.column
   wanted = csv.column_names<Row>() + ["{column}"]
   separator = separator_of(text, wanted)
+  if wanted.has("per_pallet") { check_per_pallet_heading(text, separator) }
 
   options = csv.RecordOptions {
     allow_missing: ["per_pallet"],
@@ -257,6 +258,31 @@ fn name_in(column: Str, cell: Str, line: Int) -> Text {
 }
 
 fn column_name(heading: Str) -> Text { heading.trim().lower_ascii() }
+
+// The column may be missing, so a slip in its heading would otherwise turn it off.
+fn check_per_pallet_heading(text: Str, separator: csv.Separator) {
+  var header = csv.reader(text, separator)
+  if not header.next() { return }
+  for at, heading in header.row {
+    if column_name(heading) != "per_pallet"
+        and letters_of(heading) is "perpallet" | "cartonsperpallet" {
+      fail Mistake {
+        line: header.line,
+        message: "column {at + 1}'s heading is like per_pallet, but isn't read. "
+          + "Retype it as per_pallet, or remove the column",
+      }
+    }
+  }
+}
+
+fn letters_of(heading: Str) -> Text {
+  var letters = ""
+  for c in heading.chars {
+    if unicode.is_letter(c) { letters.push_char(c) }
+  }
+
+  unicode.fold_simple(letters)
+}
 
 // The one that finds the most wanted columns, since the text of the others can mislead a guess.
 fn separator_of(text: Str, wanted: [Text]) -> csv.Separator {
