@@ -1,0 +1,44 @@
+#!/usr/bin/env python3
+# Times the built program, $PROGRAM, on flat cartons whose strength limits the stack.
+import hashlib
+import os
+import resource
+import subprocess
+
+from audit import Carton, Customer, write_list
+
+# They should take about a second at most. This leaves room for a slower machine.
+MOST_SECONDS = 3
+
+
+def plan_quickly(carton, customer, *options):
+    """Returns the printed table. The time is the processor's, so other scripts don't add to it."""
+    write_list("cartons.csv", [carton])
+    write_list("customers.csv", [customer])
+    before = resource.getrusage(resource.RUSAGE_CHILDREN).ru_utime
+    command = [os.environ["PROGRAM"], "cartons.csv", "customers.csv", "out", *options]
+    table = subprocess.run(command, check=True, stdout=subprocess.PIPE, text=True).stdout
+    seconds = resource.getrusage(resource.RUSAGE_CHILDREN).ru_utime - before
+    assert seconds <= MOST_SECONDS, f"{seconds:.1f} s for {carton} {customer} {options}"
+    return table
+
+
+# Each hash is of the placement list from a search that stacked and topped up every pairing.
+shop = Customer("N", 1200, 1000, 150, 1800, 25, 70, "")
+mailer = Carton("Mailer", 196, 114, 8, "0.05", "9")
+for carton, layers, placements in [
+    (mailer, "181 x 57", "6267b84c22fa29c7"),
+    (mailer._replace(length_mm=190), "181 x 57", "78d739185d7a276a"),
+    (Carton("Mailer", 229, 162, 12, "0.12", "12"), "99 x 33 + 11", "20cbfd079ef13289"),
+]:
+    assert f"  {layers}  " in plan_quickly(carton, shop)
+    with open("out/sheets/N/Mailer/placements.csv", "rb") as file:
+        assert hashlib.sha256(file.read()).hexdigest().startswith(placements)
+
+with open("orders.csv", "w") as file:
+    file.write("order,customer,carton,quantity\nC-9,N,Mailer,10\n")
+assert plan_quickly(mailer, shop, "--orders", "orders.csv") == (
+    "Order  Pallets  Customer  Carton  Cartons  Layers  Pattern  Seams         Limited by\n"
+    "C-9    1        N         Mailer       10  1 x 10  rows     single layer  requested count\n"
+    "Pallets: 1. Cartons: 10. Left off: 0.\n"
+)
