@@ -2,6 +2,7 @@
 # Times the built program, $PROGRAM, on flat cartons whose strength limits the stack.
 import hashlib
 import os
+import random
 import resource
 import subprocess
 
@@ -42,3 +43,18 @@ assert plan_quickly(mailer, shop, "--orders", "orders.csv") == (
     "C-9    1        N         Mailer       10  1 x 10  rows     single layer  requested count\n"
     "Pallets: 1. Cartons: 10. Left off: 0.\n"
 )
+
+# Any flat carton, rated for 30% to 95% of the layers that there's room for. Nearly square ones
+# can't interlock, and a short pallet has many stacks that hold the same number.
+rng = random.Random(3)
+for n in range(60):
+    length = rng.randint(150, 300)
+    width = length - rng.randint(1, 8) if n % 3 == 0 else rng.randint(95, 150)
+    height = rng.randint(5, 15)
+    customer = Customer("N", *rng.choice([(1200, 1000), (1200, 800), (1219, 1016)]), 150, 1800,
+                        rng.choice([0, 25, 50]), rng.choice([51, 60, 70, 80]), "")
+    carton = Carton("Mailer", length, width, height, "0.05", f"{0.05 * 1650 / height * rng.uniform(0.3, 0.95):.2f}")
+    table = plan_quickly(carton, customer)
+    assert "carton strength" in table
+    takes = int(table.splitlines()[1].split()[2])
+    plan_quickly(carton, customer, "--max-cartons", str(rng.randint(takes // 2, takes)))
