@@ -43,7 +43,7 @@ pub spec fn Room.allows(self, cartons: Int) -> Bool {
     and (if @requested is some(most) { cartons <= most } else { true })
 }
 
-fn Room.cartons(self) -> Int? {
+pub fn Room.cartons(self) -> Int? {
   if @by_weight is some(a) and @requested is some(b) {
     min(a, b)
   } else {
@@ -169,20 +169,36 @@ pub fn Candidate.bond(self) -> Bond {
   }
 }
 
-// Stacks complete layers, and then a partial one if it can all go in the middle. The room has to
-// allow at least one carton.
-pub fn stack_up(room: Room, take patterns: [Pattern; 2]) -> Candidate {
-  proved require patterns[0].stands(room.carton, room.pallet)
-  proved require patterns[1].fits(room.carton, room.pallet), room.allows(1)
-  claim result.is_sound(room)
+// Whether the stack will be loose, however high it goes. Under a third of each layer crosses a
+// seam, so with three complete layers, no partial top can bring that up to half.
+pub fn is_sure_to_be_loose(room: Room, pairing: Pairing) -> Bool {
+  levels: [Size; 2] = [1, 2]
+  levels.all(level => {
+    3 * pairing.count_crossing(level, pairing.all_places(level)) < pairing.layer_size(level)
+  })
+    and most_layers(room, pairing) >= 3
+    and pairing.can_stand(3, room.pallet)
+}
 
-  pairing = Pairing(room.carton, patterns[0].bases, patterns[1].bases)
-  most = if room.cartons() is some(limit) {
+// How many complete layers the limits allow.
+fn most_layers(room: Room, pairing: Pairing) -> Size {
+  if room.cartons() is some(limit) {
     min(room.layers, pairing.layers_filled_by(limit))
   } else {
     room.layers
   }
+}
 
+// Stacks complete layers, and then a partial one if it can all go in the middle. The room has to
+// allow at least one carton.
+pub fn stack_up(room: Room, take patterns: [Pattern; 2], take pairing: Pairing) -> Candidate {
+  proved require pairing.carton == room.carton
+  proved require pairing.turns[0] == patterns[0].bases, pairing.turns[1] == patterns[1].bases
+  proved require patterns[0].stands(room.carton, room.pallet)
+  proved require patterns[1].fits(room.carton, room.pallet), room.allows(1)
+  claim result.is_sound(room)
+
+  most = most_layers(room, pairing)
   complete = if most == 0 { 0 } else { pairing.complete_layers(most, room.pallet) }
 
   prove room.allows(pairing.cartons_in(complete)) by {

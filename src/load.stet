@@ -46,6 +46,8 @@ pub fn share(force: Int, contact: Int, support: Int) -> Int {
   require contact > 0, support > 0
   claim result == share_of(force, contact, support)
 
+  // The search spends most of its time here, and the product nearly always fits.
+  if force.checked_mul(contact) is some(product) { return product.ceil_div(support) }
   force.mul_div(contact, support, :ceiling) else panic("a share is no more than the whole")
 }
 

@@ -209,6 +209,20 @@ fn Pairing.loads_beneath(self, level: Size, forces: [Int]) -> List<Int> {
   loads
 }
 
+// Whether this many complete layers have their support and can carry each other. If they can't, nor
+// can any taller stack.
+pub fn Pairing.can_stand(self, layers: Size, pallet: Pallet) -> Bool {
+  claim result
+    == (@supports_all(layers, pallet)
+      and (layers == 0 or is_within_rating(@stacked(layers - 1, @all_places(layers - 1)), @carton)))
+
+  for level in 1..min(layers, 3) {
+    if @supported_places(level, pallet).size < @layer_size(level) { return false }
+  }
+
+  layers == 0 or @can_carry(layers - 1, @all_places(layers - 1))
+}
+
 // How many complete layers can stand, from one up to `most`.
 pub fn Pairing.complete_layers(self, most: Size, pallet: Pallet) -> Size {
   require most >= 1

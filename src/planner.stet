@@ -2,6 +2,7 @@
 import ./candidate { Bond, Candidate, Limit, Merit, Room, stack_up }
 import ./geometry { Layer }
 import ./goods { Carton, Pallet }
+import ./pairing { Pairing }
 import ./patterns { Family, Pattern }
 import ./stack { Stack, has_a_place, keeps_every_rule }
 import ./towers
@@ -53,10 +54,28 @@ fn keep_better(edit best: Candidate?, entry: Candidate) {
   best = entry
 }
 
-// Whether these two patterns could hold as many as the best interlocked stack so far.
+// Whether these two patterns could hold as many as the best interlocked stack so far. The first
+// layer can't carry more than its ratings add up to.
 fn Leaders.has_room_for(self, room: Room, first: Pattern, second: Pattern) -> Bool {
   best = @interlocked else return true
-  (room.layers + 1) / 2 * first.bases.size + room.layers / 2 * second.bases.size >= best.merit.count
+
+  // If that holds all that are allowed, a taller stack would lose to it.
+  layers = if room.cartons() == best.merit.count { best.top_level + 1 } else { room.layers }
+  by_height = (layers + 1) / 2 * first.bases.size + layers / 2 * second.bases.size
+  by_strength = first.bases.size + first.bases.size * room.carton.max_load / room.carton.weight
+  min(by_height, by_strength) >= best.merit.count
+}
+
+// Whether its stack could hold as many as a leader that it might replace. This goes down the layers
+// once, where stacking and topping up go down them for each height and each place that they try.
+fn Leaders.may_lose_to(self, room: Room, pairing: Pairing) -> Bool {
+  rival = if candidate.is_sure_to_be_loose(room, pairing) {
+    @fullest?.merit.count
+  } else {
+    @interlocked?.merit.count
+  }
+
+  pairing.can_stand(pairing.layers_filled_by(rival else 0), room.pallet)
 }
 
 // With more cartons than this in a layer, it would take too long to top up every candidate.
@@ -114,7 +133,10 @@ fn try_pairs(
 
     if not leaders.has_room_for(room, found[i], found[j]) { continue }
     for second in images[j] {
-      entry = stack_up(room, [found[i], second])
+      pairing = Pairing(room.carton, found[i].bases, second.bases)
+      if not leaders.may_lose_to(room, pairing) { continue }
+
+      entry = stack_up(room, [found[i], second], pairing)
       if worse_than is some(merit) and entry.merit >= merit { continue }
       leaders.consider(if tops_up_each { entry.topped_up(room) } else { entry })
     }

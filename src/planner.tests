@@ -330,3 +330,83 @@ test "a job is planned at the largest sizes, weights and ratings too" (
   chosen = plan(carton, pallet) catch :too_large { return }
   expect chosen.stack.load_in_grams(0, 0) <= max_load
 }
+
+// No shortcut may misjudge a pairing, even against a leader that it would only just match.
+fn expect_fair_shortcuts(room: Room, entry: Candidate) {
+  tied = Leaders { fullest: entry, interlocked: entry }
+  expect tied.has_room_for(room, entry.patterns[0], entry.patterns[1])
+  expect tied.may_lose_to(room, entry.pairing)
+  if candidate.is_sure_to_be_loose(room, entry.pairing) { expect entry.bond() == :loose }
+}
+
+// What `try_pairs` has to find. It stacks every pairing, and passes over none.
+fn leaders_of_every_pairing(room: Room, found: [Pattern], tops_up_each: Bool) -> Leaders {
+  var leaders = Leaders {}
+  for wants_own_images in [true, false] {
+    for i, first in found {
+      for j, other in found {
+        if (i == j) != wants_own_images { continue }
+        for second in other.images() {
+          plain = stack_up(room, [first, second], Pairing(room.carton, first.bases, second.bases))
+          entry = if tops_up_each { plain.topped_up(room) } else { plain }
+          expect_fair_shortcuts(room, entry)
+          leaders.consider(entry)
+        }
+      }
+    }
+  }
+
+  leaders
+}
+
+fn Leaders.stacks(self, room: Room) -> [List<Layer>?; 2] {
+  [@fullest.map(entry => entry.layers(room)), @interlocked.map(entry => entry.layers(room))]
+}
+
+fn expect_best_is_not_passed_over(room: Room, tops_up_each: Bool) {
+  found = patterns.find(room.carton, room.pallet)
+  expect try_pairs(room, found, tops_up_each).stacks(room)
+    == leaders_of_every_pairing(room, found, tops_up_each).stacks(room)
+}
+
+type MailerSide = Int where 22 <= it <= 45
+type Layers = Int where 1 <= it <= 12
+type Tenths = Int where 0 <= it <= 100
+type Request = Int where 1 <= it <= 80
+
+test "no pairing that the search passes over would have led" (
+  length: MailerSide,
+  width: MailerSide,
+  layers: Layers,
+  rating: Tenths,
+  overhang: Small,
+  min_support: goods.SupportPercent,
+  requested: Request?,
+  tops_up_each: Bool,
+) {
+  carton = Carton { length, width, height: 1, weight: 10, max_load: rating }
+  pallet = Pallet {
+    ..euro,
+    length: 120,
+    width: 80,
+    max_height: 150 + layers,
+    overhang,
+    min_support,
+  }
+
+  expect_best_is_not_passed_over(Room(carton, pallet, requested.map(n => Int(n))), tops_up_each)
+}
+
+// Few of their cartons cross a seam, but those may be all that a short stack has on top.
+test "nor would one of nearly square cartons, however low their stack is" {
+  carton = Carton {
+    length: 290,
+    width: each(250, 275),
+    height: 100,
+    weight: 10,
+    max_load: each(6, 15, 40),
+  }
+
+  pallet = Pallet { ..euro, overhang: 20, min_support: 60 }
+  expect_best_is_not_passed_over(Room(carton, pallet, each(none, 13, 14, 30)), tops_up_each: true)
+}
