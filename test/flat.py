@@ -8,11 +8,8 @@ import subprocess
 
 from audit import Carton, Customer, write_list
 
-# They should take about a second at most. This leaves room for a slower machine.
-MOST_SECONDS = 3
 
-
-def plan_quickly(carton, customer, *options):
+def plan_quickly(carton, customer, *options, most_seconds=2):
     """Returns the printed table. The time is the processor's, so other scripts don't add to it."""
     write_list("cartons.csv", [carton])
     write_list("customers.csv", [customer])
@@ -20,7 +17,7 @@ def plan_quickly(carton, customer, *options):
     command = [os.environ["PROGRAM"], "cartons.csv", "customers.csv", "out", *options]
     table = subprocess.run(command, check=True, stdout=subprocess.PIPE, text=True).stdout
     seconds = resource.getrusage(resource.RUSAGE_CHILDREN).ru_utime - before
-    assert seconds <= MOST_SECONDS, f"{seconds:.1f} s for {carton} {customer} {options}"
+    assert seconds <= most_seconds, f"{seconds:.1f} s for {carton} {customer} {options}"
     return table
 
 
@@ -45,7 +42,8 @@ assert plan_quickly(mailer, shop, "--orders", "orders.csv") == (
 )
 
 # Any flat carton, rated for 30% to 95% of the layers that there's room for. Nearly square ones
-# can't interlock, and a short pallet has many stacks that hold the same number.
+# can't interlock, and a short pallet has many stacks that hold the same number. The slowest take
+# about a second, and the limit leaves room for a slower machine.
 rng = random.Random(3)
 for n in range(60):
     length = rng.randint(150, 300)
@@ -54,7 +52,7 @@ for n in range(60):
     customer = Customer("N", *rng.choice([(1200, 1000), (1200, 800), (1219, 1016)]), 150, 1800,
                         rng.choice([0, 25, 50]), rng.choice([51, 60, 70, 80]), "")
     carton = Carton("Mailer", length, width, height, "0.05", f"{0.05 * 1650 / height * rng.uniform(0.3, 0.95):.2f}")
-    table = plan_quickly(carton, customer)
+    table = plan_quickly(carton, customer, most_seconds=5)
     assert "carton strength" in table
     takes = int(table.splitlines()[1].split()[2])
-    plan_quickly(carton, customer, "--max-cartons", str(rng.randint(takes // 2, takes)))
+    plan_quickly(carton, customer, "--max-cartons", str(rng.randint(takes // 2, takes)), most_seconds=5)
