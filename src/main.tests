@@ -956,3 +956,26 @@ test "a slip in per_pallet's heading is a mistake" with scenarios {
         + "but isn't read. Retype it as per_pallet, or remove the column\n"
   })
 }
+
+test "a name with a month isn't left to become a date, and only the tables mark it" with scenarios {
+  rows = ["JAN-17", "17-Jan", "1-17", "A-17", "May", "Marmalade 12"].map(
+    order => "{order},Sept 2,MAR12,1\n"
+  )
+  with_orders(order_header + rows.join(""), () => {
+    write_file("cartons.csv", carton_header + "MAR12,400,300,220,12.5,140\n")
+    write_file("customers.csv", customer_header + "Sept 2,1200,800,144,1600,0,80,\n")
+    answer = run_command(ship)
+    expect answer.exit_code == 0 and not answer.stdout.contains("'")
+    pallets = csv.rows(read_file("out/pallets.csv") else "", ',')[1..]
+    expect pallets.map(row => row[0])
+      == ["'JAN-17", "'17-Jan", "'1-17", "A-17", "May", "Marmalade 12"]
+    expect pallets[0].join("|")
+      == "'JAN-17|1|'Sept 2|'MAR12|1|single layer|364|12.5|orders/JAN-17/1"
+    expect read_file("out/orders/JAN-17/labels.html") is some(label)
+      and label.contains("<td>JAN-17</td>")
+
+    expect run_command("cartons.csv customers.csv out").exit_code == 0
+    row = csv.rows(read_file("out/cartons-per-pallet.csv") else "", ',')[1]
+    expect row[..3] == ["'Sept 2", "'MAR12", "45"] and row.last() == "sheets/Sept 2/MAR12"
+  })
+}
