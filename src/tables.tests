@@ -48,3 +48,69 @@ test "the table of pallets marks a name just as the table of cartons per pallet 
   expect [row[0], row[2], row[3]] == [marked, marked, marked]
   expect (marked == name) == (name == "Plain")
 }
+
+// The cell of each name in each table, for an order, a customer and a carton that all have it.
+fn name_cells(name: Str) -> List<Text> {
+  (carton, customer) = (samples.named(name, box), samples.named(name, euro))
+  job = csv.rows(summary([Job { customer, carton, outcome: :planned(lone_box) }]), ',')[1]
+  pallet = csv.rows(pallet_list([lone_shipment(carton, customer)]), ',')[1]
+  [job[0], job[1], pallet[0], pallet[2], pallet[3]]
+}
+
+const months: List<Text> = [
+  "january", "february", "march", "april", "may", "june", "july", "august", "september", "october",
+  "november", "december", "jan", "feb", "mar", "apr", "jun", "jul", "aug", "sep", "sept", "oct",
+  "nov", "dec",
+]
+
+// What may stand beside the month in a date.
+fn digits_and_signs(picks: [u8]) -> Text {
+  choices = " -/.,0179".char_list()
+  picks.map(pick => "{choices[Int(pick) % choices.size]}").join("")
+}
+
+test "a month with digits and signs gets one mark in front, in every column of names" (
+  before: List<u8>,
+  after: List<u8>,
+  capitals: [Bool; 9],
+) {
+  var month = ""
+  for at, c in each(months).char_list() {
+    month.add(if capitals[at] { "{c}".upper_ascii() } else { "{c}" })
+  }
+
+  name = digits_and_signs(before) + each("{month}3", "3{month}") + digits_and_signs(after)
+  for cell in name_cells(name) {
+    expect cell.starts_with("'") and not cell.starts_with("''") and cell.replace("'", "") == name
+  }
+}
+
+fn expect_no_mark_for_a_month(name: Str) {
+  var words = csv.Writer.for_people(',', [:words, :words])
+  words.write_row(["{name}", "beside it"])
+  expected = csv.rows(words.take_text(), ',')[0][0]
+  for cell in name_cells(name) { expect cell == expected }
+}
+
+test "a name with anything more or less than that gets no mark for its month" {
+  month = each(months)
+  for name in [
+    "{month}",
+    "{month}.",
+    "{month} {month} 1",
+    "{month}{month}1",
+    "{month}x 1",
+    "x{month} 1",
+    "{month} 1 x",
+    "{month}_1",
+    "{month}:1",
+    "{month} 1é",
+    "{month[..2]} 1",
+    "{month[..1]}-{month[1..]} 1",
+    "{month[..1]}1{month[1..]}",
+  ] {
+    expect_no_mark_for_a_month(name)
+  }
+
+  expect_no_mark_for_a_month(each("Janu 1", "Septe 1", "Okt 1", "12", "1 2", "A-17"))
+}
