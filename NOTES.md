@@ -43,7 +43,7 @@
 - Every column has to be there, even `max_cargo_kg`, so that a misspelled heading can't lift a limit. The one exception is `per_pallet`. A heading that's like it is reported before any mistake in a row, and its letters are those of any alphabet. Only other columns may share a heading. A row is skipped only if every cell is blank. The first mistake in a list stops the run, and nothing is written.
 - A list may be separated by commas, tabs or semicolons. With semicolons, decimals take a comma.
 - In a folder's name, a character that file systems refuse becomes `_`, as does a `=`, `@`, `+`, `-` or `'` straight after a comma or a semicolon. The name is cut at 255 bytes. Two names in a list may not differ only in those characters, in case or after the cut.
-- In cartons-per-pallet.csv and pallets.csv, a `'` goes before any part of a name that a spreadsheet would run or change, as in `'007`.
+- In cartons-per-pallet.csv and pallets.csv, a `'` goes before any part of a name that a spreadsheet would run, or change as a number, as in `'007`. In a name that's marked for its month, the digits are 0 to 9 and the spaces are plain ones. A name never gets a second `'` for that.
 - The output folder's parent has to exist, and the folder can't be `.` or a link. Its `.written-files` lists what the next run may replace, without warning, even if someone has edited those files. A link in place of one stops the run, and a folder with no file in it is removed. If two runs write the same folder at once, one of them may stop as busy.
 - The list of orders is read after every check of the other two, so a carton that's too small stops the run even if nobody orders it.
 - An order's name follows the rules for other names, except that the very same name may repeat. So `A-17` and `a-17` in one list are a mistake, and not one order.

@@ -1,5 +1,6 @@
 // The results as tables of text.
 import csv
+import time
 import unicode
 import ./goods { kilograms }
 import ./jobs { Job }
@@ -77,6 +78,23 @@ fn layer_counts(plan: Plan) -> Text {
 // Without this mark, Excel garbles accented names.
 const byte_order_mark = "\u{feff}"
 
+// A spreadsheet takes a name such as JAN-17 for a date. The writer doesn't mark that among words,
+// but it marks any code that has a digit.
+fn format_of(name: Str) -> csv.ColumnFormat {
+  if is_month_with_digits(name) { :codes } else { :words }
+}
+
+const digits_and_date_signs = ascii_set("0123456789 -/.,")
+
+fn is_month_with_digits(name: Str) -> Bool {
+  word = name.trim_chars(digits_and_date_signs).lower_ascii()
+  is_month = word == "sept" or time.month_names.any(month => {
+    word.equals_no_case_ascii(month) or word.equals_no_case_ascii(month[..3])
+  })
+
+  is_month and name.bytes.any(byte => byte.is_digit())
+}
+
 const summary_columns: List<Text> = [
   "customer", "carton", "cartons_per_pallet", "limited_by", "layers", "cartons_per_layer",
   "pattern", "seams", "crossing_percent", "most_found", "height_mm", "cargo_kg", "folder",
@@ -84,7 +102,7 @@ const summary_columns: List<Text> = [
 
 // The table of cartons per pallet, for a spreadsheet.
 pub fn summary(all: [Job]) -> Text {
-  var out = csv.Writer.for_people(',', [:words, :words])
+  var out = csv.Writer.for_people(',')
   out.write_row(summary_columns)
   for job in all {
     var row: List<Text> = [job.customer.name, job.carton.name]
@@ -94,7 +112,7 @@ pub fn summary(all: [Job]) -> Text {
     })
 
     row.grow_to(summary_columns.size, "")
-    out.write_row(row)
+    out.write_row_with_nulls(row, [], [format_of(job.customer.name), format_of(job.carton.name)])
   }
 
   "{byte_order_mark}{out.take_text()}"
@@ -121,13 +139,19 @@ const pallet_columns: List<Text> = [
 
 // Every single pallet of every order, for a spreadsheet.
 pub fn pallet_list(all: [Shipment]) -> Text {
-  var out = csv.Writer.for_people(',', [:words, :general, :words, :words])
+  var out = csv.Writer.for_people(',')
   out.write_row(pallet_columns)
   for shipment in all {
     for item in shipment.items {
+      formats: List<csv.ColumnFormat> = [
+        format_of(shipment.order),
+        :general,
+        format_of(shipment.customer.name),
+        format_of(item.carton.name),
+      ]
       for lot in item.lots {
         for number in lot.numbers.first..=lot.numbers.last {
-          out.write_row([
+          row: List<Text> = [
             shipment.order,
             "{number}",
             shipment.customer.name,
@@ -137,7 +161,8 @@ pub fn pallet_list(all: [Shipment]) -> Text {
             "{lot.plan.stack.height()}",
             kilograms(lot.plan.stack.weight()),
             shipment.folder_of(lot),
-          ])
+          ]
+          out.write_row_with_nulls(row, [], formats)
         }
       }
     }
