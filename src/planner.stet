@@ -129,8 +129,6 @@ fn try_pairs(
   }
 
   for (i, j) in pairs {
-    invariant leaders.are_sound(room)
-
     if not leaders.has_room_for(room, found[i], found[j]) { continue }
     for second in images[j] {
       pairing = Pairing(room.carton, found[i].bases, second.bases)

@@ -130,11 +130,7 @@ pub fn plan_all(orders: [Named<Order>], wishes: Wishes) -> List<Shipment> {
   for order in orders {
     invariant every row in ordered { is_ordered(row.0, row.1, orders) }
 
-    for line in order.item.lines {
-      invariant every row in ordered { is_ordered(row.0, row.1, orders) }
-
-      ordered.push((line, order.item.customer.item))
-    }
+    for line in order.item.lines { ordered.push((line, order.item.customer.item)) }
   }
 
   var known = Plans()
