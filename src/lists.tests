@@ -332,19 +332,21 @@ fn described_under(headings: [Text], at: Int, separator: csv.Separator) -> Text 
 
 type Column = Int where 0 <= it <= 4
 
-test "a heading with the letters of per_pallet is read or refused, and never ignored" (
+test "any other heading with the letters of per_pallet is refused, and never ignored" (
   strokes: [Keystroke; 17],
   at: Column,
 ) {
   heading = typed(each("perpallet", "cartonsperpallet"), strokes)
-  if heading.trim().lower_ascii() == "per_pallet" {
-    expect described_under([heading], at, ',') == "A for Ann: 9 Box in 4s"
-    return
-  }
+  if heading.trim().lower_ascii() == "per_pallet" { return }  // The next test has these.
 
   others: List<Text> = each([], ["per_pallet"], [heading], ["note", "note"])
   expect described_under(others + [heading], at, each(',', ';', '\t'))
     .starts_with("3: column {at + 1}'s heading is like per_pallet")
+}
+
+test "per_pallet itself is read, in any column" (at: Column) {
+  heading = each("per_pallet", " PER_Pallet\n")
+  expect described_under([heading], at, each(',', ';', '\t')) == "A for Ann: 9 Box in 4s"
 }
 
 test "a heading with any other letters is ignored" (strokes: [Keystroke; 17], at: Column) {
