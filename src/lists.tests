@@ -1,9 +1,5 @@
 import ./samples { box, euro }
-
-const carton_header = "name,length_mm,width_mm,height_mm,weight_kg,max_load_kg\n"
-
-const customer_header = "name,pallet_length_mm,pallet_width_mm,pallet_height_mm,max_height_mm,"
-  + "overhang_mm,min_support_percent,max_cargo_kg\n"
+import ./sample_lists { carton_header, customer_header, order_header, per_pallet_header }
 
 fn carton_mistake(text: Str) -> Text {
   _ = read_cartons(text) catch e { return "{e.line}: {e.message}" }
@@ -144,8 +140,6 @@ test "damaged input is read or refused" (position: u16, byte: u8) {
   _ = carton_mistake(input.utf8_lossy())
 }
 
-const order_header = "order,customer,carton,quantity\n"
-
 fn orders_in(text: Str, names: [Text] = ["Box", "Café", "a/b"]) -> List<Named<Order>> {
   cartons = names.map(name => "{name},400,300,250,10,100\n").join("")
   customers = "Ann,1200,800,150,1150,0,75,\nBo Ltd,1200,800,150,1150,0,75,\n"
@@ -246,9 +240,7 @@ test "every order has the sum of its rows for each carton, and nothing else" (
   }
 }
 
-fn described_per_pallet(rows: Str) -> Text {
-  described_orders("order,customer,carton,quantity,per_pallet\n" + rows)
-}
+fn described_per_pallet(rows: Str) -> Text { described_orders(per_pallet_header + rows) }
 
 test "per_pallet is blank, or a whole number from 1 to 100000" {
   count = each(1, 100_000)

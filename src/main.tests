@@ -3,22 +3,69 @@ import csv
 import server/scenarios {
   CommandResult, check_all_or_nothing, check_concurrent, read_file, run_command, write_file,
 }
+import ./sample_lists {
+  candles, carton_header, cereal, customer_header, euro, harbor, lamp, nordmarkt, oil, order_header,
+  per_pallet_header, pins, plates, soup, towels, tray, wine,
+}
 
-const carton_header = "name,length_mm,width_mm,height_mm,weight_kg,max_load_kg\n"
-const carton_list = carton_header + "Box,600,400,500,10,100\nMast,200,200,3000,5,0\n"
+const stack_all = "cartons.csv customers.csv out"
+const ship = stack_all + " --orders orders.csv"
 
-const customer_header = "name,pallet_length_mm,pallet_width_mm,pallet_height_mm,max_height_mm,"
-  + "overhang_mm,min_support_percent,max_cargo_kg\n"
+const box_and_mast = "Box,600,400,500,10,100\nMast,200,200,3000,5,0\n"
+const ann = "Ann,1000,1000,150,1200,0,90,60"
 
-const customer_list = customer_header + "Ann,1000,1000,150,1200,0,90,60"
-
-fn with_tool(scene: fn()) {
+// The machine starts with these rows in cartons.csv and customers.csv, under their headings.
+fn with_lists(cartons: Str, customers: Str, scene: fn()) {
+  (carton_list, customer_list) = (carton_header + cartons, customer_header + customers)
   scenarios.run(
     main,
     autostart: false,
     files: [("cartons.csv", carton_list), ("customers.csv", customer_list)],
     scene,
   )
+}
+
+// Ann's pallet takes six of Box, in two layers, and Mast is too tall for it.
+fn with_tool(scene: fn()) { with_lists(box_and_mast, ann, scene) }
+
+// `orders` is the whole of orders.csv, with its headings.
+fn with_orders(orders: Str, scene: fn()) {
+  with_lists(soup + cereal + lamp + oil, nordmarkt + harbor, () => {
+    write_file("orders.csv", orders)
+    scene()
+  })
+}
+
+fn expect_table(cartons: Str, customers: Str, options: Str, table: Str) {
+  with_lists(cartons, customers, () => {
+    expect run_command("{stack_all} {options}") == CommandResult { stdout: table }
+  })
+}
+
+// The text of each file that the last run lists as written, and of either table, listed or not.
+fn output_files() -> List<(Text, Text?)> {
+  manifest = read_file("out/.written-files") else ""
+  names = manifest.lines() + ["cartons-per-pallet.csv", "pallets.csv"]
+  names.map(name => ("{name}", read_file("out/{name}")))
+}
+
+// Runs a command that has to be refused, and returns its message. It mustn't print a table or write
+// a file, either with no output folder or with that of an earlier run.
+fn refusal_of(command: Str, exit_code: Int) -> Text {
+  answer = run_command(command)
+  expect answer.exit_code == exit_code and answer.stdout == ""
+  expect output_files().all(((_, text)) => text is none)
+
+  write_file("earlier-cartons.csv", carton_header + box_and_mast)
+  write_file("earlier-customers.csv", customer_header + ann)
+  expect run_command("earlier-cartons.csv earlier-customers.csv out").exit_code == 0
+  earlier = output_files()
+  expect run_command(command) == answer and output_files() == earlier
+  answer.stderr
+}
+
+fn expect_mistake(command: Str, message: Str) {
+  expect refusal_of(command, 1) == "pallet-sheets: {message}\n"
 }
 
 test "prints the cartons per pallet" with scenarios {
@@ -29,27 +76,10 @@ test "prints the cartons per pallet" with scenarios {
       Ann       Mast          0  -          -         -                   too tall
 
       """
-    expect run_command("cartons.csv customers.csv out") == CommandResult { stdout: table }
-    expect run_command("cartons.csv customers.csv out --max-cartons {Int.max_value()}").stdout
-      == table
-    expect run_command("cartons.csv customers.csv out --max-cartons 4").stdout
+    expect run_command(stack_all) == CommandResult { stdout: table }
+    expect run_command("{stack_all} --max-cartons {Int.max_value()}").stdout == table
+    expect run_command("{stack_all} --max-cartons 4").stdout
       .contains("4  1 x 4   pinwheel  single layer  requested count")
-  })
-}
-
-const cereal = "Cereal,590,390,310,4.2,14\n"
-const lamp = "Floor lamp,1250,260,240,6,40\n"
-const oil = "Olive oil,330,215,290,11.2,90\n"
-const soup = "Tinned soup,400,300,220,12.5,140\n"
-const towels = "Towels,565,380,390,15,225\n"
-const nordmarkt = "Nordmarkt,1200,800,144,1600,0,80,\n"
-const euro = "Euro,1200,800,144,1800,0,80,\n"
-
-fn expect_table(cartons: Str, customer: Str, options: Str, table: Str) {
-  with_tool(() => {
-    write_file("cartons.csv", carton_header + cartons)
-    write_file("customers.csv", customer_header + customer)
-    expect run_command("cartons.csv customers.csv out {options}") == CommandResult { stdout: table }
   })
 }
 
@@ -141,8 +171,6 @@ test "an order that's more than the pallet takes may still give up cartons for c
   )
 }
 
-const wine = "Wine,470,184,204,15,225\n"
-
 test "a stack that stands as separate towers is only partly interlocked" with scenarios {
   expect_table(
     wine + "Napkins,400,200,300,3,60\n" + soup,
@@ -184,10 +212,8 @@ test "a partial top makes towers, and the loose cartons around them don't" with 
 }
 
 test "the files of a partly interlocked stack say so, and ask for wrapping" with scenarios {
-  with_tool(() => {
-    write_file("cartons.csv", carton_header + wine)
-    write_file("customers.csv", customer_header + euro)
-    expect run_command("cartons.csv customers.csv out").exit_code == 0
+  with_lists(wine, euro, () => {
+    expect run_command(stack_all).exit_code == 0
     expect read_file("out/cartons-per-pallet.csv") is some(table)
       and table.contains(",split blocks,partly interlocked,")
     sheet = read_file("out/sheets/Euro/Wine/sheet.html") else panic("there's no sheet")
@@ -198,26 +224,10 @@ test "the files of a partly interlocked stack say so, and ask for wrapping" with
   })
 }
 
-const plates = "Plates,370,430,250,8,100\n"
-
-// The run stops with this message, and prints and writes nothing else.
-fn expect_mistake(cartons: Str, customers: Str, options: Str, message: Str) {
-  with_tool(() => {
-    write_file("cartons.csv", carton_header + cartons)
-    write_file("customers.csv", customer_header + customers)
-    expect run_command("cartons.csv customers.csv out {options}")
-      == CommandResult { exit_code: 1, stderr: "pallet-sheets: {message}\n" }
-    expect read_file("out/cartons-per-pallet.csv") is none
-  })
-}
-
 test "support of half the base is a mistake, since a carton could tip" with scenarios {
-  expect_mistake(
-    plates,
-    euro + "Lax,1200,800,144,1600,0,50,\n",
-    "",
-    "customers.csv: line 3: min_support_percent: must be from 51 to 100",
-  )
+  with_lists(plates, euro + "Lax,1200,800,144,1600,0,50,\n", () => {
+    expect_mistake(stack_all, "customers.csv: line 3: min_support_percent: must be from 51 to 100")
+  })
 }
 
 test "support of just over half is enough" with scenarios {
@@ -233,16 +243,12 @@ test "support of just over half is enough" with scenarios {
   )
 }
 
-const candles = "Candles,12,10,8,5,50\n"
-const pins = "Pins,30,16,100,0.05,1\n"
-const tray = "Tray,1200,800,144,300,0,80,\n"
-
 fn too_small(line: Int, customer: Str) -> Text {
   "cartons.csv: line {line}: too small for the pallet of {customer}. Are the sizes in millimeters?"
 }
 
 test "a carton in inches is a mistake" with scenarios {
-  expect_mistake(soup + candles, euro, "", too_small(3, "Euro"))
+  with_lists(soup + candles, euro, () => { expect_mistake(stack_all, too_small(3, "Euro")) })
 }
 
 test "a deck may have 2,000 times the area of a base" with scenarios {
@@ -260,24 +266,27 @@ test "a deck may have 2,000 times the area of a base" with scenarios {
 }
 
 test "a deck may have no more than that" with scenarios {
-  expect_mistake(pins, tray + "Longer,1201,800,144,300,0,80,\n", "", too_small(2, "Longer"))
+  with_lists(pins, tray + "Longer,1201,800,144,300,0,80,\n", () => {
+    expect_mistake(stack_all, too_small(2, "Longer"))
+  })
 }
 
 test "a carton is too small even if it couldn't go on, and with any options" with scenarios {
   carton = each(candles, "Too tall,12,10,5000,5,50\n", "Too heavy,12,10,8,501,50\n")
   options = each("", "--max-cartons 1", "--interlock-cost 0")
-  expect_mistake(carton, "Light,1200,800,144,1800,0,80,500\n", options, too_small(2, "Light"))
+  with_lists(carton, "Light,1200,800,144,1800,0,80,500\n", () => {
+    expect_mistake("{stack_all} {options}", too_small(2, "Light"))
+  })
 }
 
 test "any other mistake in either list comes before a carton that's too small" with scenarios {
-  expect_mistake(
-    candles + "Box,0,400,500,10,100\n",
-    euro,
-    "",
-    "cartons.csv: line 3: length_mm: must be from 1 to 100000",
-  )
+  with_lists(candles + "Box,0,400,500,10,100\n", euro, () => {
+    expect_mistake(stack_all, "cartons.csv: line 3: length_mm: must be from 1 to 100000")
+  })
 
-  expect_mistake(candles, euro + ",1,1,0,1,0,80,\n", "", "customers.csv: line 3: the name is blank")
+  with_lists(candles, euro + ",1,1,0,1,0,80,\n", () => {
+    expect_mistake(stack_all, "customers.csv: line 3: the name is blank")
+  })
 }
 
 type Side = Int where 1 <= it <= 3
@@ -293,41 +302,41 @@ test "the first carton that's too small is named, with its first such customer" 
   for n, (length, width) in decks { customers.add("Shop {n},{length},{width},0,900,50,80,\n") }
   for row, (length, width) in bases {
     if decks.find_where(((x, y)) => x * y > 2000 * length * width) is some(n) {
-      expect_mistake(cartons, customers, "", too_small(3 + 2 * row, "Shop {n}"))
+      with_lists(cartons, customers, () => {
+        expect_mistake(stack_all, too_small(3 + 2 * row, "Shop {n}"))
+      })
+
       return
     }
   }
 
-  with_tool(() => {
-    write_file("cartons.csv", carton_header + cartons)
-    write_file("customers.csv", customer_header + customers)
-    expect run_command("cartons.csv customers.csv out").stdout.count("too tall") == 9
+  with_lists(cartons, customers, () => {
+    expect run_command(stack_all).stdout.count("too tall") == 9
   })
 }
 
 test "each kind of failure has its exit code" with scenarios {
+  (command, exit_code, message) = each(
+    ("bad.csv customers.csv out", 1, "bad.csv: line 2: length_mm: must be from 1 to 100000"),
+    ("cartons.csv x out", 2, "\"x\": no such file or folder"),
+    ("cartons.csv customers.csv no/out", 3, "can't write no/out: no such file or folder"),
+  )
   with_tool(() => {
     write_file("bad.csv", carton_header + "Box,0,400,500,10,100\n")
-    expect run_command("bad.csv customers.csv out") == CommandResult {
-      exit_code: 1,
-      stderr: "pallet-sheets: bad.csv: line 2: length_mm: must be from 1 to 100000\n",
-    }
+    expect refusal_of(command, exit_code) == "pallet-sheets: {message}\n"
+  })
+}
 
-    expect run_command("cartons.csv x out")
-      == CommandResult { exit_code: 2, stderr: "pallet-sheets: \"x\": no such file or folder\n" }
-    expect run_command("cartons.csv customers.csv no/out") == CommandResult {
-      exit_code: 3,
-      stderr: "pallet-sheets: can't write no/out: no such file or folder\n",
-    }
-
-    expect run_command("cartons.csv customers.csv out --max-cartons 0").exit_code == 2
-    expect run_command("cartons.csv customers.csv out --interlock-cost 101").exit_code == 2
+test "an option that's out of range is wrong" with scenarios {
+  (option, value) = each(("--max-cartons", 0), ("--interlock-cost", 101))
+  with_tool(() => {
+    expect refusal_of("{stack_all} {option} {value}", 2).contains(option)
   })
 }
 
 test "writes the table and each placement list" with scenarios {
   with_tool(() => {
-    expect run_command("cartons.csv customers.csv out").exit_code == 0
+    expect run_command(stack_all).exit_code == 0
     expect read_file("out/cartons-per-pallet.csv")
       == "\u{feff}"
         + "customer,carton,cartons_per_pallet,limited_by,layers,cartons_per_layer,pattern,seams,"
@@ -353,7 +362,7 @@ test "writes the table and each placement list" with scenarios {
 test "a name that's too long for a folder still gets its sheets" with scenarios {
   with_tool(() => {
     write_file("cartons.csv", "{carton_header}{"茶".repeat(86)},600,400,500,10,100\n")
-    expect run_command("cartons.csv customers.csv out").exit_code == 0
+    expect run_command(stack_all).exit_code == 0
     expect read_file("out/sheets/Ann/{"茶".repeat(85)}/sheet.html") is some(sheet)
       and sheet.contains("<h1>{"茶".repeat(86)} for Ann</h1>")
   })
@@ -362,7 +371,7 @@ test "a name that's too long for a folder still gets its sheets" with scenarios 
 test "the table gives the right folder for a name that looks like a formula" with scenarios {
   with_tool(() => {
     write_file("cartons.csv", carton_header + "\"Peas,-18C\",600,400,500,10,100\n")
-    expect run_command("cartons.csv customers.csv out").exit_code == 0
+    expect run_command(stack_all).exit_code == 0
     rows = csv.rows(read_file("out/cartons-per-pallet.csv") else "", ',')
     expect rows[1].last() is some(folder) and read_file("out/{folder}/placements.csv") is not none
   })
@@ -370,10 +379,10 @@ test "the table gives the right folder for a name that looks like a formula" wit
 
 test "writes a diagram for each layer, and none is left from a taller stack" with scenarios {
   with_tool(() => {
-    expect run_command("cartons.csv customers.csv out").exit_code == 0
+    expect run_command(stack_all).exit_code == 0
     expect read_file("out/sheets/Ann/Box/layer-02.svg") is some(picture)
       and picture.contains("Layer 2 of 2")
-    expect run_command("cartons.csv customers.csv out --max-cartons 4").exit_code == 0
+    expect run_command("{stack_all} --max-cartons 4").exit_code == 0
     expect read_file("out/sheets/Ann/Box/layer-01.svg") is some(only)
       and only.contains("Box for Ann")
     expect read_file("out/sheets/Ann/Box/layer-02.svg") is none
@@ -382,9 +391,9 @@ test "writes a diagram for each layer, and none is left from a taller stack" wit
 
 test "a new run leaves no list for a carton that no longer fits" with scenarios {
   with_tool(() => {
-    expect run_command("cartons.csv customers.csv out").exit_code == 0
+    expect run_command(stack_all).exit_code == 0
     write_file("cartons.csv", carton_header + "Box,600,400,5000,10,100\n")
-    expect run_command("cartons.csv customers.csv out").exit_code == 0
+    expect run_command(stack_all).exit_code == 0
     expect read_file("out/sheets/Ann/Box/placements.csv") is none
   })
 }
@@ -393,12 +402,10 @@ test "a file that someone else put in the folder is never removed" with scenario
   name = each("notes.txt", "sheets/Ann/Box/notes.txt")
   was_run_before = each(false, true)
   with_tool(() => {
-    if was_run_before {
-      expect run_command("cartons.csv customers.csv out").exit_code == 0
-    }
+    if was_run_before { expect run_command(stack_all).exit_code == 0 }
 
     write_file("out/{name}", "mine")
-    expect run_command("cartons.csv customers.csv out") == CommandResult {
+    expect run_command(stack_all) == CommandResult {
       exit_code: 3,
       stderr: "pallet-sheets: out holds {name}, which this program didn't write. Move it, or choose another folder\n",
     }
@@ -409,36 +416,17 @@ test "a file that someone else put in the folder is never removed" with scenario
 
 test "whatever fails, the folder holds the old sheets or the new ones" with scenarios {
   with_tool(() => {
-    expect run_command("cartons.csv customers.csv out").exit_code == 0
-    check_all_or_nothing("cartons.csv customers.csv out --max-cartons 1")
+    expect run_command(stack_all).exit_code == 0
+    check_all_or_nothing("{stack_all} --max-cartons 1")
   })
 }
 
 test "two runs at once act as if one ran after the other" with scenarios {
   was_run_before = each(false, true)
   with_tool(() => {
-    if was_run_before {
-      expect run_command("cartons.csv customers.csv out").exit_code == 0
-    }
+    if was_run_before { expect run_command(stack_all).exit_code == 0 }
 
-    check_concurrent(
-      "cartons.csv customers.csv out --max-cartons 5",
-      "cartons.csv customers.csv out --max-cartons 1",
-      busy: ["busy"],
-    )
-  })
-}
-
-const order_header = "order,customer,carton,quantity\n"
-const harbor = "Harbor Foods,1219,1016,140,1830,25,75,700\n"
-const ship = "cartons.csv customers.csv out --orders orders.csv"
-
-fn with_orders(orders: Str, scene: fn()) {
-  with_tool(() => {
-    write_file("cartons.csv", carton_header + soup + cereal + lamp + oil)
-    write_file("customers.csv", customer_header + nordmarkt + harbor)
-    write_file("orders.csv", orders)
-    scene()
+    check_concurrent("{stack_all} --max-cartons 5", "{stack_all} --max-cartons 1", busy: ["busy"])
   })
 }
 
@@ -585,30 +573,25 @@ test "a carton that can't go on its pallet is left off" with scenarios {
   })
 }
 
-// The run stops with this message, and prints and writes nothing else.
-fn expect_order_mistake(rows: Str, message: Str, header: Str = order_header) {
-  with_orders(header + rows, () => {
-    expect run_command(ship)
-      == CommandResult { exit_code: 1, stderr: "pallet-sheets: orders.csv: {message}\n" }
-    expect read_file("out/pallets.csv") is none
+test "an unknown carton is a mistake, and so is a second customer" with scenarios {
+  (rows, message) = each(
+    ("A-17,Nordmarkt,Tinned soap,5\n", "line 3: there's no carton called Tinned soap"),
+    (
+      "A-18,Harbor Foods,Cereal,5\nA-17,Harbor Foods,Cereal,5\n",
+      "line 4: order A-17 is for Nordmarkt on line 2, so it can't be for Harbor Foods too",
+    ),
+  )
+  with_orders(order_header + "A-17,Nordmarkt,Tinned soup,100\n" + rows, () => {
+    expect_mistake(ship, "orders.csv: {message}")
   })
 }
 
-test "an unknown carton is a mistake, and so is a second customer" with scenarios {
-  expect_order_mistake(
-    "A-17,Nordmarkt,Tinned soup,100\nA-17,Nordmarkt,Tinned soap,5\n",
-    "line 3: there's no carton called Tinned soap",
-  )
-
-  expect_order_mistake(
-    "A-17,Nordmarkt,Tinned soup,100\nA-18,Harbor Foods,Cereal,5\nA-17,Harbor Foods,Cereal,5\n",
-    "line 4: order A-17 is for Nordmarkt on line 2, so it can't be for Harbor Foods too",
-  )
-}
-
 test "the orders are read after every check of the other lists" with scenarios {
-  expect_mistake(soup + candles, euro, "--orders missing.csv", too_small(3, "Euro"))
-  with_tool(() => { expect run_command(ship).exit_code == 2 })
+  with_lists(soup + candles, euro, () => {
+    expect_mistake("{stack_all} --orders missing.csv", too_small(3, "Euro"))
+  })
+
+  with_tool(() => { expect refusal_of(ship, 2).contains("orders.csv") })
 }
 
 const mixed_order = order_header
@@ -688,11 +671,11 @@ test "a packing list has what ships, and warns of what's left off" with scenario
 test "orders and the table of cartons per pallet replace each other" with scenarios {
   with_tool(() => {
     write_file("orders.csv", order_header + "A,Ann,Box,1\n")
-    expect run_command("cartons.csv customers.csv out").exit_code == 0
+    expect run_command(stack_all).exit_code == 0
     expect run_command(ship).exit_code == 0
     expect read_file("out/cartons-per-pallet.csv") is none
     expect read_file("out/sheets/Ann/Box/sheet.html") is none
-    expect run_command("cartons.csv customers.csv out").exit_code == 0
+    expect run_command(stack_all).exit_code == 0
     expect read_file("out/pallets.csv") is none and read_file("out/orders/A/1/sheet.html") is none
   })
 }
@@ -714,26 +697,19 @@ test "whatever fails, the folder holds the old orders or the new ones" with scen
   })
 }
 
-const per_pallet_header = "order,customer,carton,quantity,per_pallet\n"
-
 test "a per_pallet that's out of range, or unlike an earlier row's, is a mistake" with scenarios {
-  expect_order_mistake(
-    "B-10,Nordmarkt,Tinned soup,80,0\n",
-    "line 2: per_pallet: must be from 1 to 100000",
-    per_pallet_header,
+  (rows, message) = each(
+    ("B-10,Nordmarkt,Tinned soup,80,0\n", "line 2: per_pallet: must be from 1 to 100000"),
+    (
+      "B-9,Nordmarkt,Tinned soup,80,40\nB-9,Nordmarkt,Cereal,16,8\nB-9,Nordmarkt,Tinned soup,32,32\n",
+      "line 4: per_pallet: must be 40, as on this order's first row of Tinned soup",
+    ),
+    (
+      "B-9,Nordmarkt,Tinned soup,80,\nB-9,Nordmarkt,Tinned soup,40,40\n",
+      "line 3: per_pallet: must be blank, as on this order's first row of Tinned soup",
+    ),
   )
-
-  expect_order_mistake(
-    "B-9,Nordmarkt,Tinned soup,80,40\nB-9,Nordmarkt,Cereal,16,8\nB-9,Nordmarkt,Tinned soup,32,32\n",
-    "line 4: per_pallet: must be 40, as on this order's first row of Tinned soup",
-    per_pallet_header,
-  )
-
-  expect_order_mistake(
-    "B-9,Nordmarkt,Tinned soup,80,\nB-9,Nordmarkt,Tinned soup,40,40\n",
-    "line 3: per_pallet: must be blank, as on this order's first row of Tinned soup",
-    per_pallet_header,
-  )
+  with_orders(per_pallet_header + rows, () => { expect_mistake(ship, "orders.csv: {message}") })
 }
 
 test "a row's per_pallet fills its pallets, beside a row that has none" with scenarios {
@@ -836,24 +812,6 @@ test "--max-cartons is used where it's less than per_pallet" with scenarios {
   })
 }
 
-// Every file that the last run wrote, with its text.
-fn output_files() -> List<(Text, Text?)> {
-  manifest = read_file("out/.written-files") else return []
-  manifest.lines().map(name => ("{name}", read_file("out/{name}")))
-}
-
-// Runs a command that has to be refused, and returns its message. It's tried with no output folder,
-// and then with that of an earlier run.
-fn refusal_of(command: Str, exit_code: u8) -> Text {
-  answer = run_command(command)
-  expect answer.exit_code == exit_code and answer.stdout == "" and output_files().is_empty()
-
-  expect run_command("cartons.csv customers.csv out --max-cartons 1").exit_code == 0
-  earlier = output_files()
-  expect run_command(command) == answer and output_files() == earlier
-  answer.stderr
-}
-
 test "an option that's given twice is wrong, even with the same value" with scenarios {
   (option, first, second) = each(
     ("--orders", "orders.csv", "more.csv"),
@@ -869,8 +827,8 @@ test "an option that's given twice is wrong, even with the same value" with scen
 }
 
 fn no_room(line: Int, found: Int, carton: Str, limit: Str) -> Text {
-  "pallet-sheets: orders.csv: line {line}: per_pallet: "
-    + "room was found for only {found} of {carton} on a pallet, limited by {limit}\n"
+  "orders.csv: line {line}: per_pallet: "
+    + "room was found for only {found} of {carton} on a pallet, limited by {limit}"
 }
 
 test "a per_pallet that doesn't fit is a mistake, which names the true limit" with scenarios {
@@ -881,7 +839,7 @@ test "a per_pallet that doesn't fit is a mistake, which names the true limit" wi
     ("C-3,Harbor Foods,Tinned soup,60,60", no_room(2, 56, "Tinned soup", "weight")),
     ("C-3,Harbor Foods,Cereal,60,30", no_room(2, 21, "Cereal", "carton strength")),
   )
-  with_orders(per_pallet_header + row, () => { expect refusal_of(ship, 1) == message })
+  with_orders(per_pallet_header + row, () => { expect_mistake(ship, message) })
 }
 
 test "of several that don't fit, the one whose first row is earliest is given" with scenarios {
@@ -894,16 +852,15 @@ test "of several that don't fit, the one whose first row is earliest is given" w
 
     """
   with_orders(orders, () => {
-    expect refusal_of(ship, 1) == no_room(3, 48, "Tinned soup", "height")
+    expect_mistake(ship, no_room(3, 48, "Tinned soup", "height"))
   })
 }
 
 test "any other mistake comes before a per_pallet that doesn't fit" with scenarios {
-  expect_order_mistake(
-    "C-3,Nordmarkt,Tinned soup,120,60\nC-3,Nordmarkt,Tinned soap,5,\n",
-    "line 3: there's no carton called Tinned soap",
-    per_pallet_header,
-  )
+  rows = "C-3,Nordmarkt,Tinned soup,120,60\nC-3,Nordmarkt,Tinned soap,5,\n"
+  with_orders(per_pallet_header + rows, () => {
+    expect_mistake(ship, "orders.csv: line 3: there's no carton called Tinned soap")
+  })
 }
 
 test "per_pallet needn't fit if the quantity does, or the carton is left off" with scenarios {
@@ -943,7 +900,7 @@ test "per_pallet needn't fit if --max-cartons does" with scenarios {
 
     """
   with_orders(orders, () => {
-    expect refusal_of("{ship} --max-cartons 49", 1) == no_room(2, 48, "Tinned soup", "height")
+    expect_mistake("{ship} --max-cartons 49", no_room(2, 48, "Tinned soup", "height"))
     expect run_command("{ship} --max-cartons 48") == CommandResult { stdout: table }
   })
 }
@@ -951,9 +908,11 @@ test "per_pallet needn't fit if --max-cartons does" with scenarios {
 test "a slip in per_pallet's heading is a mistake" with scenarios {
   heading = each("per pallet", "per-pallet", "per_pallet\u{a0}", "Cartons per pallet")
   with_orders("order,customer,carton,quantity,{heading}\nC-7,Nordmarkt,Tinned soup,80,40\n", () => {
-    expect refusal_of(ship, 1)
-      == "pallet-sheets: orders.csv: line 1: column 5's heading is like per_pallet, "
-        + "but isn't read. Retype it as per_pallet, or remove the column\n"
+    expect_mistake(
+      ship,
+      "orders.csv: line 1: column 5's heading is like per_pallet, "
+        + "but isn't read. Retype it as per_pallet, or remove the column",
+    )
   })
 }
 
@@ -974,7 +933,7 @@ test "a name with a month isn't left to become a date, and only the tables mark 
     expect read_file("out/orders/JAN-17/labels.html") is some(label)
       and label.contains("<td>JAN-17</td>")
 
-    expect run_command("cartons.csv customers.csv out").exit_code == 0
+    expect run_command(stack_all).exit_code == 0
     row = csv.rows(read_file("out/cartons-per-pallet.csv") else "", ',')[1]
     expect row[..3] == ["'Sept 2", "'MAR12", "45"] and row.last() == "sheets/Sept 2/MAR12"
   })
