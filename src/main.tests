@@ -5,8 +5,8 @@ import server/scenarios {
   CommandResult, check_all_or_nothing, check_concurrent, read_file, run_command, write_file,
 }
 import ./sample_lists {
-  candles, carton_header, cereal, customer_header, euro, harbor, lamp, nordmarkt, oil, order_header,
-  pins, plates, soup, towels, tray, wine,
+  candles, carton_header, cereal, customer_header, euro, harbor, lamp, mixed_order, nordmarkt, oil,
+  order_header, pins, plates, soup, towels, tray, wine,
 }
 
 pub const stack_all = "cartons.csv customers.csv out"
@@ -431,242 +431,12 @@ test "two runs at once act as if one ran after the other" with scenarios {
   })
 }
 
-test "an order is split into numbered pallets" with scenarios {
-  orders = """
-    order,customer,carton,quantity
-    A-17,Nordmarkt,Tinned soup,100
-    A-17,Nordmarkt,Cereal,32
-
-    """
-  table = """
-    Order  Pallets  Customer   Carton       Cartons  Layers     Pattern              Seams               Limited by
-    A-17   1-2      Nordmarkt  Tinned soup       45  6 x 8/7    rows / split blocks  interlocked         height
-    A-17   3        Nordmarkt  Tinned soup       10  1 x 8 + 2  rows / pinwheel      partly interlocked  requested count
-    A-17   4-5      Nordmarkt  Cereal            16  4 x 4      rows                 not interlocked     height
-    Pallets: 5. Cartons: 132. Left off: 0.
-
-    """
-  with_orders(orders, () => { expect run_command(ship) == CommandResult { stdout: table } })
-}
-
-test "rows are added together, and orders go by their first rows" with scenarios {
-  orders = """
-    quantity,carton,note,order,customer
-    10,CEREAL,by Friday,B-2,harbor foods
-    16,Cereal,,A-1,Nordmarkt
-    57,Tinned soup,,B-2,Harbor Foods
-    15,Cereal,,B-2,Harbor Foods
-    1,Tinned soup,,A-1,Nordmarkt
-
-    """
-  table = """
-    Order  Pallets  Customer      Carton       Cartons  Layers      Pattern       Seams            Limited by
-    B-2    1        Harbor Foods  Cereal            21  4 x 5 + 1   split blocks  interlocked      carton strength
-    B-2    2        Harbor Foods  Cereal             4  1 x 4       split blocks  single layer     requested count
-    B-2    3        Harbor Foods  Tinned soup       56  5 x 10 + 6  split blocks  interlocked      weight
-    B-2    4        Harbor Foods  Tinned soup        1  1 x 1       split blocks  single layer     requested count
-    A-1    1        Nordmarkt     Cereal            16  4 x 4       rows          not interlocked  height
-    A-1    2        Nordmarkt     Tinned soup        1  1 x 1       rows          single layer     requested count
-    Pallets: 6. Cartons: 99. Left off: 0.
-
-    """
-  with_orders(orders, () => { expect run_command(ship) == CommandResult { stdout: table } })
-}
-
-test "a remainder joins the last full pallet if only crossed seams are lost" with scenarios {
-  orders = """
-    order,customer,carton,quantity
-    Q45,Nordmarkt,Tinned soup,45
-    Q46,Nordmarkt,Tinned soup,46
-    Q48,Nordmarkt,Tinned soup,48
-    Q49,Nordmarkt,Tinned soup,49
-    Q138,Nordmarkt,Tinned soup,138
-    Q139,Nordmarkt,Tinned soup,139
-
-    """
-  table = """
-    Order  Pallets  Customer   Carton       Cartons  Layers     Pattern              Seams            Limited by
-    Q45    1        Nordmarkt  Tinned soup       45  6 x 8/7    rows / split blocks  interlocked      height
-    Q46    1        Nordmarkt  Tinned soup       46  5 x 8 + 6  rows                 not interlocked  requested count
-    Q48    1        Nordmarkt  Tinned soup       48  6 x 8      rows                 not interlocked  requested count
-    Q49    1        Nordmarkt  Tinned soup       45  6 x 8/7    rows / split blocks  interlocked      height
-    Q49    2        Nordmarkt  Tinned soup        4  1 x 4      rows                 single layer     requested count
-    Q138   1-2      Nordmarkt  Tinned soup       45  6 x 8/7    rows / split blocks  interlocked      height
-    Q138   3        Nordmarkt  Tinned soup       48  6 x 8      rows                 not interlocked  requested count
-    Q139   1-3      Nordmarkt  Tinned soup       45  6 x 8/7    rows / split blocks  interlocked      height
-    Q139   4        Nordmarkt  Tinned soup        4  1 x 4      rows                 single layer     requested count
-    Pallets: 12. Cartons: 465. Left off: 0.
-
-    """
-  with_orders(orders, () => { expect run_command(ship) == CommandResult { stdout: table } })
-}
-
-test "a remainder doesn't join past --max-cartons" with scenarios {
-  orders = """
-    order,customer,carton,quantity
-    Q91,Nordmarkt,Tinned soup,91
-    Q92,Nordmarkt,Tinned soup,92
-    Q33,Nordmarkt,Cereal,33
-
-    """
-  table = """
-    Order  Pallets  Customer   Carton       Cartons  Layers     Pattern              Seams            Limited by
-    Q91    1        Nordmarkt  Tinned soup       45  6 x 8/7    rows / split blocks  interlocked      height
-    Q91    2        Nordmarkt  Tinned soup       46  5 x 8 + 6  rows                 not interlocked  requested count
-    Q92    1-2      Nordmarkt  Tinned soup       45  6 x 8/7    rows / split blocks  interlocked      height
-    Q92    3        Nordmarkt  Tinned soup        2  1 x 2      rows                 single layer     requested count
-    Q33    1-2      Nordmarkt  Cereal            16  4 x 4      rows                 not interlocked  height
-    Q33    3        Nordmarkt  Cereal             1  1 x 1      rows                 single layer     requested count
-    Pallets: 8. Cartons: 216. Left off: 0.
-
-    """
-  with_orders(orders, () => {
-    expect run_command("{ship} --max-cartons 46") == CommandResult { stdout: table }
-  })
-}
-
-test "the largest quantity is split by --max-cartons" with scenarios {
-  orders = """
-    order,customer,carton,quantity
-    C-3,Nordmarkt,Tinned soup,100000
-    C-3,Nordmarkt,Cereal,33
-
-    """
-  table = """
-    Order  Pallets    Customer   Carton       Cartons  Layers       Pattern              Seams            Limited by
-    C-3    1-3125     Nordmarkt  Tinned soup       32  4 x 8/7 + 2  rows / split blocks  interlocked      requested count
-    C-3    3126-3127  Nordmarkt  Cereal            16  4 x 4        rows                 not interlocked  height
-    C-3    3128       Nordmarkt  Cereal             1  1 x 1        rows                 single layer     requested count
-    Pallets: 3128. Cartons: 100033. Left off: 0.
-
-    """
-  with_orders(orders, () => {
-    expect run_command("{ship} --interlock-cost 0 --max-cartons 32")
-      == CommandResult { stdout: table }
-  })
-}
-
-test "a carton that can't go on its pallet is left off" with scenarios {
-  orders = """
-    order,customer,carton,quantity
-    A-17,Nordmarkt,Tinned soup,100
-    A-17,Nordmarkt,Floor lamp,4
-    A-17,Nordmarkt,Cereal,4
-    A-18,Nordmarkt,Floor lamp,2
-
-    """
-  table = """
-    Order  Pallets  Customer   Carton       Cartons  Layers     Pattern              Seams               Limited by
-    A-17   1-2      Nordmarkt  Tinned soup       45  6 x 8/7    rows / split blocks  interlocked         height
-    A-17   3        Nordmarkt  Tinned soup       10  1 x 8 + 2  rows / pinwheel      partly interlocked  requested count
-    A-17   -        Nordmarkt  Floor lamp         0  -          -                    -                   too large for the pallet
-    A-17   4        Nordmarkt  Cereal             4  1 x 4      rows                 single layer        requested count
-    A-18   -        Nordmarkt  Floor lamp         0  -          -                    -                   too large for the pallet
-    Pallets: 4. Cartons: 104. Left off: 6.
-
-    """
-  with_orders(orders, () => {
-    expect run_command(ship) == CommandResult {
-      exit_code: 4,
-      stdout: table,
-      stderr: "pallet-sheets: left off 6 of the cartons that were ordered\n",
-    }
-  })
-}
-
-test "an unknown carton is a mistake, and so is a second customer" with scenarios {
-  (rows, message) = each(
-    ("A-17,Nordmarkt,Tinned soap,5\n", "line 3: there's no carton called Tinned soap"),
-    (
-      "A-18,Harbor Foods,Cereal,5\nA-17,Harbor Foods,Cereal,5\n",
-      "line 4: order A-17 is for Nordmarkt on line 2, so it can't be for Harbor Foods too",
-    ),
-  )
-  with_orders(order_header + "A-17,Nordmarkt,Tinned soup,100\n" + rows, () => {
-    expect_mistake(ship, "orders.csv: {message}")
-  })
-}
-
 test "the orders are read after every check of the other lists" with scenarios {
   with_lists(soup + candles, euro, () => {
     expect_mistake("{stack_all} --orders missing.csv", too_small(3, "Euro"))
   })
 
   with_tool(() => { expect refusal_of(ship, 2).contains("orders.csv") })
-}
-
-const mixed_order = order_header
-  + "007,Nordmarkt,Tinned soup,100\n007,Nordmarkt,Floor lamp,4\n007,Nordmarkt,Cereal,4\n"
-
-test "writes a row for every pallet, though a carton is left off" with scenarios {
-  with_orders(mixed_order, () => {
-    expect run_command(ship).exit_code == 4
-    table = read_file("out/pallets.csv") else panic("there's no table")
-    expect table.starts_with("\u{feff}")
-    expect csv.rows(table, ',').map(row => row.join("|")) == [
-      "order|pallet|customer|carton|cartons|seams|height_mm|cargo_kg|folder",
-      "'007|1|Nordmarkt|Tinned soup|45|interlocked|1464|562.5|orders/007/1-2",
-      "'007|2|Nordmarkt|Tinned soup|45|interlocked|1464|562.5|orders/007/1-2",
-      "'007|3|Nordmarkt|Tinned soup|10|partly interlocked|584|125|orders/007/3",
-      "'007|4|Nordmarkt|Cereal|4|single layer|454|16.8|orders/007/4",
-    ]
-    expect read_file("out/orders/007/1-2/placements.csv")?.lines().size == 1 + 45
-    expect read_file("out/orders/007/3/placements.csv")?.lines().size == 1 + 10
-  })
-}
-
-test "a sheet and its diagrams name their pallets, out of the whole order's" with scenarios {
-  with_orders(mixed_order, () => {
-    expect run_command(ship).exit_code == 4
-    for name in ["sheet.html", "layer-01.svg", "layer-02.svg"] {
-      expect read_file("out/orders/007/1-2/{name}") is some(full)
-        and full.contains(">Order 007, pallets 1-2 of 4<")
-      expect read_file("out/orders/007/3/{name}") is some(short)
-        and short.contains(">Order 007, pallet 3 of 4<")
-        and short.contains(">Tinned soup for Nordmarkt<")
-    }
-  })
-}
-
-test "each pallet has a label, which asks for wrapping just when its sheet does" with scenarios {
-  with_orders(mixed_order + "B&B,Nordmarkt,Cereal,16\nC,Nordmarkt,Floor lamp,1\n", () => {
-    expect run_command(ship).exit_code == 4
-    page = read_file("out/orders/007/labels.html") else panic("there are no labels")
-    labels = page.split_text("<section class='label'>").list()[1..]
-    expect labels.map(label => label.contains("Wrap or strap")) == [false, false, true, false]
-    for at, label in labels { expect label.contains("<h1>Pallet {at + 1} of 4</h1>") }
-    for fact in ["007", "Nordmarkt", "Tinned soup", "10", "584 mm", "125 kg"] {
-      expect labels[2].contains("<td>{fact}</td>")
-    }
-
-    expect read_file("out/orders/B&B/labels.html") is some(columns)
-      and columns.contains("<td>B&amp;B</td>")
-      and columns.contains("Wrap or strap")
-    expect read_file("out/orders/C/labels.html") is none
-  })
-}
-
-test "a packing list has what ships, and warns of what's left off" with scenarios {
-  with_orders(mixed_order + "C,Harbor Foods,Crane,1\n", () => {
-    write_file("cartons.csv", carton_header + soup + cereal + lamp + "Crane,400,300,9000,1,1\n")
-    expect run_command(ship).exit_code == 4
-    list = read_file("out/orders/007/packing-list.html") else panic("there's no packing list")
-    for part in [
-      "<h2>Nordmarkt</h2>",
-      "<td>Tinned soup</td><td>100</td><td>1-3</td>",
-      "<td>Cereal</td><td>4</td><td>4</td>",
-      "<th>Pallets</th><td>4</td>",
-      "<th>Cartons</th><td>104</td>",
-      "<td>1266.8 kg</td>",
-      "Left off: 4 of Floor lamp, too large for the pallet.",
-    ] {
-      expect list.contains(part)
-    }
-
-    expect read_file("out/orders/C/packing-list.html") is some(empty)
-      and empty.contains("Left off: 1 of Crane, too tall.")
-      and empty.contains("<td>0 kg</td>")
-  })
 }
 
 test "orders and the table of cartons per pallet replace each other" with scenarios {

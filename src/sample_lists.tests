@@ -24,3 +24,7 @@ pub const euro = "Euro,1200,800,144,1800,0,80,\n"
 pub const harbor = "Harbor Foods,1219,1016,140,1830,25,75,700\n"
 pub const nordmarkt = "Nordmarkt,1200,800,144,1600,0,80,\n"
 pub const tray = "Tray,1200,800,144,300,0,80,\n"
+
+// A whole list of orders. It has full pallets, a short one, and a carton that's left off.
+pub const mixed_order = order_header
+  + "007,Nordmarkt,Tinned soup,100\n007,Nordmarkt,Floor lamp,4\n007,Nordmarkt,Cereal,4\n"
