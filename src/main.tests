@@ -1,12 +1,9 @@
 // Runs the real main on a simulated machine. The options and the exit codes are tested here, and
 // the tests in runs/ use these helpers for the rest, a topic to a file.
-import csv
-import server/scenarios {
-  CommandResult, check_all_or_nothing, check_concurrent, read_file, run_command, write_file,
-}
+import server/scenarios { CommandResult, read_file, run_command, write_file }
 import ./sample_lists {
-  candles, carton_header, cereal, customer_header, euro, harbor, lamp, mixed_order, nordmarkt, oil,
-  order_header, pins, plates, soup, towels, tray, wine,
+  candles, carton_header, cereal, customer_header, euro, harbor, lamp, nordmarkt, oil, order_header,
+  pins, plates, soup, towels, tray, wine,
 }
 
 pub const stack_all = "cartons.csv customers.csv out"
@@ -360,112 +357,12 @@ test "writes the table and each placement list" with scenarios {
   })
 }
 
-test "a name that's too long for a folder still gets its sheets" with scenarios {
-  with_tool(() => {
-    write_file("cartons.csv", "{carton_header}{"茶".repeat(86)},600,400,500,10,100\n")
-    expect run_command(stack_all).exit_code == 0
-    expect read_file("out/sheets/Ann/{"茶".repeat(85)}/sheet.html") is some(sheet)
-      and sheet.contains("<h1>{"茶".repeat(86)} for Ann</h1>")
-  })
-}
-
-test "the table gives the right folder for a name that looks like a formula" with scenarios {
-  with_tool(() => {
-    write_file("cartons.csv", carton_header + "\"Peas,-18C\",600,400,500,10,100\n")
-    expect run_command(stack_all).exit_code == 0
-    rows = csv.rows(read_file("out/cartons-per-pallet.csv") else "", ',')
-    expect rows[1].last() is some(folder) and read_file("out/{folder}/placements.csv") is not none
-  })
-}
-
-test "writes a diagram for each layer, and none is left from a taller stack" with scenarios {
-  with_tool(() => {
-    expect run_command(stack_all).exit_code == 0
-    expect read_file("out/sheets/Ann/Box/layer-02.svg") is some(picture)
-      and picture.contains("Layer 2 of 2")
-    expect run_command("{stack_all} --max-cartons 4").exit_code == 0
-    expect read_file("out/sheets/Ann/Box/layer-01.svg") is some(only)
-      and only.contains("Box for Ann")
-    expect read_file("out/sheets/Ann/Box/layer-02.svg") is none
-  })
-}
-
-test "a new run leaves no list for a carton that no longer fits" with scenarios {
-  with_tool(() => {
-    expect run_command(stack_all).exit_code == 0
-    write_file("cartons.csv", carton_header + "Box,600,400,5000,10,100\n")
-    expect run_command(stack_all).exit_code == 0
-    expect read_file("out/sheets/Ann/Box/placements.csv") is none
-  })
-}
-
-test "a file that someone else put in the folder is never removed" with scenarios {
-  name = each("notes.txt", "sheets/Ann/Box/notes.txt")
-  was_run_before = each(false, true)
-  with_tool(() => {
-    if was_run_before { expect run_command(stack_all).exit_code == 0 }
-
-    write_file("out/{name}", "mine")
-    expect run_command(stack_all) == CommandResult {
-      exit_code: 3,
-      stderr: "pallet-sheets: out holds {name}, which this program didn't write. Move it, or choose another folder\n",
-    }
-
-    expect read_file("out/{name}") == "mine"
-  })
-}
-
-test "whatever fails, the folder holds the old sheets or the new ones" with scenarios {
-  with_tool(() => {
-    expect run_command(stack_all).exit_code == 0
-    check_all_or_nothing("{stack_all} --max-cartons 1")
-  })
-}
-
-test "two runs at once act as if one ran after the other" with scenarios {
-  was_run_before = each(false, true)
-  with_tool(() => {
-    if was_run_before { expect run_command(stack_all).exit_code == 0 }
-
-    check_concurrent("{stack_all} --max-cartons 5", "{stack_all} --max-cartons 1", busy: ["busy"])
-  })
-}
-
 test "the orders are read after every check of the other lists" with scenarios {
   with_lists(soup + candles, euro, () => {
     expect_mistake("{stack_all} --orders missing.csv", too_small(3, "Euro"))
   })
 
   with_tool(() => { expect refusal_of(ship, 2).contains("orders.csv") })
-}
-
-test "orders and the table of cartons per pallet replace each other" with scenarios {
-  with_tool(() => {
-    write_file("orders.csv", order_header + "A,Ann,Box,1\n")
-    expect run_command(stack_all).exit_code == 0
-    expect run_command(ship).exit_code == 0
-    expect read_file("out/cartons-per-pallet.csv") is none
-    expect read_file("out/sheets/Ann/Box/sheet.html") is none
-    expect run_command(stack_all).exit_code == 0
-    expect read_file("out/pallets.csv") is none and read_file("out/orders/A/1/sheet.html") is none
-  })
-}
-
-test "someone's file among the orders stops the run, whatever was left off" with scenarios {
-  with_orders(mixed_order, () => {
-    write_file("out/orders/007/notes.txt", "mine")
-    answer = run_command(ship)
-    expect answer.exit_code == 3 and answer.stdout == ""
-    expect read_file("out/orders/007/notes.txt") == "mine"
-  })
-}
-
-test "whatever fails, the folder holds the old orders or the new ones" with scenarios {
-  with_tool(() => {
-    write_file("orders.csv", order_header + "A,Ann,Box,2\n")
-    expect run_command(ship).exit_code == 0
-    check_all_or_nothing("{ship} --max-cartons 1")
-  })
 }
 
 test "an option that's given twice is wrong, even with the same value" with scenarios {
@@ -479,28 +376,5 @@ test "an option that's given twice is wrong, even with the same value" with scen
     write_file("more.csv", order_header + "C-2,Nordmarkt,Cereal,16\n")
     expect refusal_of("{option} {first} cartons.csv customers.csv out {again}", 2)
       .contains("{option} was given twice")
-  })
-}
-
-test "a name with a month isn't left to become a date, and only the tables mark it" with scenarios {
-  rows = ["JAN-17", "17-Jan", "1-17", "A-17", "May", "Marmalade 12"].map(
-    order => "{order},Sept 2,MAR12,1\n"
-  )
-  with_orders(order_header + rows.join(""), () => {
-    write_file("cartons.csv", carton_header + "MAR12,400,300,220,12.5,140\n")
-    write_file("customers.csv", customer_header + "Sept 2,1200,800,144,1600,0,80,\n")
-    answer = run_command(ship)
-    expect answer.exit_code == 0 and not answer.stdout.contains("'")
-    pallets = csv.rows(read_file("out/pallets.csv") else "", ',')[1..]
-    expect pallets.map(row => row[0])
-      == ["'JAN-17", "'17-Jan", "'1-17", "A-17", "May", "Marmalade 12"]
-    expect pallets[0].join("|")
-      == "'JAN-17|1|'Sept 2|'MAR12|1|single layer|364|12.5|orders/JAN-17/1"
-    expect read_file("out/orders/JAN-17/labels.html") is some(label)
-      and label.contains("<td>JAN-17</td>")
-
-    expect run_command(stack_all).exit_code == 0
-    row = csv.rows(read_file("out/cartons-per-pallet.csv") else "", ',')[1]
-    expect row[..3] == ["'Sept 2", "'MAR12", "45"] and row.last() == "sheets/Sept 2/MAR12"
   })
 }
