@@ -1,7 +1,23 @@
 // Which lists of cartons and customers a run accepts, and which mistake it reports first.
-import server/scenarios { run_command }
+import server/scenarios { CommandResult, run_command, write_file }
 import ../main { expect_mistake, expect_table, refusal_of, ship, stack_all, with_lists, with_tool }
-import ../sample_lists { candles, euro, pins, plates, soup, tray }
+import ../sample_lists { candles, customer_header, euro, harbor, pins, plates, soup, tray }
+
+test "each list is read as its own spreadsheet saved it" with scenarios {
+  cartons =
+    "\u{feff}Width_mm;Unit; Name;length_mm;unit;height_mm;weight_kg;max_load_kg;per pallet\r\n"
+      + ";;;;;;;;\r\n300;mm; Tinned soup ;400;mm;220;12,5;140;45\r\n"
+  table = """
+    Customer      Carton       Cartons  Layers      Pattern       Seams        Limited by
+    Harbor Foods  Tinned soup       56  5 x 10 + 6  split blocks  interlocked  weight
+
+    """
+  with_tool(() => {
+    write_file("cartons.csv", cartons)
+    write_file("customers.csv", (customer_header + harbor).replace(",", "\t"))
+    expect run_command(stack_all) == CommandResult { stdout: table }
+  })
+}
 
 test "support of half the base is a mistake, since a carton could tip" with scenarios {
   with_lists(plates, euro + "Lax,1200,800,144,1600,0,50,\n", () => {

@@ -158,3 +158,10 @@ test "an unknown carton is a mistake, and so is a second customer" with scenario
     expect_mistake(ship, "orders.csv: {message}")
   })
 }
+
+test "two orders can't differ only in case, though the very same name may repeat" with scenarios {
+  rows = "D-3,Nordmarkt,Tinned soup,45\nD-3,Nordmarkt,Tinned soup,5\nd-3,Nordmarkt,Tinned soup,45\n"
+  with_orders(order_header + rows, () => {
+    expect_mistake(ship, "orders.csv: line 4: the order is too like the one on line 2")
+  })
+}

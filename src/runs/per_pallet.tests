@@ -1,7 +1,7 @@
 // Runs whose orders set the number on each pallet.
-import server/scenarios { CommandResult, run_command }
-import ../main { expect_mistake, ship, with_orders }
-import ../sample_lists { per_pallet_header }
+import server/scenarios { CommandResult, run_command, write_file }
+import ../main { expect_mistake, ship, with_lists, with_orders }
+import ../sample_lists { per_pallet_header, putty, square }
 
 test "a row's per_pallet fills its pallets, beside a row that has none" with scenarios {
   orders = """
@@ -103,6 +103,22 @@ test "--max-cartons is used where it's less than per_pallet" with scenarios {
   })
 }
 
+test "small, weak cartons may meet a per_pallet that's above the most found" with scenarios {
+  table = """
+    Order  Pallets  Customer  Carton  Cartons  Layers      Pattern          Seams               Limited by
+    D-1    1-2      Square    Putty        92  1 x 86 + 6  pinwheel / rows  partly interlocked  requested count
+    D-1    3        Square    Putty         6  1 x 6       pinwheel         single layer        requested count
+    D-2    1        Square    Putty        86  1 x 86      pinwheel         single layer        carton strength
+    D-2    2        Square    Putty         6  1 x 6       pinwheel         single layer        requested count
+    Pallets: 5. Cartons: 282. Left off: 0.
+
+    """
+  with_lists(putty, square, () => {
+    write_file("orders.csv", per_pallet_header + "D-1,Square,Putty,190,92\nD-2,Square,Putty,92,\n")
+    expect run_command(ship) == CommandResult { stdout: table }
+  })
+}
+
 test "a per_pallet that's out of range, or unlike an earlier row's, is a mistake" with scenarios {
   (rows, message) = each(
     ("B-10,Nordmarkt,Tinned soup,80,0\n", "line 2: per_pallet: must be from 1 to 100000"),
@@ -143,6 +159,13 @@ test "a per_pallet that doesn't fit is a mistake, which names the true limit" wi
     ("C-3,Harbor Foods,Cereal,60,30", no_room(2, 21, "Cereal", "carton strength")),
   )
   with_orders(per_pallet_header + row, () => { expect_mistake(ship, message) })
+}
+
+test "a higher per_pallet may find room for fewer than a lower one gets" with scenarios {
+  with_lists(putty, square, () => {
+    write_file("orders.csv", per_pallet_header + "D-1,Square,Putty,202,101\n")
+    expect_mistake(ship, no_room(2, 86, "Putty", "carton strength"))
+  })
 }
 
 test "of several that don't fit, the one whose first row is earliest is given" with scenarios {
