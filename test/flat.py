@@ -1,21 +1,16 @@
 #!/usr/bin/env python3
-# Times the built program, $PROGRAM, on flat cartons whose strength limits the stack.
+# Times the built program on flat cartons whose strength limits the stack.
 import hashlib
-import os
 import random
 import resource
-import subprocess
 
-from audit import Carton, Customer, write_list
+from harness import Carton, Customer, OrderRow, run
 
 
-def plan_quickly(carton, customer, *options, most_seconds=2):
+def plan_quickly(carton, customer, most_seconds=2, **options):
     """Returns the printed table. The time is the processor's, so other scripts don't add to it."""
-    write_list("cartons.csv", [carton])
-    write_list("customers.csv", [customer])
     before = resource.getrusage(resource.RUSAGE_CHILDREN).ru_utime
-    command = [os.environ["PROGRAM"], "cartons.csv", "customers.csv", "out", *options]
-    table = subprocess.run(command, check=True, stdout=subprocess.PIPE, text=True).stdout
+    table = run([carton], [customer], **options).stdout
     seconds = resource.getrusage(resource.RUSAGE_CHILDREN).ru_utime - before
     assert seconds <= most_seconds, f"{seconds:.1f} s for {carton} {customer} {options}"
     return table
@@ -33,9 +28,7 @@ for carton, layers, placements in [
     with open("out/sheets/N/Mailer/placements.csv", "rb") as file:
         assert hashlib.sha256(file.read()).hexdigest().startswith(placements)
 
-with open("orders.csv", "w") as file:
-    file.write("order,customer,carton,quantity\nC-9,N,Mailer,10\n")
-assert plan_quickly(mailer, shop, "--orders", "orders.csv") == (
+assert plan_quickly(mailer, shop, orders=[OrderRow("C-9", "N", "Mailer", 10)]) == (
     "Order  Pallets  Customer  Carton  Cartons  Layers  Pattern  Seams         Limited by\n"
     "C-9    1        N         Mailer       10  1 x 10  rows     single layer  requested count\n"
     "Pallets: 1. Cartons: 10. Left off: 0.\n"
@@ -55,4 +48,4 @@ for n in range(60):
     table = plan_quickly(carton, customer, most_seconds=5)
     assert "carton strength" in table
     takes = int(table.splitlines()[1].split()[2])
-    plan_quickly(carton, customer, "--max-cartons", str(rng.randint(takes // 2, takes)), most_seconds=5)
+    plan_quickly(carton, customer, max_cartons=rng.randint(takes // 2, takes), most_seconds=5)

@@ -1,5 +1,5 @@
 #!/usr/bin/env python3
-# Runs the built program, $PROGRAM, on a varied list of orders. It splits them again by itself, and
+# Runs the built program on a varied list of orders. It splits them again by itself, and
 # checks every file against that, and against the audited stacks of runs without --orders.
 import csv
 import functools
@@ -7,18 +7,11 @@ import html
 import os
 import random
 import re
-import subprocess
-from collections import namedtuple
 from fractions import Fraction
 
-from audit import cartons, check_row, customers, kilograms, misfit, write_list
-
-OrderRow = namedtuple("OrderRow", "order customer carton quantity per_pallet", defaults=[None])
-
-
-def read(path):
-    with open(path, encoding="utf-8-sig") as file:
-        return file.read()
+from harness import OrderRow, cartons_per_pallet, read, run
+from inspector import check_row, kilograms, misfit
+from samples import cartons, customers
 
 
 def files_in(folder):
@@ -28,38 +21,23 @@ def files_in(folder):
 @functools.cache
 def lone_stack(carton, customer, cost, order=None):
     """The audited row and files that one carton and customer get without --orders."""
-    write_list("carton.csv", [carton])
-    write_list("customer.csv", [customer])
-    options = ["--interlock-cost", str(cost)] + (["--max-cartons", str(order)] if order else [])
-    command = [os.environ["PROGRAM"], "carton.csv", "customer.csv", "out", *options]
-    subprocess.run(command, check=True, stdout=subprocess.DEVNULL)
-    [row] = csv.DictReader(read("out/cartons-per-pallet.csv").splitlines())
+    run([carton], [customer], cost=cost, max_cartons=order)
+    [row] = cartons_per_pallet()
     check_row(row, carton, customer, order)
     return row, files_in("out/" + row["folder"])
 
 
-def stacks_for(carton, customer, quantity, cost, cap):
+def stacks_for(carton, customer, quantity, cost, cap, per_pallet):
     """Loads one pallet at a time, and returns the row and the files of each."""
     whole = lone_stack(carton, customer, cost)
     takes, most = int(whole[0]["cartons_per_pallet"]), int(whole[0]["most_found"])
-    size, counts = min(takes, cap or takes), []
-    while sum(counts) < quantity:
-        counts.append(min(size, quantity - sum(counts)))
-    if len(counts) > 1 and counts[-1] < size and sum(counts[-2:]) <= min(most, cap or most):
+    size = min(per_pallet or takes, cap or quantity)
+    counts = [min(size, quantity - done) for done in range(0, quantity, size)]
+    if not per_pallet and len(counts) > 1 and counts[-1] < size and sum(counts[-2:]) <= min(most, cap or most):
         counts[-2:] = [sum(counts[-2:])]
     stacks = [whole if count == takes else lone_stack(carton, customer, 0, count) for count in counts]
-    assert sum(len(files["placements.csv"].splitlines()) - 1 for _, files in stacks) == quantity
-    return stacks
-
-
-def stacks_per_pallet(carton, customer, quantity, cost, cap, per_pallet):
-    """The same for a row with a per_pallet."""
-    whole = lone_stack(carton, customer, cost)
-    size = min(per_pallet, cap or per_pallet)
-    counts = [min(size, quantity - done) for done in range(0, quantity, size)]
-    takes = int(whole[0]["cartons_per_pallet"])
-    stacks = [whole if count == takes else lone_stack(carton, customer, 0, count) for count in counts]
     assert [len(files["placements.csv"].splitlines()) - 1 for _, files in stacks] == counts
+    assert sum(counts) == quantity
     return stacks
 
 
@@ -87,8 +65,7 @@ def check_order(name, customer, quantities, per_pallet, cost, cap):
     """Checks an order's folder, and returns the rows that it needs in the two tables."""
     stacks = {
         carton: [] if misfit(carton, customer)
-        else stacks_per_pallet(carton, customer, quantity, cost, cap, per_pallet[carton]) if per_pallet[carton]
-        else stacks_for(carton, customer, quantity, cost, cap)
+        else stacks_for(carton, customer, quantity, cost, cap, per_pallet[carton])
         for carton, quantity in quantities.items()
     }
     total = sum(map(len, stacks.values()))
@@ -138,19 +115,18 @@ def check_order(name, customer, quantities, per_pallet, cost, cap):
     return printed, listed
 
 
-def ship(rows, options):
-    write_list("orders.csv", [row._replace(customer=row.customer.name.upper(), carton=row.carton.name) for row in rows])
-    command = [os.environ["PROGRAM"], "--orders", "orders.csv", "cartons.csv", "customers.csv", "shipped", *options]
-    return subprocess.run(command, capture_output=True, text=True)
+def ship(rows, cost, cap, exit_code):
+    orders = [row._replace(customer=row.customer.name.upper(), carton=row.carton.name) for row in rows]
+    return run(cartons, customers, "shipped", orders=orders, cost=cost, max_cartons=cap, exit_code=exit_code)
 
 
-def without_mistakes(rows, cap, options):
+def without_mistakes(rows, cost, cap):
     """Checks that each per_pallet that doesn't fit is refused in its turn, and returns the other rows."""
     assert any(shortfall(row, rows, cap) for row in rows)
     for row in rows:
         if row in rows and (found := shortfall(row, rows, cap)):
-            answer = ship(rows, options)
-            assert (answer.returncode, answer.stdout) == (1, "")
+            answer = ship(rows, cost, cap, exit_code=1)
+            assert answer.stdout == ""
             assert answer.stderr == (
                 f"pallet-sheets: orders.csv: line {rows.index(row) + 2}: per_pallet: room was found for only "
                 f"{found['cartons_per_pallet']} of {row.carton.name} on a pallet, limited by {found['limited_by']}\n"
@@ -160,16 +136,15 @@ def without_mistakes(rows, cap, options):
 
 
 def audit_orders(rows, cost, cap=None):
-    options = ["--interlock-cost", str(cost)] + (["--max-cartons", str(cap)] if cap else [])
-    rows = without_mistakes(rows, cap, options)
-    answer = ship(rows, options)
+    rows = without_mistakes(rows, cost, cap)
+    answer = ship(rows, cost, cap, exit_code=4)
 
     orders, printed, listed = {}, [], []
     for row in rows:
         quantities = orders.setdefault((row.order, row.customer), {})
         quantities[row.carton] = quantities.get(row.carton, 0) + row.quantity
     for (name, customer), quantities in orders.items():
-        print(name, customer, quantities, *options)
+        print(name, customer, quantities, cost, cap)
         per_pallet = {row.carton: row.per_pallet for row in rows if row.order == name}
         more_printed, more_listed = check_order(name, customer, quantities, per_pallet, cost, cap)
         printed += more_printed
@@ -180,14 +155,11 @@ def audit_orders(rows, cost, cap=None):
     *table, totals = answer.stdout.splitlines()[1:]
     assert [re.split("  +", line) for line in table] == printed
     assert totals == f"Pallets: {len(listed)}. Cartons: {loaded}. Left off: {left_off}."
-    assert answer.returncode == 4 and f"left off {left_off} " in answer.stderr
+    assert f"left off {left_off} " in answer.stderr
     assert list(csv.reader(read("shipped/pallets.csv").splitlines()))[1:] == listed
     assert sorted(os.listdir("shipped")) == [".written-files", "orders", "pallets.csv"]
     assert sorted(os.listdir("shipped/orders")) == sorted(name for name, _ in orders)
 
-
-write_list("cartons.csv", cartons)
-write_list("customers.csv", customers)
 
 # Orders are mixed up in their list. Each carton that gives something up for crossed seams is also
 # ordered in the most that can join a full pallet, and in one more.
