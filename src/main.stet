@@ -3,7 +3,7 @@ import cli
 import error
 import io
 import system
-import ./jobs
+import ./catalog
 import ./lists
 import ./output
 import ./planner { Count, Percent, Wishes }
@@ -56,7 +56,7 @@ fn run(options: Options) {
       fail Failure.left_off("left off {left_off} of the cartons that were ordered")
     }
   } else {
-    all = jobs.plan_all(customers, cartons, wishes)
+    all = catalog.plan_all(customers, cartons, wishes)
     publish(options.out, tables.overview(all), add => output.add_catalog(all, add))
   }
 }

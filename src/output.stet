@@ -4,9 +4,11 @@ import error
 import file_trees
 import io
 import system
+import ./catalog { Entry }
 import ./diagram
-import ./jobs { Job }
+import ./goods { Carton, Pallet }
 import ./labels
+import ./lists { Named }
 import ./packing_list
 import ./planner { Plan }
 import ./sheet
@@ -41,12 +43,12 @@ pub fn save(folder: Path, fill: fn(fn(Str, Str) fails error.Error) fails error.E
   })
 }
 
-pub fn add_catalog(all: [Job], add: fn(Str, Str) fails error.Error) {
+pub fn add_catalog(all: [Entry], add: fn(Str, Str) fails error.Error) {
   add("cartons-per-pallet.csv", tables.summary(all))
-  for job in all {
-    :planned(plan) = job.outcome else continue
-    for (name, text) in files_for(jobs.title(job.carton, job.customer), plan) {
-      add("{job.folder()}/{name}", text)
+  for entry in all {
+    :planned(plan) = entry.outcome else continue
+    for (name, text) in files_for(sheet_title(entry.carton, entry.customer), plan.value) {
+      add("{entry.folder()}/{name}", text)
     }
   }
 }
@@ -60,7 +62,7 @@ pub fn add_orders(all: [Shipment], add: fn(Str, Str) fails error.Error) {
     }
 
     for item in shipment.items {
-      title = jobs.title(item.carton, shipment.customer)
+      title = sheet_title(item.carton, shipment.customer)
       for lot in item.lots {
         for (name, text) in files_for(title, lot.plan.value, shipment.order_line(lot)) {
           add("{shipment.folder_of(lot)}/{name}", text)
@@ -68,6 +70,10 @@ pub fn add_orders(all: [Shipment], add: fn(Str, Str) fails error.Error) {
       }
     }
   }
+}
+
+fn sheet_title(carton: Named<Carton>, customer: Named<Pallet>) -> Text {
+  "{carton.name} for {customer.name}"
 }
 
 fn files_for(title: Str, plan: Plan, order_line: Text? = none) -> List<(Text, Text)> {

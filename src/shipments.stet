@@ -1,8 +1,8 @@
 // Puts each order's cartons on numbered pallets.
 import ./goods { Carton, Pallet }
 import ./lists { Mistake, Named, Order, OrderLine }
+import ./plan_cache { PlanCache, Request, is_plan_for, misfit_of }
 import ./planner { Count, Misfit, Plan, Wishes }
-import ./plans { Plans, Request, is_plan_for, misfit_of }
 import ./splitting { Batch }
 
 // The numbers of some pallets that follow one another.
@@ -133,7 +133,7 @@ pub fn plan_all(orders: [Named<Order>], wishes: Wishes) -> List<Shipment> {
     for line in order.item.lines { ordered.push((line, order.item.customer.item)) }
   }
 
-  var known = Plans()
+  var known = PlanCache()
   known.prepare(ordered.filter_map(((line, pallet)) => {
     stack_of_up_to(try needed_on_each(line, wishes), line, pallet)
   }))
@@ -171,11 +171,11 @@ fn needed_on_each(line: OrderLine, wishes: Wishes) -> Count? {
 }
 
 // A carton that can't go on at all isn't a mistake, since it's left off.
-fn check_per_pallet(line: OrderLine, pallet: Pallet, wishes: Wishes, known: Plans) {
+fn check_per_pallet(line: OrderLine, pallet: Pallet, wishes: Wishes, known: PlanCache) {
   claim if fails { may_be_refused(line, pallet) }
 
   needed = needed_on_each(line, wishes) else return
-  plan = known.get(stack_of_up_to(needed, line, pallet)) catch _ { return }
+  :planned(plan) = known.get(stack_of_up_to(needed, line, pallet)) else return
   found = plan.stack.count()
   if found < needed {
     fail Mistake {
@@ -189,7 +189,7 @@ fn check_per_pallet(line: OrderLine, pallet: Pallet, wishes: Wishes, known: Plan
 // A batch of pallets, and the stack that goes on each.
 data Portion { batch: Batch, request: Request }
 
-fn portions_of(line: OrderLine, pallet: Pallet, wishes: Wishes, known: Plans) -> List<Portion> {
+fn portions_of(line: OrderLine, pallet: Pallet, wishes: Wishes, known: PlanCache) -> List<Portion> {
   claim if misfit_of(line.carton.item, pallet) is some(misfit) { fails misfit } else { succeeds }
   claim if succeeds {
     result.sum(portion => portion.batch.pallets * portion.batch.cartons) == line.quantity
@@ -211,7 +211,11 @@ fn portions_of(line: OrderLine, pallet: Pallet, wishes: Wishes, known: Plans) ->
   }
 
   full = full_stack(line, pallet, wishes)
-  plan = known.get(full)
+  plan = match known.get(full) {
+    :planned(plan) => plan
+    :misfit(misfit) => fail misfit
+  }
+
   takes = plan.stack.count()
   var size = takes, most = plan.fullest_count
   if needed_on_each(line, wishes) is some(needed) {
@@ -230,7 +234,7 @@ fn portions_of(line: OrderLine, pallet: Pallet, wishes: Wishes, known: Plans) ->
   })
 }
 
-fn ship(order: Named<Order>, wishes: Wishes, known: Plans) -> Shipment {
+fn ship(order: Named<Order>, wishes: Wishes, known: PlanCache) -> Shipment {
   claim result.fills(order, wishes)
 
   customer = order.item.customer
@@ -251,7 +255,7 @@ fn ship(order: Named<Order>, wishes: Wishes, known: Plans) -> Shipment {
 }
 
 // Its pallets' numbers go on from `after`.
-fn load(line: OrderLine, pallet: Pallet, wishes: Wishes, known: Plans, after: Int) -> Item {
+fn load(line: OrderLine, pallet: Pallet, wishes: Wishes, known: PlanCache, after: Int) -> Item {
   claim result.fills(line, pallet, wishes) and are_numbered(result.lots, after)
 
   portions = portions_of(line, pallet, wishes, known) catch misfit {
@@ -268,7 +272,8 @@ fn load(line: OrderLine, pallet: Pallet, wishes: Wishes, known: Plans, after: In
         and lot.numbers.count() == portions[at].batch.pallets
     }
 
-    plan = known.get(portion.request) catch _ { panic("the full stack fits, so a short one does") }
+    :planned(plan) =
+      known.get(portion.request) else panic("the full stack fits, so a short one does")
     if plan.stack.count() != portion.batch.cartons {
       panic("a pallet holds exactly the number that's asked for, up to the most that was found")
     }

@@ -2,8 +2,8 @@
 import csv
 import time
 import unicode
+import ./catalog { Entry }
 import ./goods { kilograms }
-import ./jobs { Job }
 import ./placements
 import ./planner { Misfit, Plan }
 import ./shipments { Shipment }
@@ -14,13 +14,13 @@ const overview_columns: List<Text> = [
 ]
 
 // The table of cartons per pallet, for the terminal.
-pub fn overview(all: [Job]) -> Text {
+pub fn overview(all: [Entry]) -> Text {
   var rows: List<List<Text>> = [overview_columns]
-  for job in all {
-    names: List<Text> = [job.customer.name, job.carton.name]
+  for entry in all {
+    names: List<Text> = [entry.customer.name, entry.carton.name]
     rows.push(
-      names + match job.outcome {
-        :planned(plan) => overview_cells(plan)
+      names + match entry.outcome {
+        :planned(plan) => overview_cells(plan.value)
         :misfit(misfit) => misfit_cells(misfit)
       }
     )
@@ -101,18 +101,22 @@ const summary_columns: List<Text> = [
 ]
 
 // The table of cartons per pallet, for a spreadsheet.
-pub fn summary(all: [Job]) -> Text {
+pub fn summary(all: [Entry]) -> Text {
   var out = csv.Writer.for_people(',')
   out.write_row(summary_columns)
-  for job in all {
-    var row: List<Text> = [job.customer.name, job.carton.name]
-    row.append(match job.outcome {
-      :planned(plan) => summary_cells(plan) + [job.folder()]
+  for entry in all {
+    var row: List<Text> = [entry.customer.name, entry.carton.name]
+    row.append(match entry.outcome {
+      :planned(plan) => summary_cells(plan.value) + [entry.folder()]
       :misfit(misfit) => ["0", misfit.reason]
     })
 
     row.grow_to(summary_columns.size, "")
-    out.write_row_with_nulls(row, [], [format_of(job.customer.name), format_of(job.carton.name)])
+    out.write_row_with_nulls(
+      row,
+      [],
+      [format_of(entry.customer.name), format_of(entry.carton.name)],
+    )
   }
 
   "{byte_order_mark}{out.take_text()}"

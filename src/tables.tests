@@ -21,8 +21,8 @@ fn expect_true_folder(name: Str) {
   list.write_row(["{name}", "400", "300", "250", "10", "100"])
   carton = lists.read_cartons(list.take_text())[0]
   customer = Named { name: carton.name, folder: carton.folder, line: 2, item: euro }
-  job = Job { customer, carton, outcome: :planned(lone_box) }
-  expect csv.rows(summary([job]), ',')[1].last() == job.folder()
+  entry = Entry { customer, carton, outcome: :planned(Frozen.of(lone_box)) }
+  expect csv.rows(summary([entry]), ',')[1].last() == entry.folder()
   shipment = lone_shipment(carton, customer)
   expect csv.rows(pallet_list([shipment]), ',')[1].last() == "orders/{carton.folder}/1"
 }
@@ -43,7 +43,10 @@ test "the table gives the true folder, whichever signs meet in the name" {
 test "the table of pallets marks a name just as the table of cartons per pallet does" {
   name = each("=1+1", "@a", "-x", "007", "3-4", "a,=b", "Plain")
   (carton, customer) = (samples.named(name, box), samples.named(name, euro))
-  marked = csv.rows(summary([Job { customer, carton, outcome: :planned(lone_box) }]), ',')[1][0]
+  marked = csv.rows(
+    summary([Entry { customer, carton, outcome: :planned(Frozen.of(lone_box)) }]),
+    ',',
+  )[1][0]
   row = csv.rows(pallet_list([lone_shipment(carton, customer)]), ',')[1]
   expect [row[0], row[2], row[3]] == [marked, marked, marked]
   expect (marked == name) == (name == "Plain")
@@ -52,9 +55,10 @@ test "the table of pallets marks a name just as the table of cartons per pallet 
 // The cell of each name in each table, for an order, a customer and a carton that all have it.
 fn name_cells(name: Str) -> List<Text> {
   (carton, customer) = (samples.named(name, box), samples.named(name, euro))
-  job = csv.rows(summary([Job { customer, carton, outcome: :planned(lone_box) }]), ',')[1]
+  entry =
+    csv.rows(summary([Entry { customer, carton, outcome: :planned(Frozen.of(lone_box)) }]), ',')[1]
   pallet = csv.rows(pallet_list([lone_shipment(carton, customer)]), ',')[1]
-  [job[0], job[1], pallet[0], pallet[2], pallet[3]]
+  [entry[0], entry[1], pallet[0], pallet[2], pallet[3]]
 }
 
 const months: List<Text> = [

@@ -1,15 +1,17 @@
-// Plans each stack just once, however many orders need it.
+// Runs the planner for many stacks, on all cores, and just once for each that's asked for. Both the
+// catalog and the orders get their stacks from here.
 import cores
 import ./goods { Carton, Pallet }
 import ./planner { Misfit, Plan, Wishes }
 import ./stack { has_a_place }
 
+// All that the planner needs to choose one stack.
 pub data Request { carton: Carton, pallet: Pallet, wishes: Wishes }
 
-type Answer = planned(Frozen<Plan>) | misfit(Misfit)
+pub type Outcome = planned(Frozen<Plan>) | misfit(Misfit)
 
-pub type Plans { answers: Map<Request, Answer> }
-  claim every request, answer in @answers { is_answer_to(request, answer) }
+pub type PlanCache { outcomes: Map<Request, Outcome> }
+  claim every request, outcome in @outcomes { is_outcome_of(request, outcome) }
 
 // The first reason that's true, if not even one carton can go on the pallet.
 pub spec fn misfit_of(carton: Carton, pallet: Pallet) -> Misfit? {
@@ -37,8 +39,8 @@ spec fn is_within_count(plan: Plan, wishes: Wishes) -> Bool {
   }
 }
 
-spec fn is_answer_to(request: Request, answer: Answer) -> Bool {
-  match answer {
+pub spec fn is_outcome_of(request: Request, outcome: Outcome) -> Bool {
+  match outcome {
     :planned(plan) => misfit_of(request.carton, request.pallet) is none
       and is_plan_for(plan.value, request.carton, request.pallet)
       and is_within_count(plan.value, request.wishes)
@@ -46,37 +48,29 @@ spec fn is_answer_to(request: Request, answer: Answer) -> Bool {
   }
 }
 
-pub fn Plans.new() -> Plans { Plans { answers: Map() } }
+pub fn PlanCache.new() -> PlanCache { PlanCache { outcomes: Map() } }
 
-pub fn Plans.prepare(edit self, requests: [Request]) {
-  missing = Set.of(requests).keys().filter(request => not @answers.has(request))
-  for at, answer in cores.map(missing, request => answer_to(request)) {
-    @answers[missing[at]] = answer
+// This only saves time. What `get` returns is the same, whatever has been prepared.
+pub fn PlanCache.prepare(edit self, requests: [Request]) {
+  missing = Set.of(requests).keys().filter(request => not @outcomes.has(request))
+  for at, outcome in cores.map(missing, request => outcome_of(request)) {
+    @outcomes[missing[at]] = outcome
   }
 }
 
-fn answer_to(request: Request) -> Answer {
-  claim is_answer_to(request, result)
+// A stack that wasn't prepared is planned here, on one core, and isn't kept.
+pub fn PlanCache.get(self, request: Request) -> Outcome {
+  claim is_outcome_of(request, result)
+
+  @outcomes.get(request) else outcome_of(request)
+}
+
+fn outcome_of(request: Request) -> Outcome {
+  claim is_outcome_of(request, result)
 
   plan = planner.plan(request.carton, request.pallet, request.wishes) catch misfit {
     return :misfit(misfit)
   }
 
   :planned(Frozen.of(plan))
-}
-
-// The request has to have been prepared.
-pub fn Plans.get(self, request: Request) -> Frozen<Plan> {
-  claim if misfit_of(request.carton, request.pallet) is some(misfit) {
-    fails misfit
-  } else {
-    succeeds
-      and is_plan_for(result.value, request.carton, request.pallet)
-      and is_within_count(result.value, request.wishes)
-  }
-
-  match @answers.get(request) else panic("the request wasn't prepared") {
-    :planned(plan) => plan
-    :misfit(misfit) => fail misfit
-  }
 }
