@@ -3,6 +3,7 @@ import ./goods { Carton, Pallet }
 import ./lists { Named }
 import ./plan_cache { Outcome, PlanCache, Request }
 import ./planner { Wishes }
+import ./proportions
 
 pub data Entry { customer: Named<Pallet>, carton: Named<Carton>, outcome: Outcome }
 
@@ -15,7 +16,7 @@ pub fn plan_all(
   wishes: Wishes,
 ) -> List<Entry> {
   // One carton that's far too small would hold up all the others.
-  proved require lists.are_in_proportion(cartons, customers)
+  proved require proportions.are_in_proportion(cartons, customers)
 
   pairs = customers.flat_map(customer => cartons.map(carton => (customer, carton)))
   requests = pairs.map(((customer, carton)) => {

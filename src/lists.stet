@@ -1,9 +1,10 @@
 // Reads the staff's lists, which are CSV files as a spreadsheet saves them.
 import csv
 import unicode
-import ./geometry { deck }
+import ./folder_names
 import ./goods { Carton, Kilograms, Pallet, max_grams, max_millimeters }
 import ./planner { Count }
+import ./proportions
 
 // `folder` is the name in a form that any file system accepts. It's unique in its list.
 pub data Named<T> { name: Text, folder: Text, line: Int, item: T }
@@ -96,7 +97,7 @@ pub fn read_orders(
   customers: [Named<Pallet>],
 ) -> List<Named<Order>> {
   // Orders come only from here, so none is planned with a carton that's far too small.
-  proved require are_in_proportion(cartons, customers)
+  proved require proportions.are_in_proportion(cartons, customers)
 
   (carton_index, customer_index) = (Index(cartons), Index(customers))
   var orders = Map<Text, Named<Order>>()
@@ -160,33 +161,6 @@ fn Index.find(self, column: Str, cell: Str, line: Int) -> Int {
     else fail Mistake { line, message: "there's no {column} called {name}" }
 }
 
-// No deck has more than 2,000 times the area of any carton's base.
-pub spec fn are_in_proportion(cartons: [Named<Carton>], customers: [Named<Pallet>]) -> Bool {
-  every carton in cartons {
-    every customer in customers {
-      customer.item.length * customer.item.width <= 2000 * (carton.item.length * carton.item.width)
-    }
-  }
-}
-
-const max_bases_per_deck = 2000
-
-// A carton that's far too small is probably in another unit. The mistake is in the list of cartons.
-pub fn check_proportions(cartons: [Named<Carton>], customers: [Named<Pallet>]) {
-  claim succeeds == are_in_proportion(cartons, customers)
-
-  for carton in cartons {
-    for customer in customers {
-      if deck(customer.item).area() > max_bases_per_deck * carton.item.base_area() {
-        fail Mistake {
-          line: carton.line,
-          message: "too small for the pallet of {customer.name}. Are the sizes in millimeters?",
-        }
-      }
-    }
-  }
-}
-
 fn read_list<Row: csv.Csv + Owned, T: Owned>(
   text: Str,
   convert: fn(Row, Int) -> T fails Mistake,
@@ -235,7 +209,7 @@ fn read_rows<Row: csv.Csv + Owned>(text: Str, naming: Naming, visit: fn(Named<Ro
     name = name_in(column, cell, line)
 
     // Some file systems ignore case, and two items must never share a folder.
-    folder = folder_for(name)
+    folder = folder_names.folder_for(name)
     key = unicode.name_key(folder)
     if first_uses.get(key) is some((first_name, first_line)) {
       if not (naming.may_repeat and name == first_name) {
@@ -310,27 +284,4 @@ fn with_other_columns_numbered(text: Str, separator: csv.Separator, wanted: [Tex
   csv.with_changes(text, csv.Writer.for_programs(separator), changes) catch csv.MissingRow(_) {
     panic("the header was just read")
   }
-}
-
-// The table puts a ' in front of these, for spreadsheets, so it couldn't give such a folder's name.
-fn may_start_formula(before: Str, c: Char) -> Bool {
-  (before.ends_with(",") or before.ends_with(";")) and "=@+-'＝＠＋－".chars.has(c)
-}
-
-// The longest name that the usual file systems take.
-const max_folder_bytes = 255
-
-fn folder_for(name: Str) -> Text {
-  claim result.size <= max_folder_bytes
-
-  var safe = ""
-  for c in name.chars {
-    is_reserved = c is '/' | '\\' | ':' | '*' | '?' | '"' | '<' | '>' | '|'
-    is_unsafe = Int(c) < 32 or c.is_unsafe_to_print() or (c == '.' and safe.is_empty())
-    safe.push_char(if is_reserved or is_unsafe or may_start_formula(safe, c) { '_' } else { c })
-  }
-
-  // Windows drops a space or a point from the end of a name, and the cut may leave one there.
-  short = unicode.trim(safe.first_bytes(max_folder_bytes))
-  if short.strip_suffix(".") is some(stem) { "{stem}_" } else { "{short}" }
 }

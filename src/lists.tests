@@ -121,15 +121,8 @@ test "a list needs rows, and each needs a name of its own" {
   expect row_mistake("a/b,1,1,1,1,1\nA:B,1,1,1,1,1") == "3: the name is too like the one on line 2"
 }
 
-expect folder_for("Müller 1.5 L") == "Müller 1.5 L"
-expect folder_for("..") == "__"
-expect folder_for("../a\\b\n.") == "_._a_b__"
-
-test "a long name is cut, and still needs a folder of its own" {
+test "a long name that's cut still needs a folder of its own" {
   start = "a".repeat(254)
-  expect folder_for(start + "bc") == start + "b"
-  expect folder_for(start + each("é", " b")) == start
-  expect folder_for(start + ".b") == start + "_"
   expect row_mistake("{start}b1,1,1,1,1,1\n{start}b2,1,1,1,1,1")
     == "3: the name is too like the one on line 2"
 }

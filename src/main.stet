@@ -7,6 +7,7 @@ import ./catalog
 import ./lists
 import ./output
 import ./planner { Count, Percent, Wishes }
+import ./proportions
 import ./shipments
 import ./tables
 
@@ -45,7 +46,7 @@ fn read_list<T: Owned>(file: cli.File, parse: fn(Str) -> T fails lists.Mistake) 
 fn run(options: Options) {
   cartons = read_list(options.cartons, text => lists.read_cartons(text))
   customers = read_list(options.customers, text => lists.read_customers(text))
-  lists.check_proportions(cartons, customers) catch e { fail mistake_in(options.cartons, e) }
+  proportions.check_proportions(cartons, customers) catch e { fail mistake_in(options.cartons, e) }
   wishes = Wishes { interlock_cost: options.interlock_cost, max_cartons: options.max_cartons }
   if options.orders is some(file) {
     orders = read_list(file, text => lists.read_orders(text, cartons, customers))
