@@ -3,21 +3,9 @@ import csv
 import unicode
 import ./folder_names
 import ./goods { Carton, Kilograms, Pallet, max_grams, max_millimeters }
-import ./planner { Count }
-import ./proportions
 
 // `folder` is the name in a form that any file system accepts. It's unique in its list.
 pub data Named<T> { name: Text, folder: Text, line: Int, item: T }
-
-// An order has one line for each of its cartons.
-pub data Order { customer: Named<Pallet>, lines: List<OrderLine> }
-
-pub data OrderLine {
-  carton: Named<Carton>,
-  quantity: Count,
-  per_pallet: Count? = none,
-  first_row: Int,  // its line in the list
-}
 
 pub data Mistake { line: Int, message: Text }
 
@@ -26,7 +14,6 @@ type DistanceCell = Int where 0 <= it <= max_millimeters, "must be from 0 to 100
 type PercentCell = Int where 51 <= it <= 100, "must be from 51 to 100"
 type WeightCell = Kilograms where 1 <= it.units <= max_grams, "must be from 0.001 to 100000"
 type RatingCell = Kilograms where 0 <= it.units <= max_grams, "must be from 0 to 100000"
-type QuantityCell = Int where 1 <= it <= 100_000, "must be from 1 to 100000"
 
 data CartonRow {
   length_mm: LengthCell,
@@ -47,16 +34,13 @@ data CustomerRow {
   max_cargo_kg: WeightCell?,
 }
 
-data OrderRow { customer: Text, carton: Text, quantity: QuantityCell, per_pallet: QuantityCell? }
-
 CartonRow is csv.Csv
 CustomerRow is csv.Csv
-OrderRow is csv.Csv
 
 // The column that names a row, and whether the very same name may be on several rows.
-table Naming | column: Str | may_repeat: Bool {
-  by_name    | "name"      | false
-  by_order   | "order"     | true
+pub table Naming | column: Str | may_repeat: Bool {
+  by_name        | "name"      | false
+  by_order       | "order"     | true
 }
 
 pub fn read_cartons(text: Str) -> List<Named<Carton>> {
@@ -90,77 +74,6 @@ pub fn read_customers(text: Str) -> List<Named<Pallet>> {
   })
 }
 
-// The orders, and the cartons within each, go by their first rows.
-pub fn read_orders(
-  text: Str,
-  cartons: [Named<Carton>],
-  customers: [Named<Pallet>],
-) -> List<Named<Order>> {
-  // Orders come only from here, so none is planned with a carton that's far too small.
-  proved require proportions.are_in_proportion(cartons, customers)
-
-  (carton_index, customer_index) = (Index(cartons), Index(customers))
-  var orders = Map<Text, Named<Order>>()
-  each_row<OrderRow>(text, :by_order, row => {
-    customer = customers[customer_index.find("customer", row.item.customer, row.line)]
-    carton = cartons[carton_index.find("carton", row.item.carton, row.line)]
-    edit order = orders.get_or_insert(row.name, row.holding(Order { customer, lines: [] }))
-    if order.item.customer != customer {
-      fail Mistake {
-        line: row.line,
-        message: "order {row.name} is for {order.item.customer.name} on line {order.line}, "
-          + "so it can't be for {customer.name} too",
-      }
-    }
-
-    order.item.add(OrderLine {
-      carton,
-      quantity: row.item.quantity,
-      per_pallet: row.item.per_pallet,
-      first_row: row.line,
-    })
-  })
-
-  orders.values()
-}
-
-fn Order.add(edit self, take row: OrderLine) {
-  if edit @lines.first_where(line => line.carton == row.carton) is some(earlier) {
-    if row.per_pallet != earlier.per_pallet {
-      expected = if earlier.per_pallet is some(count) { "{count}" } else { "blank" }
-      fail Mistake {
-        line: row.first_row,
-        message: "per_pallet: must be {expected}, as on this order's first row of {row.carton.name}",
-      }
-    }
-
-    earlier.quantity += row.quantity
-  } else {
-    @lines.push(row)
-  }
-}
-
-// Where each name is in a list. Two long names can match but for how they're typed, if that gives
-// them different folders, so an exact spelling comes first.
-type Index { by_spelling: Map<Text, Int>, by_key: Map<Text, Int> }
-
-fn Index.new<T>(list: [Named<T>]) -> Index {
-  var index = Index { by_spelling: Map(), by_key: Map() }
-  for at, named in list {
-    index.by_spelling[named.name] = at
-    index.by_key[unicode.name_key(named.name)] = at
-  }
-
-  index
-}
-
-fn Index.find(self, column: Str, cell: Str, line: Int) -> Int {
-  name = name_in(column, cell, line)
-  @by_spelling.get(name)
-    else @by_key.get(unicode.name_key(name))
-    else fail Mistake { line, message: "there's no {column} called {name}" }
-}
-
 fn read_list<Row: csv.Csv + Owned, T: Owned>(
   text: Str,
   convert: fn(Row, Int) -> T fails Mistake,
@@ -170,11 +83,15 @@ fn read_list<Row: csv.Csv + Owned, T: Owned>(
   items
 }
 
-fn Named.holding<T, U>(self, take item: U) -> Named<U> {
+pub fn Named.holding<T, U>(self, take item: U) -> Named<U> {
   Named { name: @name, folder: @folder, line: @line, item }
 }
 
-fn each_row<Row: csv.Csv + Owned>(text: Str, naming: Naming, visit: fn(Named<Row>) fails Mistake) {
+pub fn each_row<Row: csv.Csv + Owned>(
+  text: Str,
+  naming: Naming,
+  visit: fn(Named<Row>) fails Mistake,
+) {
   read_rows<Row>(text, naming, visit) catch e {
     fail match e {
       Mistake(mistake) => mistake
@@ -225,7 +142,7 @@ fn read_rows<Row: csv.Csv + Owned>(text: Str, naming: Naming, visit: fn(Named<Ro
   if first_uses.is_empty() { fail Mistake { line: 1, message: "the list is empty" } }
 }
 
-fn name_in(column: Str, cell: Str, line: Int) -> Text {
+pub fn name_in(column: Str, cell: Str, line: Int) -> Text {
   name = unicode.trim(cell)
   if name.is_empty() { fail Mistake { line, message: "the {column} is blank" } }
   name

@@ -5,6 +5,7 @@ import io
 import system
 import ./catalog
 import ./lists
+import ./order_list
 import ./output
 import ./planner { Count, Percent, Wishes }
 import ./proportions
@@ -49,7 +50,7 @@ fn run(options: Options) {
   proportions.check_proportions(cartons, customers) catch e { fail mistake_in(options.cartons, e) }
   wishes = Wishes { interlock_cost: options.interlock_cost, max_cartons: options.max_cartons }
   if options.orders is some(file) {
-    orders = read_list(file, text => lists.read_orders(text, cartons, customers))
+    orders = read_list(file, text => order_list.read_orders(text, cartons, customers))
     all = shipments.plan_all(orders, wishes) catch e { fail mistake_in(file, e) }
     publish(options.out, tables.order_overview(all), add => output.add_orders(all, add))
     left_off = shipments.count_left_off(all)

@@ -1,6 +1,7 @@
 // Puts each order's cartons on numbered pallets.
 import ./goods { Carton, Pallet }
-import ./lists { Mistake, Named, Order, OrderLine }
+import ./lists { Mistake, Named }
+import ./order_list { Order, OrderLine }
 import ./plan_cache { PlanCache, Request, is_plan_for, misfit_of }
 import ./planner { Count, Misfit, Plan, Wishes }
 import ./splitting { Batch }
