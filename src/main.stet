@@ -4,6 +4,7 @@ import error
 import io
 import system
 import ./catalog
+import ./goods_lists
 import ./lists
 import ./order_list
 import ./output
@@ -45,8 +46,8 @@ fn read_list<T: Owned>(file: cli.File, parse: fn(Str) -> T fails lists.Mistake) 
 }
 
 fn run(options: Options) {
-  cartons = read_list(options.cartons, text => lists.read_cartons(text))
-  customers = read_list(options.customers, text => lists.read_customers(text))
+  cartons = read_list(options.cartons, text => goods_lists.read_cartons(text))
+  customers = read_list(options.customers, text => goods_lists.read_customers(text))
   proportions.check_proportions(cartons, customers) catch e { fail mistake_in(options.cartons, e) }
   wishes = Wishes { interlock_cost: options.interlock_cost, max_cartons: options.max_cartons }
   if options.orders is some(file) {

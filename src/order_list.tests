@@ -1,3 +1,4 @@
+import ./goods_lists
 import ./sample_lists { carton_header, customer_header, order_header, per_pallet_header }
 
 fn orders_in(text: Str, names: [Text] = ["Box", "Café", "a/b"]) -> List<Named<Order>> {
@@ -5,8 +6,8 @@ fn orders_in(text: Str, names: [Text] = ["Box", "Café", "a/b"]) -> List<Named<O
   customers = "Ann,1200,800,150,1150,0,75,\nBo Ltd,1200,800,150,1150,0,75,\n"
   read_orders(
     text,
-    lists.read_cartons(carton_header + cartons),
-    lists.read_customers(customer_header + customers),
+    goods_lists.read_cartons(carton_header + cartons),
+    goods_lists.read_customers(customer_header + customers),
   )
 }
 
@@ -117,7 +118,7 @@ test "per_pallet is found like any other column, and only in the list of orders"
     == "A for Ann: 9 Box in 4s"
   expect described_orders("order,customer,carton,quantity,per_pallet,PER_PALLET\nA,Ann,Box,9,4,5")
     .starts_with("1: ")
-  expect lists.read_cartons("per_pallet,{carton_header}many,Box,400,300,250,10,100").size == 1
+  expect goods_lists.read_cartons("per_pallet,{carton_header}many,Box,400,300,250,10,100").size == 1
 }
 
 test "rows that are added together keep their per_pallet, and other rows may differ" {

@@ -1,4 +1,5 @@
 import ./goods { Carton, Pallet }
+import ./goods_lists
 import ./lists { Named }
 import ./shipments { Item, Lot, Numbers }
 import ./samples { box, euro }
@@ -19,7 +20,7 @@ fn expect_true_folder(name: Str) {
   var list = csv.Writer.for_programs(',')
   list.write_row(["name", "length_mm", "width_mm", "height_mm", "weight_kg", "max_load_kg"])
   list.write_row(["{name}", "400", "300", "250", "10", "100"])
-  carton = lists.read_cartons(list.take_text())[0]
+  carton = goods_lists.read_cartons(list.take_text())[0]
   customer = Named { name: carton.name, folder: carton.folder, line: 2, item: euro }
   entry = Entry { customer, carton, outcome: :planned(Frozen.of(lone_box)) }
   expect csv.rows(summary([entry]), ',')[1].last() == entry.folder()
