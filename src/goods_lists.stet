@@ -1,7 +1,7 @@
 // Reads the list of cartons and the list of customers.
 import csv
 import ./goods { Carton, Kilograms, Pallet, max_grams, max_millimeters }
-import ./lists { Mistake, Named }
+import ./lists { Form, Mistake, Named }
 
 type LengthCell = Int where 1 <= it <= max_millimeters, "must be from 1 to 100000"
 type DistanceCell = Int where 0 <= it <= max_millimeters, "must be from 0 to 100000"
@@ -30,6 +30,8 @@ data CustomerRow {
 
 CartonRow is csv.Csv
 CustomerRow is csv.Csv
+
+const form = Form { name_column: "name" }
 
 pub fn read_cartons(text: Str) -> List<Named<Carton>> {
   read_list<CartonRow, Carton>(text, (row, _) => Carton {
@@ -67,6 +69,6 @@ fn read_list<Row: csv.Csv + Owned, T: Owned>(
   convert: fn(Row, Int) -> T fails Mistake,
 ) -> List<Named<T>> {
   var items = List<Named<T>>()
-  lists.each_row<Row>(text, :by_name, row => items.push(row.holding(convert(row.item, row.line))))
+  lists.each_row<Row>(text, form, row => items.push(row.holding(convert(row.item, row.line))))
   items
 }

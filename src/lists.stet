@@ -9,22 +9,23 @@ pub data Named<T> { name: Text, folder: Text, line: Int, item: T }
 
 pub data Mistake { line: Int, message: Text }
 
-// The column that names a row, and whether the very same name may be on several rows.
-pub table Naming | column: Str | may_repeat: Bool {
-  by_name        | "name"      | false
-  by_order       | "order"     | true
+// What sets a list apart, besides the fields of its rows.
+pub data Form {
+  name_column: Text,
+  may_repeat_names: Bool = false,  // whether the very same name may be on several rows
+  optional_columns: List<OptionalColumn> = [],
 }
+
+// A slip in its heading would turn it off unnoticed. So any other heading is a mistake if its
+// letters alone, in lower case, spell one of the `lookalikes`.
+pub data OptionalColumn { name: Text, lookalikes: List<Text> }
 
 pub fn Named.holding<T, U>(self, take item: U) -> Named<U> {
   Named { name: @name, folder: @folder, line: @line, item }
 }
 
-pub fn each_row<Row: csv.Csv + Owned>(
-  text: Str,
-  naming: Naming,
-  visit: fn(Named<Row>) fails Mistake,
-) {
-  read_rows<Row>(text, naming, visit) catch e {
+pub fn each_row<Row: csv.Csv + Owned>(text: Str, form: Form, visit: fn(Named<Row>) fails Mistake) {
+  read_rows<Row>(text, form, visit) catch e {
     fail match e {
       Mistake(mistake) => mistake
       csv.ParseError(bad) => Mistake { line: bad.line, message: "{bad.kind.message()}" }
@@ -33,21 +34,22 @@ pub fn each_row<Row: csv.Csv + Owned>(
   }
 }
 
-fn read_rows<Row: csv.Csv + Owned>(text: Str, naming: Naming, visit: fn(Named<Row>) fails Mistake) {
-  column = naming.column
-  wanted = csv.column_names<Row>() + ["{column}"]
-  separator = separator_of(text, wanted)
-  if wanted.has("per_pallet") { check_per_pallet_heading(text, separator) }
+fn read_rows<Row: csv.Csv + Owned>(text: Str, form: Form, visit: fn(Named<Row>) fails Mistake) {
+  column = form.name_column
+  wanted = csv.column_names<Row>() + [column]
+  header = find_header(text, wanted)
+  for optional in form.optional_columns { header.check_for_slips(optional) }
 
+  optional_names = form.optional_columns.map(optional => optional.name[..])
   options = csv.RecordOptions {
-    allow_missing: ["per_pallet"],
+    allow_missing: optional_names,
     trim_cells: true,
     // A spreadsheet separates cells by semicolons where numbers have a decimal comma.
-    decimal_mark: if separator == ';' { :comma } else { :point },
+    decimal_mark: if header.separator == ';' { :comma } else { :point },
   }
 
-  list = with_other_columns_numbered(text, separator, wanted)
-  var reader = csv.named_reader(list, separator)
+  list = with_other_columns_numbered(text, header, wanted)
+  var reader = csv.named_reader(list, header.separator)
   reader.rename_columns(heading => column_name(heading))
   var first_uses = Map<Text, (Text, Int)>()
   while reader.next() {
@@ -61,7 +63,7 @@ fn read_rows<Row: csv.Csv + Owned>(text: Str, naming: Naming, visit: fn(Named<Ro
     folder = folder_names.folder_for(name)
     key = unicode.name_key(folder)
     if first_uses.get(key) is some((first_name, first_line)) {
-      if not (naming.may_repeat and name == first_name) {
+      if not (form.may_repeat_names and name == first_name) {
         fail Mistake { line, message: "the {column} is too like the one on line {first_line}" }
       }
     } else {
@@ -82,17 +84,34 @@ pub fn name_in(column: Str, cell: Str, line: Int) -> Text {
 
 fn column_name(heading: Str) -> Text { heading.trim().lower_ascii() }
 
-// The column may be missing, so a slip in its heading would otherwise turn it off.
-fn check_per_pallet_heading(text: Str, separator: csv.Separator) {
-  var header = csv.reader(text, separator)
-  if not header.next() { return }
-  for at, heading in header.row {
-    if column_name(heading) != "per_pallet"
-        and letters_of(heading) is "perpallet" | "cartonsperpallet" {
+// The first row of a list. An empty list has no headings.
+data Header { separator: csv.Separator, line: Int, row_number: Size, headings: List<Text> }
+
+fn read_header(text: Str, separator: csv.Separator) -> Header {
+  var reader = csv.reader(text, separator)
+  headings = if reader.next() { reader.row } else { [] }
+  Header { separator, line: reader.line, row_number: reader.row_number, headings }
+}
+
+// It's read with the separator that finds the most wanted columns, since the text of the others can
+// mislead a guess.
+fn find_header(text: Str, wanted: [Text]) -> Header {
+  choices: [csv.Separator; 4] = [csv.guess_separator(text), ',', ';', '\t']
+  best = choices.max_by(separator => {
+    header = read_header(text, separator) catch _ { return 0 }
+    header.headings.count(heading => wanted.has(column_name(heading)))
+  }) else panic("there are four choices")
+
+  read_header(text, best)
+}
+
+fn Header.check_for_slips(self, column: OptionalColumn) {
+  for at, heading in @headings {
+    if column_name(heading) != column.name and column.lookalikes.has(letters_of(heading)) {
       fail Mistake {
-        line: header.line,
-        message: "column {at + 1}'s heading is like per_pallet, but isn't read. "
-          + "Retype it as per_pallet, or remove the column",
+        line: @line,
+        message: "column {at + 1}'s heading is like {column.name}, but isn't read. "
+          + "Retype it as {column.name}, or remove the column",
       }
     }
   }
@@ -107,30 +126,19 @@ fn letters_of(heading: Str) -> Text {
   unicode.fold_simple(letters)
 }
 
-// The one that finds the most wanted columns, since the text of the others can mislead a guess.
-fn separator_of(text: Str, wanted: [Text]) -> csv.Separator {
-  choices: [csv.Separator; 4] = [csv.guess_separator(text), ',', ';', '\t']
-  choices.max_by(separator => {
-    var header = csv.reader(text, separator)
-    _ = header.next() catch _ { return 0 }
-    header.row.count(heading => wanted.has(column_name(heading)))
-  }) else panic("there are four choices")
-}
-
 // The CSV reader refuses any repeated heading, but columns that aren't read may share one. A number
 // in front tells them apart, and keeps a heading's line breaks, so that no line's number changes.
-fn with_other_columns_numbered(text: Str, separator: csv.Separator, wanted: [Text]) -> Text {
-  var header = csv.reader(text, separator)
-  if not header.next() { return text }
-  names = header.row.map(heading => column_name(heading))
+fn with_other_columns_numbered(text: Str, header: Header, wanted: [Text]) -> Text {
+  names = header.headings.map(heading => column_name(heading))
   if Set.of(names).size == names.size { return text }
 
   var changes = List<csv.Change>()
-  for at, heading in header.row {
+  for at, heading in header.headings {
     if not wanted.has(names[at]) { changes.push(:set(header.row_number, at, "{at} {heading}")) }
   }
 
-  csv.with_changes(text, csv.Writer.for_programs(separator), changes) catch csv.MissingRow(_) {
+  writer = csv.Writer.for_programs(header.separator)
+  csv.with_changes(text, writer, changes) catch csv.MissingRow(_) {
     panic("the header was just read")
   }
 }

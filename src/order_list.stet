@@ -2,7 +2,7 @@
 import csv
 import unicode
 import ./goods { Carton, Pallet }
-import ./lists { Mistake, Named }
+import ./lists { Form, Mistake, Named, OptionalColumn }
 import ./planner { Count }
 import ./proportions
 
@@ -22,6 +22,14 @@ data OrderRow { customer: Text, carton: Text, quantity: QuantityCell, per_pallet
 
 OrderRow is csv.Csv
 
+const form = Form {
+  name_column: "order",
+  may_repeat_names: true,
+  optional_columns: [
+    OptionalColumn { name: "per_pallet", lookalikes: ["perpallet", "cartonsperpallet"] },
+  ],
+}
+
 // The orders, and the cartons within each, go by their first rows.
 pub fn read_orders(
   text: Str,
@@ -33,7 +41,7 @@ pub fn read_orders(
 
   (carton_index, customer_index) = (Index(cartons), Index(customers))
   var orders = Map<Text, Named<Order>>()
-  lists.each_row<OrderRow>(text, :by_order, row => {
+  lists.each_row<OrderRow>(text, form, row => {
     customer = customers[customer_index.find("customer", row.item.customer, row.line)]
     carton = cartons[carton_index.find("carton", row.item.carton, row.line)]
     edit order = orders.get_or_insert(row.name, row.holding(Order { customer, lines: [] }))
