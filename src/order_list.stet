@@ -6,14 +6,15 @@ import ./lists { Form, Mistake, Named, OptionalColumn }
 import ./planner { Count }
 import ./proportions
 
-// An order has one line for each of its cartons.
-pub data Order { customer: Named<Pallet>, lines: List<OrderLine> }
+// It has each carton once, however many rows asked for it.
+pub data Order { customer: Named<Pallet>, cartons: List<OrderedCarton> }
 
-pub data OrderLine {
+// All of an order's rows for one carton, added together.
+pub data OrderedCarton {
   carton: Named<Carton>,
   quantity: Count,
   per_pallet: Count? = none,
-  first_row: Int,  // its line in the list
+  first_line: Int,  // where the first of those rows is in the file
 }
 
 type QuantityCell = Int where 1 <= it <= 100_000, "must be from 1 to 100000"
@@ -44,7 +45,7 @@ pub fn read_orders(
   lists.each_row<OrderRow>(text, form, row => {
     customer = customers[customer_index.find("customer", row.item.customer, row.line)]
     carton = cartons[carton_index.find("carton", row.item.carton, row.line)]
-    edit order = orders.get_or_insert(row.name, row.holding(Order { customer, lines: [] }))
+    edit order = orders.get_or_insert(row.name, row.holding(Order { customer, cartons: [] }))
     if order.item.customer != customer {
       fail Mistake {
         line: row.line,
@@ -53,30 +54,30 @@ pub fn read_orders(
       }
     }
 
-    order.item.add(OrderLine {
+    order.item.add(OrderedCarton {
       carton,
       quantity: row.item.quantity,
       per_pallet: row.item.per_pallet,
-      first_row: row.line,
+      first_line: row.line,
     })
   })
 
   orders.values()
 }
 
-fn Order.add(edit self, take row: OrderLine) {
-  if edit @lines.first_where(line => line.carton == row.carton) is some(earlier) {
-    if row.per_pallet != earlier.per_pallet {
+fn Order.add(edit self, take more: OrderedCarton) {
+  if edit @cartons.first_where(ordered => ordered.carton == more.carton) is some(earlier) {
+    if more.per_pallet != earlier.per_pallet {
       expected = if earlier.per_pallet is some(count) { "{count}" } else { "blank" }
       fail Mistake {
-        line: row.first_row,
-        message: "per_pallet: must be {expected}, as on this order's first row of {row.carton.name}",
+        line: more.first_line,
+        message: "per_pallet: must be {expected}, as on this order's first row of {more.carton.name}",
       }
     }
 
-    earlier.quantity += row.quantity
+    earlier.quantity += more.quantity
   } else {
-    @lines.push(row)
+    @cartons.push(more)
   }
 }
 

@@ -11,9 +11,9 @@ fn orders_in(text: Str, names: [Text] = ["Box", "Café", "a/b"]) -> List<Named<O
   )
 }
 
-fn described_line(line: OrderLine) -> Text {
-  size = if line.per_pallet is some(count) { " in {count}s" } else { "" }
-  "{line.quantity} {line.carton.name}{size}"
+fn described_carton(ordered: OrderedCarton) -> Text {
+  size = if ordered.per_pallet is some(count) { " in {count}s" } else { "" }
+  "{ordered.quantity} {ordered.carton.name}{size}"
 }
 
 // Each order as "A for Ann: 5 Box, 20 Café in 8s", or else the mistake.
@@ -21,8 +21,8 @@ fn described_orders(text: Str) -> Text {
   orders = orders_in(text) catch e { return "{e.line}: {e.message}" }
   orders
     .map(order => {
-      lines = order.item.lines.map(line => described_line(line)).join(", ")
-      "{order.name} for {order.item.customer.name}: {lines}"
+      cartons = order.item.cartons.map(ordered => described_carton(ordered)).join(", ")
+      "{order.name} for {order.item.customer.name}: {cartons}"
     })
     .join("; ")
 }
@@ -43,7 +43,7 @@ test "customers and cartons are matched ignoring case, and spelled as in their o
 test "an order gets the carton that it spells, of two long names that are only typed differently" {
   names: List<Text> = ["é".repeat(128), "e\u{301}".repeat(128)]
   name = names[each(0, 1)]
-  expect orders_in("{order_header}A,Ann,{name},1", names)[0].item.lines[0].carton.name == name
+  expect orders_in("{order_header}A,Ann,{name},1", names)[0].item.cartons[0].carton.name == name
 }
 
 test "a list of orders is read like the others" {
@@ -91,7 +91,9 @@ test "every order has the sum of its rows for each carton, and nothing else" (
     rows.map(((order, carton, quantity)) => "{order},Ann,{names[carton]},{quantity}\n").join("")
   var found = List<(Text, Text, Int)>()
   for order in orders_in(order_header + text) {
-    for line in order.item.lines { found.push((order.name, line.carton.name, line.quantity)) }
+    for ordered in order.item.cartons {
+      found.push((order.name, ordered.carton.name, ordered.quantity))
+    }
   }
 
   expect found.size == Set.of(rows.map(row => (row.0, row.1))).size

@@ -1,7 +1,7 @@
 // Puts each order's cartons on numbered pallets.
 import ./goods { Carton, Pallet }
 import ./lists { Mistake, Named }
-import ./order_list { Order, OrderLine }
+import ./order_list { Order, OrderedCarton }
 import ./plan_cache { PlanCache, Request, is_plan_for, misfit_of }
 import ./planner { Count, Misfit, Plan, Wishes }
 import ./splitting { Batch }
@@ -19,7 +19,7 @@ pub fn Numbers.text(self) -> Text {
 // Identical pallets, which share a printed row and a folder.
 pub data Lot { numbers: Numbers, plan: Frozen<Plan> }
 
-// What became of one line of an order. It has no lots just when it has a misfit.
+// What became of one carton of an order. It has no lots just when it has a misfit.
 pub data Item { carton: Named<Carton>, quantity: Count, lots: List<Lot>, misfit: Misfit? }
 
 pub data Shipment { order: Text, folder: Text, customer: Named<Pallet>, items: List<Item> }
@@ -60,16 +60,16 @@ spec fn cartons_in(lots: [Lot]) -> Int {
 
 // The whole quantity is on pallets that were planned for this carton and customer. Or else not even
 // one carton can go on, and it's left off for the true reason.
-spec fn Item.fills(self, line: OrderLine, pallet: Pallet, wishes: Wishes) -> Bool {
-  @carton == line.carton
-    and @quantity == line.quantity
-    and @misfit == misfit_of(line.carton.item, pallet)
-    and (if @misfit is none { cartons_in(@lots) == line.quantity } else { @lots.size == 0 })
+spec fn Item.fills(self, ordered: OrderedCarton, pallet: Pallet, wishes: Wishes) -> Bool {
+  @carton == ordered.carton
+    and @quantity == ordered.quantity
+    and @misfit == misfit_of(ordered.carton.item, pallet)
+    and (if @misfit is none { cartons_in(@lots) == ordered.quantity } else { @lots.size == 0 })
     and every lot in @lots {
-      is_plan_for(lot.plan.value, line.carton.item, pallet)
-        and 1 <= cartons_on(lot) <= (wishes.max_cartons else line.quantity)
+      is_plan_for(lot.plan.value, ordered.carton.item, pallet)
+        and 1 <= cartons_on(lot) <= (wishes.max_cartons else ordered.quantity)
     }
-    and (if line.per_pallet is some(per_pallet) {
+    and (if ordered.per_pallet is some(per_pallet) {
       are_booked_in(@lots, min(per_pallet, wishes.max_cartons else per_pallet))
     } else {
       true
@@ -94,24 +94,24 @@ spec fn are_numbered(lots: [Lot], after: Int) -> Bool {
   }
 }
 
-// It has an item for each line of the order and no other, on pallets that are numbered from 1.
+// It has an item for each carton of the order and no other, on pallets that are numbered from 1.
 spec fn Shipment.fills(self, order: Named<Order>, wishes: Wishes) -> Bool {
   @order == order.name
     and @customer == order.item.customer
-    and @items.size == order.item.lines.size
+    and @items.size == order.item.cartons.size
     and every at, item in @items {
-      item.fills(order.item.lines[at], @customer.item, wishes)
+      item.fills(order.item.cartons[at], @customer.item, wishes)
         and are_numbered(item.lots, @items[..at].sum(earlier => pallets_in(earlier.lots)))
     }
 }
 
-spec fn may_be_refused(line: OrderLine, pallet: Pallet) -> Bool {
-  line.per_pallet is not none and misfit_of(line.carton.item, pallet) is none
+spec fn may_be_refused(ordered: OrderedCarton, pallet: Pallet) -> Bool {
+  ordered.per_pallet is not none and misfit_of(ordered.carton.item, pallet) is none
 }
 
-spec fn is_ordered(line: OrderLine, pallet: Pallet, orders: [Named<Order>]) -> Bool {
+spec fn is_ordered(ordered: OrderedCarton, pallet: Pallet, orders: [Named<Order>]) -> Bool {
   any order in orders {
-    order.item.customer.item == pallet and order.item.lines.has(line)
+    order.item.customer.item == pallet and order.item.cartons.has(ordered)
   }
 }
 
@@ -123,65 +123,65 @@ pub fn plan_all(orders: [Named<Order>], wishes: Wishes) -> List<Shipment> {
   // Only a row with a `per_pallet` can be refused, and not if its carton would be left off.
   claim if fails {
     any order in orders {
-      any line in order.item.lines { may_be_refused(line, order.item.customer.item) }
+      any ordered in order.item.cartons { may_be_refused(ordered, order.item.customer.item) }
     }
   }
 
-  var ordered = List<(OrderLine, Pallet)>()
+  var all = List<(OrderedCarton, Pallet)>()
   for order in orders {
-    invariant every row in ordered { is_ordered(row.0, row.1, orders) }
+    invariant every row in all { is_ordered(row.0, row.1, orders) }
 
-    for line in order.item.lines { ordered.push((line, order.item.customer.item)) }
+    for ordered in order.item.cartons { all.push((ordered, order.item.customer.item)) }
   }
 
   var known = PlanCache()
-  known.prepare(ordered.filter_map(((line, pallet)) => {
-    stack_of_up_to(try needed_on_each(line, wishes), line, pallet)
+  known.prepare(all.filter_map(((ordered, pallet)) => {
+    stack_of_up_to(try needed_on_each(ordered, wishes), ordered, pallet)
   }))
 
-  for (line, pallet) in ordered.sorted_by(((line, _)) => line.first_row) {
-    check_per_pallet(line, pallet, wishes, known)
+  for (ordered, pallet) in all.sorted_by(((ordered, _)) => ordered.first_line) {
+    check_per_pallet(ordered, pallet, wishes, known)
   }
 
   // The full stacks decide how the orders are split, and so which other stacks are needed.
-  known.prepare(ordered.map(((line, pallet)) => full_stack(line, pallet, wishes)))
-  known.prepare(ordered.flat_map(((line, pallet)) => {
-    portions = portions_of(line, pallet, wishes, known) catch _ { return [] }
+  known.prepare(all.map(((ordered, pallet)) => full_stack(ordered, pallet, wishes)))
+  known.prepare(all.flat_map(((ordered, pallet)) => {
+    portions = portions_of(ordered, pallet, wishes, known) catch _ { return [] }
     portions.map(portion => portion.request)
   }))
 
   orders.map(order => ship(order, wishes, known))
 }
 
-fn full_stack(line: OrderLine, pallet: Pallet, wishes: Wishes) -> Request {
-  Request { carton: line.carton.item, pallet, wishes: Wishes { ..wishes, max_cartons: none } }
+fn full_stack(ordered: OrderedCarton, pallet: Pallet, wishes: Wishes) -> Request {
+  Request { carton: ordered.carton.item, pallet, wishes: Wishes { ..wishes, max_cartons: none } }
 }
 
-fn stack_of_up_to(cartons: Count, line: OrderLine, pallet: Pallet) -> Request {
+fn stack_of_up_to(cartons: Count, ordered: OrderedCarton, pallet: Pallet) -> Request {
   Request {
-    carton: line.carton.item,
+    carton: ordered.carton.item,
     pallet,
     wishes: Wishes { interlock_cost: 0, max_cartons: cartons },
   }
 }
 
 // The number that a full pallet has to hold, if the row has a `per_pallet`.
-fn needed_on_each(line: OrderLine, wishes: Wishes) -> Count? {
-  cartons = min(try line.per_pallet, line.quantity)
+fn needed_on_each(ordered: OrderedCarton, wishes: Wishes) -> Count? {
+  cartons = min(try ordered.per_pallet, ordered.quantity)
   min(cartons, wishes.max_cartons else cartons)
 }
 
 // A carton that can't go on at all isn't a mistake, since it's left off.
-fn check_per_pallet(line: OrderLine, pallet: Pallet, wishes: Wishes, known: PlanCache) {
-  claim if fails { may_be_refused(line, pallet) }
+fn check_per_pallet(ordered: OrderedCarton, pallet: Pallet, wishes: Wishes, known: PlanCache) {
+  claim if fails { may_be_refused(ordered, pallet) }
 
-  needed = needed_on_each(line, wishes) else return
-  :planned(plan) = known.get(stack_of_up_to(needed, line, pallet)) else return
+  needed = needed_on_each(ordered, wishes) else return
+  :planned(plan) = known.get(stack_of_up_to(needed, ordered, pallet)) else return
   found = plan.stack.count()
   if found < needed {
     fail Mistake {
-      line: line.first_row,
-      message: "per_pallet: room was found for only {found} of {line.carton.name} on a pallet, "
+      line: ordered.first_line,
+      message: "per_pallet: room was found for only {found} of {ordered.carton.name} on a pallet, "
         + "limited by {plan.limit.title}",
     }
   }
@@ -190,18 +190,23 @@ fn check_per_pallet(line: OrderLine, pallet: Pallet, wishes: Wishes, known: Plan
 // A batch of pallets, and the stack that goes on each.
 data Portion { batch: Batch, request: Request }
 
-fn portions_of(line: OrderLine, pallet: Pallet, wishes: Wishes, known: PlanCache) -> List<Portion> {
-  claim if misfit_of(line.carton.item, pallet) is some(misfit) { fails misfit } else { succeeds }
+fn portions_of(
+  ordered: OrderedCarton,
+  pallet: Pallet,
+  wishes: Wishes,
+  known: PlanCache,
+) -> List<Portion> {
+  claim if misfit_of(ordered.carton.item, pallet) is some(misfit) { fails misfit } else { succeeds }
   claim if succeeds {
-    result.sum(portion => portion.batch.pallets * portion.batch.cartons) == line.quantity
+    result.sum(portion => portion.batch.pallets * portion.batch.cartons) == ordered.quantity
       and every portion in result {
-        portion.request.carton == line.carton.item
+        portion.request.carton == ordered.carton.item
           and portion.request.pallet == pallet
-          and portion.batch.cartons <= (wishes.max_cartons else line.quantity)
+          and portion.batch.cartons <= (wishes.max_cartons else ordered.quantity)
       }
   }
 
-  claim if succeeds and line.per_pallet is some(per_pallet) {
+  claim if succeeds and ordered.per_pallet is some(per_pallet) {
     booked = min(per_pallet, wishes.max_cartons else per_pallet)
     result.size <= 2
       and (if result.size == 2 { result[1].batch.cartons < booked })
@@ -211,7 +216,7 @@ fn portions_of(line: OrderLine, pallet: Pallet, wishes: Wishes, known: PlanCache
       }
   }
 
-  full = full_stack(line, pallet, wishes)
+  full = full_stack(ordered, pallet, wishes)
   plan = match known.get(full) {
     :planned(plan) => plan
     :misfit(misfit) => fail misfit
@@ -219,16 +224,16 @@ fn portions_of(line: OrderLine, pallet: Pallet, wishes: Wishes, known: PlanCache
 
   takes = plan.stack.count()
   var size = takes, most = plan.fullest_count
-  if needed_on_each(line, wishes) is some(needed) {
+  if needed_on_each(ordered, wishes) is some(needed) {
     size = needed
     most = needed  // This leaves no room for a remainder to join.
   }
 
-  splitting.split(line.quantity, size, most, wishes.max_cartons).map(batch => {
+  splitting.split(ordered.quantity, size, most, wishes.max_cartons).map(batch => {
     request = if batch.cartons == takes {
       full
     } else {
-      stack_of_up_to(batch.cartons, line, pallet)
+      stack_of_up_to(batch.cartons, ordered, pallet)
     }
 
     Portion { batch, request }
@@ -240,14 +245,14 @@ fn ship(order: Named<Order>, wishes: Wishes, known: PlanCache) -> Shipment {
 
   customer = order.item.customer
   var items = List<Item>(), used = 0
-  for done, line in order.item.lines {
+  for done, ordered in order.item.cartons {
     invariant items.size == done and used == items.sum(item => pallets_in(item.lots))
-    invariant every at, item in items { item.fills(order.item.lines[at], customer.item, wishes) }
+    invariant every at, item in items { item.fills(order.item.cartons[at], customer.item, wishes) }
     invariant every at, item in items {
       are_numbered(item.lots, items[..at].sum(earlier => pallets_in(earlier.lots)))
     }
 
-    item = load(line, customer.item, wishes, known, after: used)
+    item = load(ordered, customer.item, wishes, known, after: used)
     used += item.pallet_count()
     items.push(item)
   }
@@ -256,11 +261,17 @@ fn ship(order: Named<Order>, wishes: Wishes, known: PlanCache) -> Shipment {
 }
 
 // Its pallets' numbers go on from `after`.
-fn load(line: OrderLine, pallet: Pallet, wishes: Wishes, known: PlanCache, after: Int) -> Item {
-  claim result.fills(line, pallet, wishes) and are_numbered(result.lots, after)
+fn load(
+  ordered: OrderedCarton,
+  pallet: Pallet,
+  wishes: Wishes,
+  known: PlanCache,
+  after: Int,
+) -> Item {
+  claim result.fills(ordered, pallet, wishes) and are_numbered(result.lots, after)
 
-  portions = portions_of(line, pallet, wishes, known) catch misfit {
-    return Item { carton: line.carton, quantity: line.quantity, lots: [], misfit }
+  portions = portions_of(ordered, pallet, wishes, known) catch misfit {
+    return Item { carton: ordered.carton, quantity: ordered.quantity, lots: [], misfit }
   }
 
   var lots = List<Lot>(), used = after
@@ -285,5 +296,5 @@ fn load(line: OrderLine, pallet: Pallet, wishes: Wishes, known: PlanCache, after
     used += portion.batch.pallets
   }
 
-  Item { carton: line.carton, quantity: line.quantity, lots, misfit: none }
+  Item { carton: ordered.carton, quantity: ordered.quantity, lots, misfit: none }
 }

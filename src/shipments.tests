@@ -6,17 +6,17 @@ const strict = Pallet { ..euro, min_support: 80 }
 const mast = Carton { ..box, height: 3000 }
 
 fn order_of(
-  lines: [(Carton, Count)],
+  cartons: [(Carton, Count)],
   pallet: Pallet = strict,
   per_pallet: Count? = none,
 ) -> Named<Order> {
   named("A", Order {
     customer: named("Ann", pallet),
-    lines: lines.map(((carton, quantity)) => OrderLine {
+    cartons: cartons.map(((carton, quantity)) => OrderedCarton {
       carton: named("Box", carton),
       quantity,
       per_pallet,
-      first_row: 2,
+      first_line: 2,
     }),
   })
 }
