@@ -223,13 +223,13 @@ fn portions_of(
   }
 
   takes = plan.stack.count()
-  var size = takes, most = plan.fullest_count
-  if needed_on_each(ordered, wishes) is some(needed) {
-    size = needed
-    most = needed  // This leaves no room for a remainder to join.
+  batches = if needed_on_each(ordered, wishes) is some(needed) {
+    splitting.split_exactly(ordered.quantity, needed)
+  } else {
+    splitting.split(ordered.quantity, takes, plan.fullest_count, wishes.max_cartons)
   }
 
-  splitting.split(ordered.quantity, size, most, wishes.max_cartons).map(batch => {
+  batches.map(batch => {
     request = if batch.cartons == takes {
       full
     } else {

@@ -30,14 +30,30 @@ pub fn split(quantity: Count, takes: Count, most_found: Int, max_cartons: Count?
 
   full = min(takes, max_cartons else takes)
   most = min(most_found, max_cartons else most_found)
-  var full_pallets = quantity / full, rest = quantity % full
+  (full_pallets, rest) = (quantity / full, quantity % full)
   if rest > 0 and full_pallets > 0 and full + rest <= most {
-    full_pallets -= 1
-    rest += full
+    batches(full_pallets - 1, full, last: full + rest)
+  } else {
+    batches(full_pallets, full, last: rest)
+  }
+}
+
+// For a customer who has booked a number on each pallet, so that a remainder never joins one.
+pub fn split_exactly(quantity: Count, size: Count) -> List<Batch> {
+  claim result.sum(batch => batch.pallets * batch.cartons) == quantity
+  claim match result {
+    [only] => only.cartons == size or (only.cartons < size and only.pallets == 1)
+    [first, last] => first.cartons == size and last.cartons < size and last.pallets == 1
+    else => false
   }
 
-  var batches = List<Batch>()
-  if full_pallets > 0 { batches.push(Batch { pallets: full_pallets, cartons: full }) }
-  if rest > 0 { batches.push(Batch { pallets: 1, cartons: rest }) }
-  batches
+  batches(quantity / size, size, last: quantity % size)
+}
+
+// Any full pallets, and then one more if `last` isn't 0.
+fn batches(full_pallets: Int, full: Count, last: Int) -> List<Batch> {
+  var all = List<Batch>()
+  if full_pallets > 0 { all.push(Batch { pallets: full_pallets, cartons: full }) }
+  if last > 0 { all.push(Batch { pallets: 1, cartons: last }) }
+  all
 }

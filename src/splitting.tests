@@ -28,3 +28,10 @@ test "a remainder joins just one pallet, however much room that has" {
   expect split(25, 10, 40, none)
     == [Batch { pallets: 1, cartons: 10 }, Batch { pallets: 1, cartons: 15 }]
 }
+
+test "an exact split keeps any remainder apart" {
+  two_full = Batch { pallets: 2, cartons: 45 }
+  expect split_exactly(90, 45) == [two_full]
+  expect split_exactly(91, 45) == [two_full, Batch { pallets: 1, cartons: 1 }]
+  expect split_exactly(44, 45) == [Batch { pallets: 1, cartons: 44 }]
+}
