@@ -1,10 +1,10 @@
 // Puts each order's cartons on numbered pallets.
+import ./demands { Demand, may_be_refused }
 import ./goods { Carton, Pallet }
-import ./lists { Mistake, Named }
+import ./lists { Named }
 import ./order_list { Order, OrderedCarton }
-import ./plan_cache { PlanCache, Request, is_plan_for, misfit_of }
+import ./plan_cache { PlanCache, is_plan_for, misfit_of }
 import ./planner { Count, Misfit, Plan, Wishes }
-import ./splitting { Batch }
 
 // The numbers of some pallets that follow one another.
 pub data Numbers { first: Count, last: Count }
@@ -105,10 +105,6 @@ spec fn Shipment.fills(self, order: Named<Order>, wishes: Wishes) -> Bool {
     }
 }
 
-spec fn may_be_refused(ordered: OrderedCarton, pallet: Pallet) -> Bool {
-  ordered.per_pallet is not none and misfit_of(ordered.carton.item, pallet) is none
-}
-
 spec fn is_ordered(ordered: OrderedCarton, pallet: Pallet, orders: [Named<Order>]) -> Bool {
   any order in orders {
     order.item.customer.item == pallet and order.item.cartons.has(ordered)
@@ -127,120 +123,22 @@ pub fn plan_all(orders: [Named<Order>], wishes: Wishes) -> List<Shipment> {
     }
   }
 
-  var all = List<(OrderedCarton, Pallet)>()
-  for order in orders {
-    invariant every row in all { is_ordered(row.0, row.1, orders) }
-
-    for ordered in order.item.cartons { all.push((ordered, order.item.customer.item)) }
-  }
-
-  var known = PlanCache()
-  known.prepare(all.filter_map(((ordered, pallet)) => {
-    stack_of_up_to(try needed_on_each(ordered, wishes), ordered, pallet)
-  }))
-
-  for (ordered, pallet) in all.sorted_by(((ordered, _)) => ordered.first_line) {
-    check_per_pallet(ordered, pallet, wishes, known)
-  }
-
-  // The full stacks decide how the orders are split, and so which other stacks are needed.
-  known.prepare(all.map(((ordered, pallet)) => full_stack(ordered, pallet, wishes)))
-  known.prepare(all.flat_map(((ordered, pallet)) => {
-    portions = portions_of(ordered, pallet, wishes, known) catch _ { return [] }
-    portions.map(portion => portion.request)
-  }))
-
-  orders.map(order => ship(order, wishes, known))
+  all = demands_in(orders, wishes)
+  var cache = PlanCache()
+  demands.check_per_pallets(all, edit cache)
+  demands.prepare_portions(all, edit cache)
+  orders.map(order => ship(order, wishes, cache))
 }
 
-fn full_stack(ordered: OrderedCarton, pallet: Pallet, wishes: Wishes) -> Request {
-  Request { carton: ordered.carton.item, pallet, wishes: Wishes { ..wishes, max_cartons: none } }
-}
+fn demands_in(orders: [Named<Order>], wishes: Wishes) -> List<Demand> {
+  claim every demand in result { is_ordered(demand.ordered, demand.pallet, orders) }
 
-fn stack_of_up_to(cartons: Count, ordered: OrderedCarton, pallet: Pallet) -> Request {
-  Request {
-    carton: ordered.carton.item,
-    pallet,
-    wishes: Wishes { interlock_cost: 0, max_cartons: cartons },
-  }
-}
-
-// The number that a full pallet has to hold, if the row has a `per_pallet`.
-fn needed_on_each(ordered: OrderedCarton, wishes: Wishes) -> Count? {
-  cartons = min(try ordered.per_pallet, ordered.quantity)
-  min(cartons, wishes.max_cartons else cartons)
-}
-
-// A carton that can't go on at all isn't a mistake, since it's left off.
-fn check_per_pallet(ordered: OrderedCarton, pallet: Pallet, wishes: Wishes, known: PlanCache) {
-  claim if fails { may_be_refused(ordered, pallet) }
-
-  needed = needed_on_each(ordered, wishes) else return
-  :planned(plan) = known.get(stack_of_up_to(needed, ordered, pallet)) else return
-  found = plan.stack.count()
-  if found < needed {
-    fail Mistake {
-      line: ordered.first_line,
-      message: "per_pallet: room was found for only {found} of {ordered.carton.name} on a pallet, "
-        + "limited by {plan.limit.title}",
-    }
-  }
-}
-
-// A batch of pallets, and the stack that goes on each.
-data Portion { batch: Batch, request: Request }
-
-fn portions_of(
-  ordered: OrderedCarton,
-  pallet: Pallet,
-  wishes: Wishes,
-  known: PlanCache,
-) -> List<Portion> {
-  claim if misfit_of(ordered.carton.item, pallet) is some(misfit) { fails misfit } else { succeeds }
-  claim if succeeds {
-    result.sum(portion => portion.batch.pallets * portion.batch.cartons) == ordered.quantity
-      and every portion in result {
-        portion.request.carton == ordered.carton.item
-          and portion.request.pallet == pallet
-          and portion.batch.cartons <= (wishes.max_cartons else ordered.quantity)
-      }
-  }
-
-  claim if succeeds and ordered.per_pallet is some(per_pallet) {
-    booked = min(per_pallet, wishes.max_cartons else per_pallet)
-    result.size <= 2
-      and (if result.size == 2 { result[1].batch.cartons < booked })
-      and every at, portion in result {
-        is_last_pallet = at == result.size - 1 and portion.batch.pallets == 1
-        portion.batch.cartons == booked or (is_last_pallet and portion.batch.cartons < booked)
-      }
-  }
-
-  full = full_stack(ordered, pallet, wishes)
-  plan = match known.get(full) {
-    :planned(plan) => plan
-    :misfit(misfit) => fail misfit
-  }
-
-  takes = plan.stack.count()
-  batches = if needed_on_each(ordered, wishes) is some(needed) {
-    splitting.split_exactly(ordered.quantity, needed)
-  } else {
-    splitting.split(ordered.quantity, takes, plan.fullest_count, wishes.max_cartons)
-  }
-
-  batches.map(batch => {
-    request = if batch.cartons == takes {
-      full
-    } else {
-      stack_of_up_to(batch.cartons, ordered, pallet)
-    }
-
-    Portion { batch, request }
+  orders.flat_map(order => {
+    order.item.cartons.map(ordered => Demand { ordered, pallet: order.item.customer.item, wishes })
   })
 }
 
-fn ship(order: Named<Order>, wishes: Wishes, known: PlanCache) -> Shipment {
+fn ship(order: Named<Order>, wishes: Wishes, cache: PlanCache) -> Shipment {
   claim result.fills(order, wishes)
 
   customer = order.item.customer
@@ -252,7 +150,7 @@ fn ship(order: Named<Order>, wishes: Wishes, known: PlanCache) -> Shipment {
       are_numbered(item.lots, items[..at].sum(earlier => pallets_in(earlier.lots)))
     }
 
-    item = load(ordered, customer.item, wishes, known, after: used)
+    item = palletize(Demand { ordered, pallet: customer.item, wishes }, cache, after: used)
     used += item.pallet_count()
     items.push(item)
   }
@@ -260,17 +158,13 @@ fn ship(order: Named<Order>, wishes: Wishes, known: PlanCache) -> Shipment {
   Shipment { order: order.name, folder: "orders/{order.folder}", customer, items }
 }
 
-// Its pallets' numbers go on from `after`.
-fn load(
-  ordered: OrderedCarton,
-  pallet: Pallet,
-  wishes: Wishes,
-  known: PlanCache,
-  after: Int,
-) -> Item {
-  claim result.fills(ordered, pallet, wishes) and are_numbered(result.lots, after)
+// Puts one carton of an order on pallets, whose numbers go on from `after`.
+fn palletize(demand: Demand, cache: PlanCache, after: Int) -> Item {
+  claim result.fills(demand.ordered, demand.pallet, demand.wishes)
+  claim are_numbered(result.lots, after)
 
-  portions = portions_of(ordered, pallet, wishes, known) catch misfit {
+  ordered = demand.ordered
+  portions = demand.portions(cache) catch misfit {
     return Item { carton: ordered.carton, quantity: ordered.quantity, lots: [], misfit }
   }
 
@@ -285,9 +179,9 @@ fn load(
     }
 
     :planned(plan) =
-      known.get(portion.request) else panic("the full stack fits, so a short one does")
+      cache.get(portion.request) else panic("the full stack fits, so a short one does")
     if plan.stack.count() != portion.batch.cartons {
-      panic("a pallet holds exactly the number that's asked for, up to the most that was found")
+      panic("a stack holds exactly the number that's asked for, if room was found for as many")
     }
 
     lot = Lot { numbers: Numbers { first: used + 1, last: used + portion.batch.pallets }, plan }

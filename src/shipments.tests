@@ -1,3 +1,4 @@
+import ./lists { Mistake }
 import ./samples { box, euro, named }
 
 // It takes 30 of `box` with crossed seams, and 32 without.
