@@ -22,32 +22,32 @@ pub table Limit | title: Str {
   weight        | "weight"
   strength      | "carton strength"
   support       | "support"
-  request       | "requested count"
+  max_cartons   | "requested count"
 }
 
 // What the customer's limits leave room for.
-pub data Room { carton: Carton, pallet: Pallet, layers: Size, by_weight: Int?, requested: Int? }
+pub data Room { carton: Carton, pallet: Pallet, layers: Size, by_weight: Int?, max_cartons: Int? }
 
-pub fn Room.new(carton: Carton, pallet: Pallet, requested: Int?) -> Room {
+pub fn Room.new(carton: Carton, pallet: Pallet, max_cartons: Int?) -> Room {
   Room {
     carton,
     pallet,
     layers: max(pallet.max_height - pallet.deck_height, 0) / carton.height,
     by_weight: pallet.max_cargo.map(limit => limit / carton.weight),
-    requested,
+    max_cartons,
   }
 }
 
 pub spec fn Room.allows(self, cartons: Int) -> Bool {
   (if @by_weight is some(most) { cartons <= most } else { true })
-    and (if @requested is some(most) { cartons <= most } else { true })
+    and (if @max_cartons is some(most) { cartons <= most } else { true })
 }
 
 pub fn Room.cartons(self) -> Int? {
-  if @by_weight is some(a) and @requested is some(b) {
+  if @by_weight is some(a) and @max_cartons is some(b) {
     min(a, b)
   } else {
-    @by_weight else @requested
+    @by_weight else @max_cartons
   }
 }
 
@@ -279,7 +279,7 @@ pub fn Candidate.topped_up(self, room: Room) -> Candidate {
 
 pub fn Candidate.limit(self, room: Room) -> Limit {
   (level, placed) = if @has_partial_top() { (@top_level, @top.size) } else { (@top_level + 1, 0) }
-  if room.requested == @merit.count { return :request }
+  if room.max_cartons == @merit.count { return :max_cartons }
   if level == room.layers { return :height }
   if room.by_weight == @merit.count { return :weight }
   if @pairing.supported_places(level, room.pallet).size > placed { :strength } else { :support }

@@ -178,7 +178,7 @@ fn full_count(room: Room, found: [Pattern], cost: Percent) -> Int {
   proved require every pattern in found { pattern.stands(room.carton, room.pallet) }
   proved require room.allows(1)
 
-  search(Room { ..room, requested: none }, found).choice(cost).merit.count
+  search(Room { ..room, max_cartons: none }, found).choice(cost).merit.count
 }
 
 // The check never refuses these layers, so no carton and customer can end the run here.
@@ -213,23 +213,23 @@ pub fn plan(carton: Carton, pallet: Pallet, wishes: Wishes = Wishes {}) -> Plan 
   }
 
   // A pallet never gets more cartons than were asked for.
-  claim if succeeds and wishes.max_cartons is some(order) {
-    result.stack.layers.sum(layer => layer.size) <= order
+  claim if succeeds and wishes.max_cartons is some(max_cartons) {
+    result.stack.layers.sum(layer => layer.size) <= max_cartons
   }
 
   // A limit on the count, the height or the weight is named only if it was reached.
   claim if succeeds {
     count = result.stack.layers.sum(layer => layer.size)
-    is_ordered = wishes.max_cartons is some(order) and count == order
+    is_at_max_cartons = wishes.max_cartons is some(max_cartons) and count == max_cartons
     is_at_height =
       pallet.deck_height + (result.stack.layers.size + 1) * carton.height > pallet.max_height
     is_at_weight = pallet.max_cargo is some(limit) and (count + 1) * carton.weight > limit
     match result.limit {
-      :request => is_ordered
-      :height => not is_ordered and is_at_height and not result.has_partial_top
-      :weight => not is_ordered and is_at_weight
+      :max_cartons => is_at_max_cartons
+      :height => not is_at_max_cartons and is_at_height and not result.has_partial_top
+      :weight => not is_at_max_cartons and is_at_weight
       :strength | :support =>
-        not is_ordered and not is_at_weight and (result.has_partial_top or not is_at_height)
+        not is_at_max_cartons and not is_at_weight and (result.has_partial_top or not is_at_height)
     }
   }
 
@@ -257,12 +257,12 @@ pub fn plan(carton: Carton, pallet: Pallet, wishes: Wishes = Wishes {}) -> Plan 
   fullest = leaders.fullest_stack()
   usual = leaders.choice(wishes.interlock_cost)
 
-  // An order that the pallet takes gives up no cartons for crossed seams. The last test is a second
-  // search, so it's only made when it decides the matter.
-  chosen = if wishes.max_cartons is some(order)
-      and usual.merit.count < order
-      and fullest.merit.count == order
-      and order <= full_count(room, found, wishes.interlock_cost) {
+  // A `max_cartons` that the pallet takes gives up no cartons for crossed seams. The last test is a
+  // second search, so it's only made when it decides the matter.
+  chosen = if wishes.max_cartons is some(max_cartons)
+      and usual.merit.count < max_cartons
+      and fullest.merit.count == max_cartons
+      and max_cartons <= full_count(room, found, wishes.interlock_cost) {
     fullest
   } else {
     usual

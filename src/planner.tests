@@ -76,11 +76,11 @@ test "a partial layer is balanced where places are equally near the middle" {
     Pallet { ..euro, length: 800 },
     Wishes { max_cartons: 6 },
   )
-  expect sizes(chosen) == [4, 2] and chosen.limit == :request
+  expect sizes(chosen) == [4, 2] and chosen.limit == :max_cartons
   expect bounds(chosen.stack.layers[1]).area() == 800 * 800
 }
 
-test "a short order still gets a full first layer, and a balanced top" {
+test "a short pallet still gets a full first layer, and a balanced top" {
   carton = Carton { ..box, length: 600, width: 400 }
   pallet = Pallet { ..industrial, length: 1000 }
   expect sizes(plan(carton, pallet, Wishes { max_cartons: 5 })) == [4, 1]
@@ -199,7 +199,7 @@ fn expect_limit_is_reached(carton: Carton, pallet: Pallet, interlock_cost: Perce
     :weight => refusals.all(refusal => refusal == :too_heavy)
     :support => refusals.all(refusal => refusal == :unsupported)
     :strength => refusals.has(:crushed)
-    :request => false
+    :max_cartons => false
   }
 }
 
@@ -216,34 +216,36 @@ test "small cartons aren't said to be too weak for a top layer that would only u
   chosen = plan(small, pallet, Wishes { interlock_cost: 60 })
   expect chosen.bond == :partly_interlocked and chosen.limit == :strength
   takes = chosen.stack.count()
-  for order in [240, 241, takes - 1, takes] { expect_order_is_met(small, pallet, 60, takes, order) }
+  for max_cartons in [240, 241, takes - 1, takes] {
+    expect_max_cartons_is_met(small, pallet, 60, takes, max_cartons)
+  }
 }
 
-// An order never gets more cartons than it asks for, and gets them all if the pallet `takes` them.
-fn expect_order_is_met(
+// A pallet never gets more than `max_cartons`, and gets exactly that if it `takes` as many.
+fn expect_max_cartons_is_met(
   carton: Carton,
   pallet: Pallet,
   interlock_cost: Percent,
   takes: Int,
-  order: Count,
+  max_cartons: Count,
 ) {
-  chosen = plan(carton, pallet, Wishes { interlock_cost, max_cartons: order })
-  expect chosen.stack.count() <= order
-  if order <= takes {
-    expect chosen.stack.count() == order and chosen.limit == :request
+  chosen = plan(carton, pallet, Wishes { interlock_cost, max_cartons })
+  expect chosen.stack.count() <= max_cartons
+  if max_cartons <= takes {
+    expect chosen.stack.count() == max_cartons and chosen.limit == :max_cartons
   }
 }
 
-test "an order is met on any pallet" (job: Job, percent: Percent) {
+test "max_cartons is met on any pallet" (job: Job, percent: Percent) {
   (carton, pallet) = (job.carton(), job.pallet())
   full = plan(carton, pallet, Wishes { interlock_cost: job.interlock_cost }) catch _ { return }
   takes = full.stack.count()
-  for order in [max(takes * percent / 100, 1), takes, takes + 1] {
-    expect_order_is_met(carton, pallet, job.interlock_cost, takes, order)
+  for max_cartons in [max(takes * percent / 100, 1), takes, takes + 1] {
+    expect_max_cartons_is_met(carton, pallet, job.interlock_cost, takes, max_cartons)
   }
 }
 
-test "an order of any size is met, whatever limits the pallet and whatever interlocking may cost" {
+test "any max_cartons is met, whatever limits the pallet and whatever interlocking may cost" {
   (length, width) = each((590, 390), (400, 300), (500, 260), (380, 380))
   carton = Carton { ..box, length, width, max_load: each(6000, 25_000, 100_000) }
   pallet = each(
@@ -253,29 +255,29 @@ test "an order of any size is met, whatever limits the pallet and whatever inter
   )
   interlock_cost = each(0, 20, 100)
   full = plan(carton, pallet, Wishes { interlock_cost })
-  for order in 1..=full.fullest_count + 1 {
-    expect_order_is_met(carton, pallet, interlock_cost, full.stack.count(), order)
+  for max_cartons in 1..=full.fullest_count + 1 {
+    expect_max_cartons_is_met(carton, pallet, interlock_cost, full.stack.count(), max_cartons)
   }
 }
 
-test "an order of small cartons is met, though their search takes a shortcut" {
+test "max_cartons is met for small cartons, though their search takes a shortcut" {
   small = Carton { length: 130, width: 90, height: 100, weight: 1000, max_load: 2500 }
   takes = plan(small, industrial).stack.count()
-  for order in [1, takes / 2, takes - 2, takes - 1, takes, takes + 1] {
-    expect_order_is_met(small, industrial, default_interlock_cost, takes, order)
+  for max_cartons in [1, takes / 2, takes - 2, takes - 1, takes, takes + 1] {
+    expect_max_cartons_is_met(small, industrial, default_interlock_cost, takes, max_cartons)
   }
 }
 
-test "an order of small cartons is met where only part of it could interlock" {
+test "max_cartons is met for small cartons where only some could interlock" {
   small = Carton { ..box, length: 145, width: 90, weight: 1000 }
   pallet = Pallet { ..euro, min_support: 100 }
   takes = plan(small, pallet).stack.count()
   expect takes == 288
-  expect_order_is_met(small, pallet, default_interlock_cost, takes, 180)
+  expect_max_cartons_is_met(small, pallet, default_interlock_cost, takes, 180)
   expect plan(small, pallet, Wishes { max_cartons: 180 }).bond == :loose
 }
 
-test "an order is met when its cartons overhang" {
+test "max_cartons is met when the cartons overhang" {
   carton = Carton { length: 15, width: 4, height: 5, weight: 10, max_load: 20 }
   pallet = Pallet {
     ..euro,
@@ -288,17 +290,21 @@ test "an order is met when its cartons overhang" {
   }
 
   takes = plan(carton, pallet, Wishes { interlock_cost: 13 }).stack.count()
-  for order in 1..=takes { expect_order_is_met(carton, pallet, 13, takes, order) }
+  for max_cartons in 1..=takes {
+    expect_max_cartons_is_met(carton, pallet, 13, takes, max_cartons)
+  }
 }
 
-test "small cartons reach their limit and meet their order, on any pallet" {
+test "small cartons reach their limit and meet max_cartons, on any pallet" {
   (length, width) = each((150, 100), (162, 82))
   small = Carton { length, width, height: 200, weight: 1000, max_load: each(600, 2400, 3057) }
   pallet = Pallet { ..industrial, overhang: 10, min_support: each(60, 95) }
   expect patterns.find(small, pallet)[0].bases.size > most_for_full_search
   expect_limit_is_reached(small, pallet, 100)
   takes = plan(small, pallet, Wishes { interlock_cost: 100 }).stack.count()
-  for order in [takes - 1, takes] { expect_order_is_met(small, pallet, 100, takes, order) }
+  for max_cartons in [takes - 1, takes] {
+    expect_max_cartons_is_met(small, pallet, 100, takes, max_cartons)
+  }
 }
 
 // The proofs leave out overflow, and the jobs above are too small to meet it.
@@ -372,7 +378,7 @@ fn expect_best_is_not_passed_over(room: Room, tops_up_each: Bool) {
 type MailerSide = Int where 22 <= it <= 45
 type Layers = Int where 1 <= it <= 12
 type Tenths = Int where 0 <= it <= 100
-type Request = Int where 1 <= it <= 80
+type MaxCartons = Int where 1 <= it <= 80
 
 test "no pairing that the search passes over would have led" (
   length: MailerSide,
@@ -381,7 +387,7 @@ test "no pairing that the search passes over would have led" (
   rating: Tenths,
   overhang: Small,
   min_support: goods.SupportPercent,
-  requested: Request?,
+  max_cartons: MaxCartons?,
   tops_up_each: Bool,
 ) {
   carton = Carton { length, width, height: 1, weight: 10, max_load: rating }
@@ -394,7 +400,7 @@ test "no pairing that the search passes over would have led" (
     min_support,
   }
 
-  expect_best_is_not_passed_over(Room(carton, pallet, requested.map(n => Int(n))), tops_up_each)
+  expect_best_is_not_passed_over(Room(carton, pallet, max_cartons.map(n => Int(n))), tops_up_each)
 }
 
 // Few of their cartons cross a seam, but those may be all that a short stack has on top.

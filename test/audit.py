@@ -13,9 +13,9 @@ def crosses_seams(row):
     return row["seams"] in ("interlocked", "partly interlocked")
 
 
-def audit(cost=None, order=None):
+def audit(cost=None, max_cartons=None):
     """Runs the program, checks all that it wrote, and returns the rows of its table."""
-    printed = run(cartons, customers, cost=cost, max_cartons=order).stdout
+    printed = run(cartons, customers, cost=cost, max_cartons=max_cartons).stdout
     rows = cartons_per_pallet()
 
     pairs = [(carton, customer) for customer in customers for carton in cartons]
@@ -26,12 +26,12 @@ def audit(cost=None, order=None):
         [row[column] or "-" for column in columns] for row in rows
     ]
     for row, (carton, customer) in zip(rows, pairs):
-        print(carton, customer, cost, order)
+        print(carton, customer, cost, max_cartons)
         if reason := misfit(carton, customer):
             assert [cell for cell in row.values() if cell] == [customer.name, carton.name, "0", reason]
             continue
 
-        check_row(row, carton, customer, order)
+        check_row(row, carton, customer, max_cartons)
 
         # Cartons are given up only for crossed seams, and no more of them than is allowed.
         count, most = int(row["cartons_per_pallet"]), int(row["most_found"])
@@ -62,13 +62,13 @@ def main():
     interlocked = [sum(map(crosses_seams, full[cost])) for cost in (0, 7, None, 50)]
     assert interlocked == sorted(set(interlocked)), interlocked
 
-    # The end of an order keeps the same rules. It gets all its cartons if the pallet takes that many.
-    for cost, order in [(None, 5), (None, 12), (None, 16), (None, 25), (None, 42), (0, 18), (100, 30)]:
-        for whole, short in zip(full[cost], audit(cost, order)):
+    # A short pallet keeps the same rules. It gets all its cartons if the pallet takes that many.
+    for cost, max_cartons in [(None, 5), (None, 12), (None, 16), (None, 25), (None, 42), (0, 18), (100, 30)]:
+        for whole, short in zip(full[cost], audit(cost, max_cartons)):
             count = int(short["cartons_per_pallet"])
-            assert count <= order, (cost, order, short)
-            if order <= int(whole["cartons_per_pallet"]):
-                assert count == order and short["limited_by"] == "requested count", (cost, order, short)
+            assert count <= max_cartons, (cost, max_cartons, short)
+            if max_cartons <= int(whole["cartons_per_pallet"]):
+                assert (count, short["limited_by"]) == (max_cartons, "requested count"), (cost, max_cartons, short)
 
 
 if __name__ == "__main__":

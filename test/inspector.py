@@ -243,14 +243,14 @@ def crushes(layers, carton):
     return False
 
 
-def check_limit(row, boxes, layers, carton, customer, order):
+def check_limit(row, boxes, layers, carton, customer, max_cartons):
     """The limit that's named has to stop one more carton from going on."""
     limit, weight = row["limited_by"], Fraction(carton.weight_kg)
     is_partial = "+" in row["cartons_per_layer"]
     complete, top = (layers[:-1], layers[-1]) if is_partial else (layers, [])
     has_headroom = customer.pallet_height_mm + (len(complete) + 1) * carton.height_mm <= customer.max_height_mm
     is_at_weight = customer.max_cargo_kg != "" and (len(boxes) + 1) * weight > Fraction(customer.max_cargo_kg)
-    assert (limit == "requested count") == (len(boxes) == order)
+    assert (limit == "requested count") == (len(boxes) == max_cartons)
     if limit == "height":
         assert not has_headroom
     elif limit == "weight":
@@ -283,7 +283,7 @@ def misfit(carton, customer):
     return "too large for the pallet"
 
 
-def check_row(row, carton, customer, order):
+def check_row(row, carton, customer, max_cartons):
     folder = "out/" + row["folder"]
     with open(folder + "/placements.csv") as file:
         lines = list(csv.reader(file))[1:]
@@ -292,7 +292,7 @@ def check_row(row, carton, customer, order):
     assert sum(layers, []) == boxes
     check_placements(boxes, carton, customer)
     check_table(row, boxes, layers, carton, customer)
-    check_limit(row, boxes, layers, carton, customer, order)
+    check_limit(row, boxes, layers, carton, customer, max_cartons)
 
     title = f"{carton.name} for {customer.name}"
     diagrams = [open(path, encoding="utf-8").read() for path in sorted(glob.glob(folder + "/*.svg"))]

@@ -19,21 +19,22 @@ def files_in(folder):
 
 
 @functools.cache
-def lone_stack(carton, customer, cost, order=None):
+def lone_stack(carton, customer, cost, max_cartons=None):
     """The audited row and files that one carton and customer get without --orders."""
-    run([carton], [customer], cost=cost, max_cartons=order)
+    run([carton], [customer], cost=cost, max_cartons=max_cartons)
     [row] = cartons_per_pallet()
-    check_row(row, carton, customer, order)
+    check_row(row, carton, customer, max_cartons)
     return row, files_in("out/" + row["folder"])
 
 
-def stacks_for(carton, customer, quantity, cost, cap, per_pallet):
+def stacks_for(carton, customer, quantity, cost, max_cartons, per_pallet):
     """Loads one pallet at a time, and returns the row and the files of each."""
     whole = lone_stack(carton, customer, cost)
     takes, most = int(whole[0]["cartons_per_pallet"]), int(whole[0]["most_found"])
-    size = min(per_pallet or takes, cap or quantity)
+    size = min(per_pallet or takes, max_cartons or quantity)
     counts = [min(size, quantity - done) for done in range(0, quantity, size)]
-    if not per_pallet and len(counts) > 1 and counts[-1] < size and sum(counts[-2:]) <= min(most, cap or most):
+    may_join = not per_pallet and len(counts) > 1 and counts[-1] < size
+    if may_join and sum(counts[-2:]) <= min(most, max_cartons or most):
         counts[-2:] = [sum(counts[-2:])]
     stacks = [whole if count == takes else lone_stack(carton, customer, 0, count) for count in counts]
     assert [len(files["placements.csv"].splitlines()) - 1 for _, files in stacks] == counts
@@ -41,12 +42,12 @@ def stacks_for(carton, customer, quantity, cost, cap, per_pallet):
     return stacks
 
 
-def shortfall(row, rows, cap):
+def shortfall(row, rows, max_cartons):
     """The row of the table for the most that was found, if that's too few for a row's per_pallet."""
     if not row.per_pallet or misfit(row.carton, row.customer):
         return None
     quantity = sum(other.quantity for other in rows if (other.order, other.carton) == (row.order, row.carton))
-    needed = min(row.per_pallet, quantity, cap or quantity)
+    needed = min(row.per_pallet, quantity, max_cartons or quantity)
     found, _ = lone_stack(row.carton, row.customer, 0, needed)
     assert min(needed, int(lone_stack(row.carton, row.customer, 0)[0]["most_found"])) <= int(found["cartons_per_pallet"])
     return found if int(found["cartons_per_pallet"]) < needed else None
@@ -61,11 +62,11 @@ def words(page):
     return [html.unescape(text) for text in re.split("<[^>]*>", page.split("</style>")[-1]) if text.strip()]
 
 
-def check_order(name, customer, quantities, per_pallet, cost, cap):
+def check_order(name, customer, quantities, per_pallet, cost, max_cartons):
     """Checks an order's folder, and returns the rows that it needs in the two tables."""
     stacks = {
         carton: [] if misfit(carton, customer)
-        else stacks_for(carton, customer, quantity, cost, cap, per_pallet[carton])
+        else stacks_for(carton, customer, quantity, cost, max_cartons, per_pallet[carton])
         for carton, quantity in quantities.items()
     }
     total = sum(map(len, stacks.values()))
@@ -115,17 +116,17 @@ def check_order(name, customer, quantities, per_pallet, cost, cap):
     return printed, listed
 
 
-def ship(rows, cost, cap, exit_code):
+def ship(rows, cost, max_cartons, exit_code):
     orders = [row._replace(customer=row.customer.name.upper(), carton=row.carton.name) for row in rows]
-    return run(cartons, customers, "shipped", orders=orders, cost=cost, max_cartons=cap, exit_code=exit_code)
+    return run(cartons, customers, "shipped", orders=orders, cost=cost, max_cartons=max_cartons, exit_code=exit_code)
 
 
-def without_mistakes(rows, cost, cap):
+def without_mistakes(rows, cost, max_cartons):
     """Checks that each per_pallet that doesn't fit is refused in its turn, and returns the other rows."""
-    assert any(shortfall(row, rows, cap) for row in rows)
+    assert any(shortfall(row, rows, max_cartons) for row in rows)
     for row in rows:
-        if row in rows and (found := shortfall(row, rows, cap)):
-            answer = ship(rows, cost, cap, exit_code=1)
+        if row in rows and (found := shortfall(row, rows, max_cartons)):
+            answer = ship(rows, cost, max_cartons, exit_code=1)
             assert answer.stdout == ""
             assert answer.stderr == (
                 f"pallet-sheets: orders.csv: line {rows.index(row) + 2}: per_pallet: room was found for only "
@@ -135,18 +136,18 @@ def without_mistakes(rows, cost, cap):
     return rows
 
 
-def audit_orders(rows, cost, cap=None):
-    rows = without_mistakes(rows, cost, cap)
-    answer = ship(rows, cost, cap, exit_code=4)
+def audit_orders(rows, cost, max_cartons=None):
+    rows = without_mistakes(rows, cost, max_cartons)
+    answer = ship(rows, cost, max_cartons, exit_code=4)
 
     orders, printed, listed = {}, [], []
     for row in rows:
         quantities = orders.setdefault((row.order, row.customer), {})
         quantities[row.carton] = quantities.get(row.carton, 0) + row.quantity
     for (name, customer), quantities in orders.items():
-        print(name, customer, quantities, cost, cap)
+        print(name, customer, quantities, cost, max_cartons)
         per_pallet = {row.carton: row.per_pallet for row in rows if row.order == name}
-        more_printed, more_listed = check_order(name, customer, quantities, per_pallet, cost, cap)
+        more_printed, more_listed = check_order(name, customer, quantities, per_pallet, cost, max_cartons)
         printed += more_printed
         listed += more_listed
 
@@ -186,5 +187,5 @@ for row in [row for row in rows if row.order.endswith("edge 1")]:
     for at, per_pallet in enumerate([takes, most, most + 1]):
         rows.append(row._replace(order=f"{row.order} booked {at}", per_pallet=per_pallet))
 rng.shuffle(rows)
-for cost, cap in [(20, None), (20, 24), (100, 40)]:
-    audit_orders(rows, cost, cap)
+for cost, max_cartons in [(20, None), (20, 24), (100, 40)]:
+    audit_orders(rows, cost, max_cartons)

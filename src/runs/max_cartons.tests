@@ -3,7 +3,7 @@ import server/scenarios
 import ../main { expect_table }
 import ../sample_lists { cereal, euro, lamp, nordmarkt, soup, towels }
 
-test "the end of an order isn't cut short to cross its seams" with scenarios {
+test "a short pallet isn't cut shorter to cross its seams" with scenarios {
   expect_table(
     cereal,
     nordmarkt,
@@ -38,7 +38,7 @@ test "the end of an order isn't cut short to cross its seams" with scenarios {
   )
 }
 
-test "the end of an order is interlocked if that leaves no carton behind" with scenarios {
+test "a short pallet is interlocked if that leaves no carton behind" with scenarios {
   expect_table(
     cereal,
     nordmarkt,
@@ -51,7 +51,7 @@ test "the end of an order is interlocked if that leaves no carton behind" with s
   )
 }
 
-test "an order may fill the pallet exactly" with scenarios {
+test "--max-cartons may fill the pallet exactly" with scenarios {
   expect_table(
     cereal + lamp,
     nordmarkt,
@@ -65,7 +65,7 @@ test "an order may fill the pallet exactly" with scenarios {
   )
 }
 
-test "an order that's more than the pallet takes may still give up cartons for crossed seams"
+test "a --max-cartons above what the pallet takes may still give up cartons for seams"
     with scenarios {
   expect_table(
     towels,
