@@ -169,19 +169,8 @@ pub fn Candidate.bond(self) -> Bond {
   }
 }
 
-// Whether the stack will be loose, however high it goes. Under a third of each layer crosses a
-// seam, so with three complete layers, no partial top can bring that up to half.
-pub fn is_sure_to_be_loose(room: Room, pairing: Pairing) -> Bool {
-  levels: [Size; 2] = [1, 2]
-  levels.all(level => {
-    3 * pairing.count_crossing(level, pairing.all_places(level)) < pairing.layer_size(level)
-  })
-    and most_layers(room, pairing) >= 3
-    and pairing.can_stand(3, room.pallet)
-}
-
 // How many complete layers the limits allow.
-fn most_layers(room: Room, pairing: Pairing) -> Size {
+pub fn most_layers(room: Room, pairing: Pairing) -> Size {
   if room.cartons() is some(limit) {
     min(room.layers, pairing.layers_filled_by(limit))
   } else {

@@ -1,5 +1,7 @@
 // Chooses the stack for one carton on one customer's pallet.
-import ./candidate { Bond, Candidate, Limit, Merit, Room, stack_up }
+part shortcuts
+
+import ./candidate { Bond, Candidate, Limit, Merit, Room, most_layers, stack_up }
 import ./geometry { Layer }
 import ./goods { Carton, Pallet }
 import ./pairing { Pairing }
@@ -54,31 +56,8 @@ fn keep_better(edit best: Candidate?, entry: Candidate) {
   best = entry
 }
 
-// Whether these two patterns could hold as many as the best interlocked stack so far. The first
-// layer can't carry more than its ratings add up to.
-fn Leaders.has_room_for(self, room: Room, first: Pattern, second: Pattern) -> Bool {
-  best = @interlocked else return true
-
-  // If that holds all that are allowed, a taller stack would lose to it.
-  layers = if room.cartons() == best.merit.count { best.top_level + 1 } else { room.layers }
-  by_height = (layers + 1) / 2 * first.bases.size + layers / 2 * second.bases.size
-  by_strength = first.bases.size + first.bases.size * room.carton.max_load / room.carton.weight
-  min(by_height, by_strength) >= best.merit.count
-}
-
-// Whether its stack could hold as many as a leader that it might replace. This goes down the layers
-// once, where stacking and topping up go down them for each height and each place that they try.
-fn Leaders.may_lose_to(self, room: Room, pairing: Pairing) -> Bool {
-  rival = if candidate.is_sure_to_be_loose(room, pairing) {
-    @fullest?.merit.count
-  } else {
-    @interlocked?.merit.count
-  }
-
-  pairing.can_stand(pairing.layers_filled_by(rival else 0), room.pallet)
-}
-
-// With more cartons than this in a layer, it would take too long to top up every candidate.
+// With more cartons than this in a layer, it would take too long to top up every candidate. Unlike
+// the tests in shortcuts.stet, this limit can change which stack is found.
 const most_for_full_search = 60
 
 // Every leader has been topped up, so that the limit which it names is what really stopped it.
@@ -128,6 +107,7 @@ fn try_pairs(
     }
   }
 
+  // `has_room_for` and `may_lose_to` are shortcuts, so the leaders are the same without them.
   for (i, j) in pairs {
     if not leaders.has_room_for(room, found[i], found[j]) { continue }
     for second in images[j] {

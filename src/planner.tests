@@ -101,7 +101,7 @@ test "cartons too weak for another layer may still take part of one" {
   expect chosen.limit == :strength
 }
 
-test "so may small ones, whose search takes a shortcut" {
+test "so may small ones, whose search tops up only the best stacks" {
   small = Carton { length: 130, width: 90, height: 100, weight: 1000, max_load: 2500 }
   chosen = plan(small, industrial)
   expect chosen.stack.layers.size == 4 and chosen.limit == :strength
@@ -260,7 +260,7 @@ test "any max_cartons is met, whatever limits the pallet and whatever interlocki
   }
 }
 
-test "max_cartons is met for small cartons, though their search takes a shortcut" {
+test "max_cartons is met for small cartons, though only their best stacks are topped up" {
   small = Carton { length: 130, width: 90, height: 100, weight: 1000, max_load: 2500 }
   takes = plan(small, industrial).stack.count()
   for max_cartons in [1, takes / 2, takes - 2, takes - 1, takes, takes + 1] {
@@ -342,7 +342,7 @@ fn expect_fair_shortcuts(room: Room, entry: Candidate) {
   tied = Leaders { fullest: entry, interlocked: entry }
   expect tied.has_room_for(room, entry.patterns[0], entry.patterns[1])
   expect tied.may_lose_to(room, entry.pairing)
-  if candidate.is_sure_to_be_loose(room, entry.pairing) { expect entry.bond() == :loose }
+  if is_sure_to_be_loose(room, entry.pairing) { expect entry.bond() == :loose }
 }
 
 // What `try_pairs` has to find. It stacks every pairing, and passes over none.
