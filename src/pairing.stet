@@ -209,6 +209,20 @@ fn Pairing.loads_beneath(self, level: Size, forces: [Int]) -> List<Int> {
   loads
 }
 
+// How many complete layers have their support, up to `most`.
+fn Pairing.supported_layers(self, most: Size, pallet: Pallet) -> Size {
+  claim min(most, 1) <= result <= most and @supports_all(result, pallet)
+  claim (result == most) == @supports_all(most, pallet)
+
+  // Level 1 is the second pattern on the first, and level 2 is the first on the second. Every
+  // higher level repeats one of those.
+  for level in 1..min(most, 3) {
+    if @supported_places(level, pallet).size < @layer_size(level) { return level }
+  }
+
+  most
+}
+
 // Whether this many complete layers have their support and can carry each other. If they can't, nor
 // can any taller stack.
 pub fn Pairing.can_stand(self, layers: Size, pallet: Pallet) -> Bool {
@@ -216,11 +230,8 @@ pub fn Pairing.can_stand(self, layers: Size, pallet: Pallet) -> Bool {
     == (@supports_all(layers, pallet)
       and (layers == 0 or is_within_rating(@stacked(layers - 1, @all_places(layers - 1)), @carton)))
 
-  for level in 1..min(layers, 3) {
-    if @supported_places(level, pallet).size < @layer_size(level) { return false }
-  }
-
-  layers == 0 or @can_carry(layers - 1, @all_places(layers - 1))
+  @supported_layers(layers, pallet) == layers
+    and (layers == 0 or @can_carry(layers - 1, @all_places(layers - 1)))
 }
 
 // How many complete layers can stand, from one up to `most`.
@@ -229,18 +240,8 @@ pub fn Pairing.complete_layers(self, most: Size, pallet: Pallet) -> Size {
   claim 1 <= result <= most and @supports_all(result, pallet)
   claim is_within_rating(@stacked(result - 1, @all_places(result - 1)), @carton)
 
-  var high = most
-  for level in reverse 1..min(most, 3) {
-    invariant 1 <= high <= most
-    invariant every checked in level..min(high, 3) {
-      every at in 0..@layer(checked).size { @supports(checked, at, pallet) }
-    }
-
-    if @supported_places(level, pallet).size < @layer_size(level) { high = level }
-  }
-
   // Most stacks are strong enough, so the search starts at the top.
-  var low = 1, layers = high
+  var low = 1, high = @supported_layers(most, pallet), layers = high
   spec supported = high
   while low < high {
     invariant 1 <= low <= high <= supported and (low == high or low < layers <= high)
