@@ -1,6 +1,7 @@
 // An order's labels, which print as one page for each pallet.
 import markup
 import ./goods { kilograms }
+import ./pages
 import ./sheet
 import ./shipments { Item, Lot, Shipment }
 
@@ -42,14 +43,6 @@ pub fn page(shipment: Shipment) -> Html {
     }
   }
 
-  """
-    <!doctype html>
-    <html lang='en'>
-    <meta charset='utf-8'>
-    <meta name='viewport' content='width=device-width, initial-scale=1'>
-    <title>Labels for order {shipment.order}</title>
-    {style}
-    {labels}</html>
-
-    """
+  opening = pages.opening("Labels for order {shipment.order}", style)
+  "{opening}\n{labels}</html>\n"
 }

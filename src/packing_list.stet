@@ -1,6 +1,7 @@
 // An order's packing list: what ships on which pallets, and what was left off.
 import markup
 import ./goods { kilograms }
+import ./pages
 import ./sheet
 import ./shipments { Item, Numbers, Shipment }
 
@@ -28,14 +29,10 @@ pub fn page(shipment: Shipment) -> Html {
   }
 
   grams = shipment.items.sum(item => weight(item))
+  title = "Packing list for order {shipment.order}"
   """
-    <!doctype html>
-    <html lang='en'>
-    <meta charset='utf-8'>
-    <meta name='viewport' content='width=device-width, initial-scale=1'>
-    <title>Packing list for order {shipment.order}</title>
-    {sheet.style}
-    <h1>Packing list for order {shipment.order}</h1>
+    {pages.opening(title, sheet.style)}
+    <h1>{title}</h1>
     <h2>{shipment.customer.name}</h2>
     {warnings}<table>
     <tr><th>Carton</th><th>Quantity</th><th>Pallet numbers</th></tr>

@@ -2,6 +2,7 @@
 import markup
 import ./diagram
 import ./goods { kilograms }
+import ./pages
 import ./picture
 import ./planner { Plan }
 
@@ -71,12 +72,7 @@ pub fn page(title: Str, plan: Plan, order_line: Text? = none) -> Html {
 
   order: Html = if order_line is some(line) { "<h2>{line}</h2>" } else { "" }
   """
-    <!doctype html>
-    <html lang='en'>
-    <meta charset='utf-8'>
-    <meta name='viewport' content='width=device-width, initial-scale=1'>
-    <title>{title}</title>
-    {style}
+    {pages.opening(title, style)}
     <h1>{title}</h1>{order}
     <p class='total'>{built.count().with_noun("carton", "cartons")} in {built.layers.size.with_noun("layer", "layers")}</p>
     <section class='overview'>
