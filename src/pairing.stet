@@ -131,9 +131,11 @@ pub fn Pairing.supported_places(self, level: Size, pallet: Pallet) -> List<Size>
     every at in 0..@layer(level).size { @supports(level, at, pallet) }
   }
 
-  @all_places(level).filter(at => {
-    level == 0 or pallet.is_enough_support(@footings[level % 2][at].support, @carton.base_area())
-  })
+  @all_places(level).filter(at => level == 0 or @has_enough_under(@footings[level % 2][at], pallet))
+}
+
+fn Pairing.has_enough_under(self, footing: Footing, pallet: Pallet) -> Bool {
+  pallet.is_enough_support(footing.support, @carton.base_area())
 }
 
 // Whether complete layers below `level` can carry cartons in these places on it.
@@ -217,7 +219,7 @@ fn Pairing.supported_layers(self, most: Size, pallet: Pallet) -> Size {
   // Level 1 is the second pattern on the first, and level 2 is the first on the second. Every
   // higher level repeats one of those.
   for level in 1..min(most, 3) {
-    if @supported_places(level, pallet).size < @layer_size(level) { return level }
+    if not @footings[level % 2].all(footing => @has_enough_under(footing, pallet)) { return level }
   }
 
   most
