@@ -172,11 +172,13 @@ fn palletize(demand: Demand, cache: PlanCache, after: Int) -> Item {
   for done, portion in portions {
     invariant cartons_in(lots)
       == portions[..done].sum(part => part.batch.pallets * part.batch.cartons)
-    invariant used == after + pallets_in(lots) and are_numbered(lots, after)
     invariant lots.size == done and every at, lot in lots {
       cartons_on(lot) == portions[at].batch.cartons
         and lot.numbers.count() == portions[at].batch.pallets
     }
+
+    // `used` is the last number so far, so the next lot leaves no gap.
+    invariant used == after + pallets_in(lots) and are_numbered(lots, after)
 
     :planned(plan) =
       cache.get(portion.request) else panic("the full stack fits, so a short one does")
